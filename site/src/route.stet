@@ -1,0 +1,117 @@
+// How the cart gets from one spot to another without driving through standing corn.
+import ./ground { Ground, Spot, distance, headland }
+
+// Whether a machine can drive from one spot to the other in a straight line, on cut ground.
+pub fn is_clear(ground: Ground, from: Spot, to: Spot) -> Bool {
+  if from.across == to.across {
+    return ground.is_cut_between(ground.lane_at(from.across), from.along, to.along)
+  }
+
+  if from.along != to.along { return false }
+  north = ground.lane_at(min(from.across, to.across))
+  south = ground.lane_at(max(from.across, to.across))
+  for lane in north..=south {
+    if not ground.is_cut(lane, from.along) { return false }
+  }
+
+  true
+}
+
+// Drives up to `feet` toward `to` by a short route, and returns the spot that it gets to.
+pub fn drive(ground: Ground, from: Spot, to: Spot, feet: Int) -> Spot {
+  require feet >= 0
+  claim distance(from, result) <= feet
+  claim if ground.is_cut_at(from) { ground.is_cut_at(result) }
+
+  var here = from, feet_left = feet
+  for corner in corners(ground, from, to) {
+    next = drive_straight(ground, here, corner, feet_left)
+    feet_left -= distance(here, next)
+    here = next
+    if here != corner { break }
+  }
+
+  here
+}
+
+// Every move is made here, and is checked here, whatever route was proposed.
+fn drive_straight(ground: Ground, from: Spot, to: Spot, feet: Int) -> Spot {
+  require feet >= 0
+  claim distance(from, result) <= feet
+  claim result == from or is_all_cut(ground, from, result)
+
+  next = Spot {
+    along: from.along + (to.along - from.along).clamp(-feet, feet),
+    across: from.across + (to.across - from.across).clamp(-feet, feet),
+  }
+
+  if is_clear(ground, from, next) { next } else { from }
+}
+
+spec fn is_all_cut(ground: Ground, a: Spot, b: Spot) -> Bool {
+  every along in min(a.along, b.along)..=max(a.along, b.along) {
+    every across in min(a.across, b.across)..=max(a.across, b.across) {
+      ground.is_cut(ground.lane_at(across), along)
+    }
+  }
+}
+
+// The corners of a route, which end with `to`. There are none if there's no way there.
+fn corners(ground: Ground, from: Spot, to: Spot) -> List<Spot> {
+  if from == to { return [] }
+  shortest(ground, from, routes_crossing_once(ground, from, to))
+    else shortest(ground, from, routes_from_end_to_end(ground, from, to))
+    else []
+}
+
+// These follow the rows, cross them once, and follow them again.
+fn routes_crossing_once(ground: Ground, from: Spot, to: Spot) -> List<List<Spot>> {
+  crossings = [from.along, to.along, -headland, ground.length + headland]
+  crossings.map(along => [Spot { ..from, along }, Spot { ..to, along }, to])
+}
+
+// These leave by one headland and come in by the other, with a lane between them.
+fn routes_from_end_to_end(ground: Ground, from: Spot, to: Spot) -> List<List<Spot>> {
+  (west, east) = (-headland, ground.length + headland)
+  var routes = List<List<Spot>>()
+  for lane in -1..=ground.passes.size {
+    if not ground.is_cut_between(lane, west, east) { continue }
+    across = ground.middle_of(lane)
+    for (out, back) in [(west, east), (east, west)] {
+      routes.push([
+        Spot { ..from, along: out },
+        Spot { along: out, across },
+        Spot { along: back, across },
+        Spot { ..to, along: back },
+        to,
+      ])
+    }
+  }
+
+  routes
+}
+
+fn shortest(ground: Ground, from: Spot, take routes: List<List<Spot>>) -> List<Spot>? {
+  routes.sort_by(route => length_of(from, route))
+  routes.first_where(route => is_drivable(ground, from, route))
+}
+
+fn length_of(from: Spot, route: [Spot]) -> Int {
+  var here = from, feet = 0
+  for corner in route {
+    feet += distance(here, corner)
+    here = corner
+  }
+
+  feet
+}
+
+fn is_drivable(ground: Ground, from: Spot, route: [Spot]) -> Bool {
+  var here = from
+  for corner in route {
+    if not is_clear(ground, here, corner) { return false }
+    here = corner
+  }
+
+  true
+}

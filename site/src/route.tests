@@ -1,0 +1,59 @@
+import ./farm { CombineSetup, Farm }
+
+// There are six passes, each 30 feet wide. The even ones are cut from the west.
+fn ground_with(feet_cut: [Int]) -> Ground {
+  var ground =
+    Ground(Farm { rows: 72, row_feet: 1000, combines: [CombineSetup { pattern: :back_and_forth }] })
+  for pass, feet in feet_cut { _ = ground.cut(pass, feet) }
+  ground
+}
+
+fn in_lane(lane: Int, along: Int) -> Spot { Spot { along, across: lane * 30 + 15 } }
+
+fn feet_between(ground: Ground, from: Spot, to: Spot) -> Int {
+  length_of(from, corners(ground, from, to))
+}
+
+test "the cart cuts across passes that are done" {
+  expect feet_between(ground_with([1000, 1000, 600]), in_lane(0, 500), in_lane(2, 500)) == 60
+}
+
+test "the cart goes round standing corn by the nearer headland" {
+  ground = ground_with([1000, 0, 1000])
+  expect feet_between(ground, in_lane(0, 100), in_lane(2, 100)) == 145 + 60 + 145
+  expect feet_between(ground, in_lane(0, 800), in_lane(2, 800)) == 245 + 60 + 245
+}
+
+test "a pass that's cut from the far end is reached by the outside round" {
+  ground = ground_with([200, 300])
+  expect feet_between(ground, in_lane(0, 100), in_lane(1, 800)) == 145 + 30 + 1090 + 60 + 245
+}
+
+test "the cart stays put if it's sent into standing corn" {
+  expect drive(ground_with([200]), in_lane(0, 100), in_lane(3, 500), 5000) == in_lane(0, 100)
+}
+
+type Feet = Int where 0 <= it <= 1000
+type Lane = Int where -1 <= it <= 6
+
+test "foot by foot, the cart gets to any cut spot and never touches corn" (
+  cuts: [Feet; 6],
+  lanes: (Lane, Lane),
+  alongs: (Feet, Feet),
+) {
+  ground = ground_with(cuts)
+  var here = nearest_cut(ground, lanes.0, alongs.0)
+  goal = nearest_cut(ground, lanes.1, alongs.1)
+  for _ in 0..4000 {
+    here = drive(ground, here, goal, 1)
+    expect ground.is_cut_at(here)
+  }
+
+  expect here == goal
+}
+
+fn nearest_cut(ground: Ground, lane: Int, along: Int) -> Spot {
+  if ground.is_cut(lane, along) { return in_lane(lane, along) }
+  (west, east) = ground.standing(lane)
+  in_lane(lane, if along - west < east - along { west - 1 } else { east })
+}
