@@ -1,0 +1,164 @@
+// A combine, which works through its passes for as long as its tank has room.
+import ./farm { Farm }
+import ./ground { Ground, Spot, headland }
+import ./units
+
+// How far behind the header the cart pulls up, when there's no room for it alongside.
+const feet_behind = 60
+
+// What a combine did during the latest tick.
+pub table Activity      | label: Str              | is_stop: Bool {
+  cutting               | "Cutting"               | false
+  turning               | "Turning"               | false
+  unloading_on_the_move | "Unloading on the move" | false
+  stopped_to_unload     | "Stopped to unload"     | true
+  full                  | "Stopped, tank full"    | true
+  done                  | "Done cutting"          | false
+}
+
+pub type Combine {
+  pub readonly capacity: Int,
+  pub readonly feet_per_tick: Int,
+  pub readonly passes: List<Int>,
+  pub readonly passes_behind: Int = 0,
+  // The turn onto the current pass has this many feet to go.
+  pub readonly turn_left: Int = 0,
+  pub readonly tank: Int = 0,
+  pub readonly activity: Activity = :cutting,
+}
+  claim 0 <= @tank <= @capacity
+  claim @feet_per_tick > 0
+
+pub fn Combine.new(farm: Farm, number: Int) -> Combine {
+  setup = farm.combines[number]
+  Combine {
+    capacity: units.grain(setup.tank),
+    feet_per_tick: units.feet_per_tick(setup.speed.units),
+    passes: farm.passes_of(number),
+  }
+}
+
+// The pass that it's cutting or turning onto, or the last one if it's done.
+pub fn Combine.pass(self) -> Int { @passes[@passes_behind] }
+
+pub fn Combine.is_done(self, ground: Ground) -> Bool { ground.feet_left(@pass()) == 0 }
+
+// Whether the tank couldn't take one more foot of the pass.
+pub fn Combine.is_full(self, ground: Ground) -> Bool {
+  @capacity - @tank < ground.passes[@pass()].grain_per_foot
+}
+
+// It's 1 for east and -1 for west.
+pub fn Combine.heading(self, ground: Ground) -> Int {
+  if ground.passes[@pass()].heads_east { 1 } else { -1 }
+}
+
+// The last foot of its pass that has been cut.
+pub fn Combine.along(self, ground: Ground) -> Int {
+  pass = ground.passes[@pass()]
+  if pass.heads_east { pass.feet_cut - 1 } else { ground.length - pass.feet_cut }
+}
+
+// The spout swings out on the left, which is north for a combine that's heading east.
+pub fn Combine.spout_lane(self, ground: Ground) -> Int { @pass() - @heading(ground) }
+
+pub fn Combine.under_spout(self, ground: Ground) -> Spot {
+  Spot { along: @along(ground), across: ground.middle_of(@spout_lane(ground)) }
+}
+
+// Whether the spout is over cut ground, and would stay so through another tick of cutting.
+pub fn Combine.spout_is_clear(self, ground: Ground) -> Bool {
+  reach = min(@feet_per_tick, ground.feet_left(@pass())) * @heading(ground)
+  ground.is_cut_between(@spout_lane(ground), @along(ground), @along(ground) + reach)
+}
+
+// Where the cart has to be to take grain: under the spout, or else behind in the combine's own
+// pass.
+pub fn Combine.meeting_spot(self, ground: Ground) -> Spot {
+  if @spout_is_clear(ground) { return @under_spout(ground) }
+  Spot { along: @along(ground) - feet_behind * @heading(ground), across: ground.middle_of(@pass()) }
+}
+
+// Spends a tick turning or cutting, if it can.
+pub fn Combine.work(edit self, edit ground: Ground) {
+  // All that it cuts goes into its tank.
+  claim @tank - old @tank == ground.harvested() - old ground.harvested()
+
+  // A full combine stops harvesting, and one with room doesn't.
+  claim if old @is_full(ground) { identical(ground, old ground) and @tank == old @tank }
+  claim if old (@turn_left <= 0 and not @is_full(ground) and not @is_done(ground)) {
+    @tank > old @tank
+  }
+
+  if @turn_left > 0 {
+    @turn_left = max(0, @turn_left - @feet_per_tick)
+    @activity = :turning
+  } else if @is_done(ground) {
+    @activity = :done
+  } else if @is_full(ground) {
+    @activity = :full
+  } else {
+    _ = @cut(edit ground)
+    @activity = :cutting
+  }
+}
+
+// Cuts for a tick, or until the pass ends or the tank fills. Returns how many feet that was.
+fn Combine.cut(edit self, edit ground: Ground) -> Int {
+  pass = @pass()
+  feet_of_room = (@capacity - @tank) / ground.passes[pass].grain_per_foot
+  feet = min(@feet_per_tick, min(ground.feet_left(pass), feet_of_room))
+  @tank += ground.cut(pass, feet)
+  if ground.feet_left(pass) == 0 and @passes_behind + 1 < @passes.size {
+    @passes_behind += 1
+    @turn_left = @turn_length(ground)
+  }
+
+  feet
+}
+
+// The turn onto the current pass goes out to the headland, across, and in again.
+pub fn Combine.turn_length(self, ground: Ground) -> Int {
+  2 * headland + (@pass() - @passes[@passes_behind - 1]).abs() * ground.pass_width
+}
+
+// Whether a cart at this spot can take grain now.
+pub fn Combine.is_met(self, ground: Ground, cart: Spot) -> Bool {
+  @turn_left == 0 and cart == @meeting_spot(ground)
+}
+
+// Spends a tick giving up to `limit` of its grain to a cart that has met it, and returns how much.
+// If there's room for the cart alongside, the two drive on together. If not, the combine stands.
+pub fn Combine.unload(edit self, edit ground: Ground, edit cart: Spot, limit: Int) -> Int {
+  require limit >= 0 and @is_met(ground, cart)
+  claim result == min(limit, old @tank)
+  claim @tank + result - old @tank == ground.harvested() - old ground.harvested()
+
+  // The cart moves just as far as the combine does.
+  spec pass = old @pass()
+  spec direction = old @heading(ground)
+  claim cart.across == old cart.across
+  claim cart.along - old cart.along
+    == direction * (old ground.feet_left(pass) - ground.feet_left(pass))
+
+  // If the combine moves at all, the cart is under its spout, on ground that was already cut.
+  claim identical(ground, old ground) or old cart == old @under_spout(ground)
+  claim identical(ground, old ground)
+    or every along in min(old cart.along, cart.along)..=max(old cart.along, cart.along) {
+      (old ground).is_cut(pass - direction, along)
+    }
+
+  amount = min(limit, @tank)
+  @tank -= amount
+  if @is_done(ground) {
+    @activity = :done
+  } else if @spout_is_clear(ground) {
+    heading = @heading(ground)
+    cart.along += @cut(edit ground) * heading
+    @activity = :unloading_on_the_move
+  } else {
+    @activity = :stopped_to_unload
+  }
+
+  amount
+}
