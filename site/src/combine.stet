@@ -137,7 +137,7 @@ pub fn Combine.unload(edit self, edit ground: Ground, edit cart: Spot, limit: In
   // The cart moves just as far as the combine does.
   spec pass = old @pass()
   spec direction = old @heading(ground)
-  claim cart.across == old cart.across
+  claim cart.across == old cart.across and (cart.along - old cart.along).abs() <= @feet_per_tick
   claim cart.along - old cart.along
     == direction * (old ground.feet_left(pass) - ground.feet_left(pass))
 

@@ -44,7 +44,9 @@ pub fn Ground.new(farm: Farm) -> Ground {
 }
 
 // The grain that the cut ground has given up.
-pub fn Ground.harvested(self) -> Int { @passes.sum(pass => pass.feet_cut * pass.grain_per_foot) }
+pub spec fn Ground.harvested(self) -> Int {
+  @passes.sum(pass => pass.feet_cut * pass.grain_per_foot)
+}
 
 pub fn Ground.feet_left(self, pass: Int) -> Int { @length - @passes[pass].feet_cut }
 

@@ -13,7 +13,7 @@ test "a pass is cut from the end that its combine starts at" {
   expect ground.cut(1, 300) == 300 * 12 * 200
   expect ground.is_cut(0, 99) and not ground.is_cut(0, 100)
   expect ground.is_cut(1, 700) and not ground.is_cut(1, 699)
-  expect ground.harvested() == 400 * 12 * 200
+  claim ground.harvested() == 400 * 12 * 200
 }
 
 test "the headlands and the outside round are cut from the start" {

@@ -1,0 +1,175 @@
+// The whole harvest at one moment, and what a tick does to it. The cart's driver can give any
+// order at any time, and the rules here still hold.
+import ./combine { Combine }
+import ./farm { Farm }
+import ./ground { Ground, Spot, distance }
+import ./route
+import ./truck { Truck }
+import ./units
+
+// What the driver tries to do during a tick. The numbers are combines'.
+pub type Order = wait | follow(Int) | unload(Int) | fill_truck
+
+// What came of that order.
+pub table CartActivity | label: Str {
+  idle                 | "Waiting"
+  to_combine           | "Driving to a combine"
+  following            | "Following a combine"
+  loading              | "Taking grain"
+  to_trucks            | "Driving to the trucks"
+  filling_truck        | "Filling a truck"
+  no_truck             | "Waiting for a truck"
+}
+
+pub data Cart { capacity: Int, feet_per_tick: Size, spot: Spot, load: Int = 0 }
+
+pub type Harvest {
+  pub readonly tick: Int = 0,
+  pub readonly ground: Ground,
+  pub readonly combines: List<Combine>,
+  pub readonly cart: Cart,
+  pub readonly cart_activity: CartActivity = :idle,
+  pub readonly trucks: List<Truck>,
+  pub readonly delivered: Int = 0,
+  pub readonly gate: Spot,
+  // How much grain the augers move in a tick.
+  pub readonly combine_auger: Size,
+  cart_auger: Size,
+}
+  // Every harvested bushel is in exactly one tank, cart or truck, or has been delivered.
+  claim @ground.harvested()
+    == @combines.sum(combine => combine.tank)
+      + @cart.load
+      + @trucks.sum(truck => truck.load)
+      + @delivered
+  claim 0 <= @cart.load <= @cart.capacity and @delivered >= 0
+  // The cart is never in standing corn.
+  claim @ground.is_cut_at(@cart.spot)
+  // It can keep up with any combine.
+  claim every combine in @combines { combine.feet_per_tick <= @cart.feet_per_tick }
+
+pub fn Harvest.new(farm: Farm) -> Harvest {
+  ground = Ground(farm)
+  gate = ground.spot_of(farm.gate)
+  Harvest {
+    ground,
+    combines: List.filled_by(farm.combines.size, number => Combine(farm, number)),
+    cart: Cart {
+      capacity: units.grain(farm.cart_capacity),
+      feet_per_tick: units.feet_per_tick(farm.cart_speed * 10),
+      spot: gate,
+    },
+    trucks: List.filled(farm.trucks, Truck(farm)),
+    gate,
+    combine_auger: units.grain_per_tick(farm.combine_auger),
+    cart_auger: units.grain_per_tick(farm.cart_auger),
+  }
+}
+
+pub fn Harvest.cart_room(self) -> Int { @cart.capacity - @cart.load }
+
+pub fn Harvest.is_cut(self) -> Bool { @combines.all(combine => combine.is_done(@ground)) }
+
+// Whether a combine has nothing more for the cart, now or later.
+pub fn Harvest.is_emptied(self, number: Int) -> Bool {
+  @combines[number].tank == 0 and @combines[number].is_done(@ground)
+}
+
+pub fn Harvest.is_all_emptied(self) -> Bool {
+  @combines.all(combine => combine.tank == 0 and combine.is_done(@ground))
+}
+
+pub fn Harvest.is_delivered(self) -> Bool {
+  @is_all_emptied() and @cart.load == 0 and @trucks.all(truck => truck.load == 0)
+}
+
+pub fn Harvest.is_meeting(self, number: Int) -> Bool {
+  @combines[number].is_met(@ground, @cart.spot)
+}
+
+// The parked truck that's nearest to full, so that one is finished before another is begun.
+pub fn Harvest.truck_to_fill(self) -> Int? {
+  var best: Int? = none
+  for number, truck in @trucks {
+    if not truck.can_be_filled() { continue }
+    if best is some(other) and @trucks[other].load >= truck.load { continue }
+    best = number
+  }
+
+  best
+}
+
+pub fn Harvest.step(edit self, order: Order) {
+  // The cart is never faster than its top speed, so it can't turn up where it couldn't get to.
+  claim distance(old @cart.spot, @cart.spot) <= @cart.feet_per_tick
+
+  // It gains grain only from a combine that it was sent to, and had reached.
+  claim if @cart.load > old @cart.load {
+    order is :unload(number) and (old self).is_meeting(number)
+  }
+
+  @tick += 1
+  @move_trucks()
+  if order is :unload(number) and @can_unload(number) {
+    @unload(number)
+    @move_combines(except: number)
+  } else {
+    @move_combines(except: none)
+    @move_cart(order)
+  }
+}
+
+fn Harvest.can_unload(self, number: Int) -> Bool {
+  @is_meeting(number) and @combines[number].tank > 0 and @cart_room() > 0
+}
+
+fn Harvest.unload(edit self, number: Int) {
+  require @can_unload(number)
+
+  limit = min(@combine_auger, @cart_room())
+  @cart.load += @combines[number].unload(edit @ground, edit @cart.spot, limit)
+  @cart_activity = :loading
+}
+
+fn Harvest.move_combines(edit self, except: Int? = none) {
+  for number in 0..@combines.size {
+    invariant @ground.harvested() - @combines.sum(combine => combine.tank)
+      == old (@ground.harvested() - @combines.sum(combine => combine.tank))
+
+    if except != number { @combines[number].work(edit @ground) }
+  }
+}
+
+fn Harvest.move_trucks(edit self) {
+  is_last_load = @cart.load == 0 and @is_all_emptied()
+  for number in 0..@trucks.size { @delivered += @trucks[number].work(is_last_load) }
+}
+
+fn Harvest.move_cart(edit self, order: Order) {
+  match order {
+    :wait => @cart_activity = :idle
+    :follow(number) | :unload(number) => {
+      spot = @combines[number].meeting_spot(@ground)
+      @drive_to(spot)
+      @cart_activity = if @cart.spot == spot { :following } else { :to_combine }
+    }
+    :fill_truck if @cart.spot == @gate => @fill_truck()
+    :fill_truck => {
+      @drive_to(@gate)
+      @cart_activity = :to_trucks
+    }
+  }
+}
+
+fn Harvest.drive_to(edit self, spot: Spot) {
+  @cart.spot = route.drive(@ground, @cart.spot, spot, @cart.feet_per_tick)
+}
+
+fn Harvest.fill_truck(edit self) {
+  if @truck_to_fill() is some(number) {
+    @cart.load -= @trucks[number].fill(min(@cart_auger, @cart.load))
+    @cart_activity = :filling_truck
+  } else {
+    @cart_activity = :no_truck
+  }
+}

@@ -1,0 +1,16 @@
+// A farm whose numbers are easy to work out by hand, for the tests to share.
+import ./farm { CombineSetup, Farm }
+
+// Each of the six passes takes 30 ticks and gives 165 bushels, which is 5.5 a tick. A turn takes 4.
+// The cart drives 88 feet in a tick, takes 20 bushels from a combine, and gives 50 to a truck.
+pub const plain_farm = Farm {
+  field_name: "Test plot",
+  rows: 72,
+  row_feet: 990,
+  yield: 242,
+  combines: [CombineSetup { tank: 275, pattern: :back_and_forth }],
+  cart_capacity: 600,
+  trucks: 1,
+  truck_capacity: 500,
+  round_trip: 10,
+}
