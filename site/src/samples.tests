@@ -1,5 +1,6 @@
 // A farm whose numbers are easy to work out by hand, for the tests to share.
 import ./farm { CombineSetup, Farm }
+import ./plan { Plan, Visit }
 
 // Each of the six passes takes 30 ticks and gives 165 bushels, which is 5.5 a tick. A turn takes 4.
 // The cart drives 88 feet in a tick, takes 20 bushels from a combine, and gives 50 to a truck.
@@ -13,4 +14,14 @@ pub const plain_farm = Farm {
   trucks: 1,
   truck_capacity: 500,
   round_trip: 10,
+}
+
+// Visits to the first combine, from their starts and ends. Their ids count from 1.
+pub fn plan_of(times: [(Int, Int)]) -> Plan {
+  var plan = Plan()
+  for (start, end) in times {
+    expect plan.book(Visit { id: plan.unused_id(), combine: 0, start, end })
+  }
+
+  plan
 }

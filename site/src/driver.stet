@@ -1,0 +1,87 @@
+// The cart's driver, who turns the plan into an order for each tick.
+//
+// He heads for the next visit as soon as he's free, and follows that combine until it's time. He
+// goes to the trucks when a visit says to, or when the cart is full. Once the visits have run out,
+// he goes to whichever combine has stopped, so that any plan finishes the field.
+import ./harvest { Harvest, Order }
+import ./plan { Plan, Visit }
+
+// What he's busy with. A call is an unplanned visit to a combine that has stopped.
+pub type Job = visit(id: Int, combine: Int) | call(combine: Int) | haul | rest
+
+pub fn Job.combine(self) -> Int? {
+  match self {
+    :visit(_, combine) | :call(combine) => combine
+    :haul | :rest => none
+  }
+}
+
+pub type Driver { visits_behind: Int = 0, is_hauling: Bool = false, caller: Int? = none }
+
+pub fn Driver.new() -> Driver { Driver {} }
+
+pub fn Driver.decide(edit self, plan: Plan, harvest: Harvest) -> (Job, Order) {
+  @close_visits(plan, harvest)
+  visit = plan.visits.get(@visits_behind)
+  if visit is none { @listen_for_calls(harvest) }
+  if harvest.cart_room() == 0 { @is_hauling = true }
+  if @is_hauling and is_haul_over(harvest) { @is_hauling = false }
+
+  if @is_hauling { return (:haul, :fill_truck) }
+  if visit is some(next) {
+    order: Order = if harvest.tick < next.start {
+      :follow(next.combine)
+    } else {
+      :unload(next.combine)
+    }
+
+    return (:visit(next.id, next.combine), order)
+  }
+
+  if @caller is some(combine) { (:call(combine), :unload(combine)) } else { (:rest, :wait) }
+}
+
+fn Driver.close_visits(edit self, plan: Plan, harvest: Harvest) {
+  while plan.visits.get(@visits_behind) is some(visit) and is_visit_over(visit, harvest) {
+    if visit.then_to_trucks { @is_hauling = true }
+    @visits_behind += 1
+  }
+}
+
+// A visit ends early once a standing combine is empty, so as not to hold it up any longer.
+fn is_visit_over(visit: Visit, harvest: Harvest) -> Bool {
+  combine = harvest.combines[visit.combine]
+  was_emptied =
+    harvest.tick > visit.start and combine.activity == :stopped_to_unload and combine.tank == 0
+  harvest.tick >= visit.end or was_emptied or harvest.is_emptied(visit.combine)
+}
+
+fn Driver.listen_for_calls(edit self, harvest: Harvest) {
+  if @caller is some(number) and not is_drained(harvest, number) { return }
+
+  // A combine that's full is losing time, and one that's done isn't.
+  ground = harvest.ground
+  @caller = harvest.combines.find_where(it => it.is_full(ground) and not it.is_done(ground))
+    else harvest.combines.find_where(it => it.tank > 0 and it.is_done(ground))
+  if not has_room_for_a_tank(harvest) or harvest.is_all_emptied() { @is_hauling = true }
+}
+
+// On the move a tank is never quite empty, since it keeps what was cut in the latest tick.
+pub fn is_drained(harvest: Harvest, number: Int) -> Bool {
+  combine = harvest.combines[number]
+  one_tick = combine.feet_per_tick * harvest.ground.passes[combine.pass()].grain_per_foot
+  combine.tank <= if combine.activity == :unloading_on_the_move { one_tick } else { 0 }
+}
+
+pub fn has_room_for_a_tank(harvest: Harvest) -> Bool {
+  harvest.combines.all(combine => combine.capacity <= harvest.cart_room())
+}
+
+// He doesn't wait at the gate for a truck if he could be taking another tankful.
+pub fn is_haul_over(harvest: Harvest) -> Bool {
+  if harvest.cart.load == 0 { return true }
+  harvest.cart.spot == harvest.gate
+    and harvest.truck_to_fill() is none
+    and has_room_for_a_tank(harvest)
+    and not harvest.is_all_emptied()
+}

@@ -1,0 +1,136 @@
+// Plays a plan from start to finish, and keeps what the page needs to show any moment of it.
+import ./combine
+import ./driver { Driver, Job }
+import ./farm { Farm }
+import ./harvest { CartActivity, Harvest, Order }
+import ./plan { Plan }
+import ./track { Span, Track }
+import ./truck
+import ./units { last_tick }
+
+// A moment is found by replaying the orders since the snapshot before it.
+const ticks_per_snapshot = 60
+
+// An unbroken stretch of one job in which grain moved. Its times are those of the first and last
+// grain, and its pass is where the combine was at the first.
+pub data Errand {
+  job: Job,
+  start: Int,
+  end: Int,
+  pass: Int? = none,
+  grain: Int = 0,
+  moving_ticks: Int = 0,
+  stopped_ticks: Int = 0,
+  trucks: List<Int> = [],
+}
+
+pub type Preview {
+  pub readonly combines: List<Track<combine.Activity>>,
+  // For each combine, when it was cutting or standing with its spout toward standing corn.
+  pub readonly spouts_blocked: List<List<Span<Bool>>>,
+  pub readonly cart: Track<CartActivity> = Track {},
+  pub readonly trucks: List<Track<truck.Activity>>,
+  pub readonly errands: List<Errand> = [],
+  // These are none if that doesn't happen within the day.
+  pub readonly cut_at: Int? = none,
+  pub readonly delivered_at: Int? = none,
+  snapshots: List<Harvest> = [],
+  orders: List<Order> = [],
+}
+
+pub fn Preview.new(farm: Farm, plan: Plan) -> Preview {
+  var harvest = Harvest(farm), driver = Driver(), errand_job: Job? = none
+  var preview = Preview {
+    combines: List.filled(farm.combines.size, Track {}),
+    spouts_blocked: List.filled(farm.combines.size, []),
+    trucks: List.filled(farm.trucks, Track {}),
+  }
+
+  loop {
+    if harvest.tick % ticks_per_snapshot == 0 { preview.snapshots.push(harvest) }
+    if preview.cut_at is none and harvest.is_cut() { preview.cut_at = harvest.tick }
+    if harvest.is_delivered() { preview.delivered_at = harvest.tick }
+    if preview.delivered_at is not none or harvest.tick == last_tick { return preview }
+
+    (job, order) = driver.decide(plan, harvest)
+    if errand_job != job { errand_job = none }
+    (load, pass) = (harvest.cart.load, pass_of(job, harvest))
+    preview.record_spouts(harvest)
+    harvest.step(order)
+    preview.record(order, harvest)
+    if harvest.cart.load == load { continue }
+
+    if errand_job is none {
+      preview.errands.push(Errand { job, start: harvest.tick - 1, end: harvest.tick, pass })
+      errand_job = job
+    }
+
+    preview.errands[preview.errands.size - 1].add_tick(harvest, (harvest.cart.load - load).abs())
+  }
+}
+
+fn pass_of(job: Job, harvest: Harvest) -> Int? {
+  job.combine().map(it => harvest.combines[it].pass())
+}
+
+fn Preview.record_spouts(edit self, harvest: Harvest) {
+  for number, machine in harvest.combines {
+    is_in_corn = machine.turn_left == 0 and not machine.is_done(harvest.ground)
+    track.extend(
+      edit @spouts_blocked[number],
+      is_in_corn and not machine.spout_is_clear(harvest.ground),
+    )
+  }
+}
+
+fn Preview.record(edit self, order: Order, harvest: Harvest) {
+  @orders.push(order)
+  @cart.record(harvest.cart_activity, harvest.cart.load)
+  for number, machine in harvest.combines {
+    @combines[number].record(machine.activity, machine.tank)
+  }
+
+  for number, machine in harvest.trucks { @trucks[number].record(machine.activity, machine.load) }
+}
+
+fn Errand.add_tick(edit self, harvest: Harvest, grain: Int) {
+  @end = harvest.tick
+  @grain += grain
+  if @job.combine() is some(number) {
+    activity = harvest.combines[number].activity
+    if activity == :unloading_on_the_move { @moving_ticks += 1 }
+    if activity == :stopped_to_unload { @stopped_ticks += 1 }
+  }
+
+  for number, machine in harvest.trucks {
+    if machine.activity == :filling and not @trucks.has(number) { @trucks.push(number) }
+  }
+}
+
+// The tick at which the preview ends.
+pub fn Preview.end(self) -> Int { @orders.size }
+
+pub fn Preview.at(self, tick: Int) -> Harvest {
+  require 0 <= tick <= @end()
+
+  var harvest = copy @snapshots[tick / ticks_per_snapshot]
+  for order in @orders[harvest.tick..tick] { harvest.step(order) }
+  harvest
+}
+
+pub fn Preview.stopped_ticks_of(self, number: Int) -> Int {
+  @combines[number].spans.sum(span => if span.what.is_stop { span.ticks() } else { 0 })
+}
+
+// How long the combines stand with corn still to cut, all added together.
+pub fn Preview.stopped_ticks(self) -> Int {
+  List.filled_by(@combines.size, number => @stopped_ticks_of(number)).sum()
+}
+
+pub fn Preview.truck_wait_ticks(self) -> Int {
+  @cart.spans.sum(span => if span.what == :no_truck { span.ticks() } else { 0 })
+}
+
+pub fn Preview.truckloads(self) -> Int {
+  @trucks.sum(track => track.spans.count(span => span.what == :hauling))
+}
