@@ -21,24 +21,40 @@ pub type Driver { visits_behind: Int = 0, is_hauling: Bool = false, caller: Int?
 pub fn Driver.new() -> Driver { Driver {} }
 
 pub fn Driver.decide(edit self, plan: Plan, harvest: Harvest) -> (Job, Order) {
+  @decide_by_plan(plan, harvest) else @decide_on_call(harvest)
+}
+
+// This is none once the visits have run out, and he isn't hauling.
+pub fn Driver.decide_by_plan(edit self, plan: Plan, harvest: Harvest) -> (Job, Order)? {
   @close_visits(plan, harvest)
-  visit = plan.visits.get(@visits_behind)
-  if visit is none { @listen_for_calls(harvest) }
-  if harvest.cart_room() == 0 { @is_hauling = true }
-  if @is_hauling and is_haul_over(harvest) { @is_hauling = false }
-
+  @is_hauling = (@is_hauling or harvest.cart_room() == 0) and not is_haul_over(harvest)
   if @is_hauling { return (:haul, :fill_truck) }
-  if visit is some(next) {
-    order: Order = if harvest.tick < next.start {
-      :follow(next.combine)
-    } else {
-      :unload(next.combine)
-    }
 
-    return (:visit(next.id, next.combine), order)
+  next = try plan.visits.get(@visits_behind)
+  is_due = harvest.tick >= next.start
+  (
+    :visit(next.id, next.combine),
+    if is_due { :unload(next.combine) } else { :follow(next.combine) },
+  )
+}
+
+fn Driver.decide_on_call(edit self, harvest: Harvest) -> (Job, Order) {
+  if @caller is some(number) and not is_drained(harvest, number) {
+    return (:call(number), :unload(number))
   }
 
-  if @caller is some(combine) { (:call(combine), :unload(combine)) } else { (:rest, :wait) }
+  needs_room = not has_room_for_a_tank(harvest) or harvest.is_all_emptied()
+  @is_hauling = needs_room and not is_haul_over(harvest)
+  @caller = if @is_hauling { none } else { first_stopped(harvest) }
+  if @is_hauling { return (:haul, :fill_truck) }
+  if @caller is some(number) { (:call(number), :unload(number)) } else { (:rest, :wait) }
+}
+
+// A combine that's full is losing time, and one that's done isn't.
+fn first_stopped(harvest: Harvest) -> Int? {
+  ground = harvest.ground
+  harvest.combines.find_where(it => it.is_full(ground) and not it.is_done(ground))
+    else harvest.combines.find_where(it => it.tank > 0 and it.is_done(ground))
 }
 
 fn Driver.close_visits(edit self, plan: Plan, harvest: Harvest) {
@@ -56,16 +72,6 @@ fn is_visit_over(visit: Visit, harvest: Harvest) -> Bool {
   harvest.tick >= visit.end or was_emptied or harvest.is_emptied(visit.combine)
 }
 
-fn Driver.listen_for_calls(edit self, harvest: Harvest) {
-  if @caller is some(number) and not is_drained(harvest, number) { return }
-
-  // A combine that's full is losing time, and one that's done isn't.
-  ground = harvest.ground
-  @caller = harvest.combines.find_where(it => it.is_full(ground) and not it.is_done(ground))
-    else harvest.combines.find_where(it => it.tank > 0 and it.is_done(ground))
-  if not has_room_for_a_tank(harvest) or harvest.is_all_emptied() { @is_hauling = true }
-}
-
 // On the move a tank is never quite empty, since it keeps what was cut in the latest tick.
 pub fn is_drained(harvest: Harvest, number: Int) -> Bool {
   combine = harvest.combines[number]
@@ -73,7 +79,7 @@ pub fn is_drained(harvest: Harvest, number: Int) -> Bool {
   combine.tank <= if combine.activity == :unloading_on_the_move { one_tick } else { 0 }
 }
 
-pub fn has_room_for_a_tank(harvest: Harvest) -> Bool {
+fn has_room_for_a_tank(harvest: Harvest) -> Bool {
   harvest.combines.all(combine => combine.capacity <= harvest.cart_room())
 }
 

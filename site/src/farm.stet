@@ -51,7 +51,7 @@ pub data Farm {
   field_name: Text = "Creek field",
   starts_at: MinuteOfDay = 9 * 60,
   rows: Rows = 288,
-  row_feet: RowFeet = 1980,
+  row_feet: RowFeet = 1320,
   yield: Yield = 210,
   header: Header = :twelve_row,
   combines: CombineSetups = [CombineSetup {}, CombineSetup { pattern: :back_and_forth }],
@@ -61,8 +61,8 @@ pub data Farm {
   cart_auger: AugerRate = 600,
   trucks: TruckCount = 2,
   truck_capacity: LoadBushels = 950,
-  round_trip: TripMinutes = 20,
-  gate: Gate = :northwest,
+  round_trip: TripMinutes = 18,
+  gate: Gate = :south,
 }
 
 pub Header is Json

@@ -14,6 +14,7 @@ pub const plain_farm = Farm {
   trucks: 1,
   truck_capacity: 500,
   round_trip: 10,
+  gate: :northwest,
 }
 
 // Visits to the first combine, from their starts and ends. Their ids count from 1.
