@@ -16,6 +16,9 @@ import ./units { last_tick }
 const tank_cost = 20
 const cart_cost = 8
 
+// A combine that's still moving isn't worth a visit of under half a minute.
+const shortest_visit = 6
+
 // About this many drafts are extended in all, so a small field is searched more widely.
 const effort = 400
 const widest_beam = 8
@@ -124,7 +127,12 @@ fn Draft.visits_to(take self, number: Size) -> List<Draft> {
     if @harvest.tick >= @plan.end() and @harvest.is_meeting(number) {
       chance = chance_of(@harvest, number)
       if tried != chance and (chance.quarters_full > 0 or chance.is_stopped) {
-        drafts.append(@after_visit(number))
+        for draft in take @after_visit(number) {
+          if chance.is_stopped or draft.plan.end() - @harvest.tick >= shortest_visit {
+            drafts.push(draft)
+          }
+        }
+
         if chance.is_stopped { return drafts }
         tried = chance
       }
