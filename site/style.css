@@ -40,6 +40,7 @@ body { background: var(--desk); }
 
 /* The timeline's height decides how much is left for these. */
 .workspace > .map { grid-area: map; contain: size; }
+.workspace > .ledger { grid-area: ledger; contain: size; }
 
 .editor { grid-area: editor; }
 .toolbar { display: flex; flex-wrap: wrap; align-items: center; gap: 8px 16px; padding: 8px 10px; }

@@ -1,6 +1,8 @@
 import icons { Icon }
 import site
 import ./field_map { FieldMap }
+import ./ledger { Ledger }
+import ./summary { Summary }
 import ./transport { Transport }
 
 const config = site.Config { base: "./" }
@@ -12,8 +14,9 @@ view Page() {
     </header>
     <main class="workspace">
       <FieldMap/>
+      <Ledger/>
       <section class="panel editor" aria-label="Timeline">
-        <div class="toolbar"><Transport/></div>
+        <div class="toolbar"><Transport/><Summary/></div>
       </section>
     </main>
   </div>

@@ -3,7 +3,7 @@ import storage
 import ./preview { Preview }
 import ./project { Project, example }
 
-live saved = storage.slot("project", example)
+live saved = storage.slot("project", example())
 
 pub live farm = @saved.value.farm
 pub live plan = @saved.value.plan

@@ -1,9 +1,10 @@
 // Ways for the page tests to open the page on a project whose numbers are known.
 import json
 import test_tabs { BrowserTab, css, open_tab }
-import ./farm { Farm }
+import ./farm { CombineSetup, Farm }
 import ./plan { Plan }
 import ./project { Project }
+import ./samples { plain_farm, plan_of }
 
 pub fn open_with(farm: Farm, plan: Plan) -> BrowserTab {
   tab = open_tab("/")
@@ -13,3 +14,18 @@ pub fn open_with(farm: Farm, plan: Plan) -> BrowserTab {
 }
 
 pub fn clock(tab: BrowserTab) -> Text { tab.texts(css(".clock")).join("") }
+
+// When the field is cut, how long the combines stop, how long the cart waits, and the last
+// delivery.
+pub fn summary(tab: BrowserTab) -> List<Text> { tab.texts(css(".summary dd")) }
+
+// With these visits, the plain farm's combine never stops if its tank holds 400 bushels. The cart
+// goes to the truck after the second.
+pub fn open_smooth_day() -> BrowserTab {
+  var plan = plan_of([(18, 30), (80, 98), (140, 166), (210, 230)])
+  plan.set_then_to_trucks(2, true)
+  open_with(
+    Farm { ..plain_farm, combines: [CombineSetup { tank: 400, pattern: :back_and_forth }] },
+    plan,
+  )
+}

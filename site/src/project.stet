@@ -1,8 +1,7 @@
 // All that's saved: a farm, and a plan for it.
 import json { Json }
 import ./farm { Farm }
-import ./plan { Plan }
-import ./planner
+import ./plan { Plan, Visit }
 
 // It's stale if the farm has changed since the visits were last suggested.
 pub data Project { farm: Farm, plan: Plan, is_stale: Bool = false } where is_plan_for(farm, plan)
@@ -14,4 +13,20 @@ fn is_plan_for(farm: Farm, plan: Plan) -> Bool {
     and Set.of(plan.visits.map(visit => visit.id)).size == plan.visits.size
 }
 
-pub const example = Project { farm: Farm {}, plan: planner.suggest(Farm {}, Plan()) }
+// The planner's suggestion for the example, which is written out so that the page opens at once.
+// Each has a combine, a start, an end, and whether the cart then goes to the trucks.
+const example_visits = [
+  (0, 44, 57, false), (1, 76, 94, false), (0, 115, 129, false), (1, 137, 144, true),
+  (0, 197, 217, false), (1, 233, 256, true), (0, 312, 325, false), (1, 335, 349, false),
+  (1, 363, 372, true), (0, 420, 443, false), (1, 454, 472, true), (0, 522, 540, false),
+  (1, 551, 555, false), (1, 573, 576, true), (1, 623, 645, false), (0, 653, 669, true),
+]
+
+pub fn example() -> Project {
+  var plan = Plan()
+  for (combine, start, end, then_to_trucks) in example_visits {
+    _ = plan.book(Visit { id: plan.unused_id(), combine, start, end, then_to_trucks })
+  }
+
+  Project { farm: Farm {}, plan }
+}

@@ -8,7 +8,7 @@ import ./route
 import ./truck { Truck }
 
 pub const width = 900.0
-pub const height = 400.0
+pub const height = 450.0
 
 // These leave room for the roads on the west and the south.
 const field_left = 58.0
@@ -77,10 +77,14 @@ pub fn Scale.combine(self, now: Harvest, next: Harvest, number: Int, fraction: F
   }
 }
 
+fn degrees_of(combine: Combine, ground: Ground) -> F64 {
+  if combine.heading(ground) > 0 { 0.0 } else { 180.0 }
+}
+
 fn Scale.combine_at(self, combine: Combine, ground: Ground) -> Pose {
   heading = F64(combine.heading(ground))
   here = @pose(Spot { along: combine.along(ground), across: ground.middle_of(combine.pass()) })
-  degrees = 90.0 - 90.0 * heading
+  degrees = degrees_of(combine, ground)
   if combine.turn_left == 0 { return Pose { ..here, degrees } }
 
   // A turn is drawn as an arc that's worked out backward from its end.
@@ -111,8 +115,10 @@ pub fn Scale.cart(self, now: Harvest, next: Harvest, fraction: F64) -> Pose {
 // A cart that's standing faces the way that the combine beside it does, or along the road.
 fn resting_degrees(harvest: Harvest) -> F64 {
   ground = harvest.ground
-  met = harvest.combines.first_where(it => it.meeting_spot(ground) == harvest.cart.spot)
-  if met is some(combine) { return 90.0 - 90.0 * F64(combine.heading(ground)) }
+  for combine in harvest.combines {
+    if combine.meeting_spot(ground) == harvest.cart.spot { return degrees_of(combine, ground) }
+  }
+
   is_by_west_road =
     harvest.cart.spot.along < 0 and harvest.cart.spot.across < ground.middle_of(ground.passes.size)
   if is_by_west_road { -90.0 } else { 0.0 }

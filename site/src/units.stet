@@ -19,7 +19,7 @@ pub fn grain(bushels: Int) -> Int { bushels * grain_per_bushel }
 pub fn grain_per_tick(bushels_a_minute: Int) -> Int { grain(bushels_a_minute) / ticks_per_minute }
 
 // Rounds to the nearest bushel.
-pub fn bushels(amount: Int) -> Int { (amount + grain_per_bushel / 2) / grain_per_bushel }
+pub fn bushels(amount: Int) -> Int { (amount + grain_per_bushel / 2).floor_div(grain_per_bushel) }
 
 // Rounds to the nearest foot. A mile an hour is 22 feet in three ticks.
 pub fn feet_per_tick(tenths_of_mph: Int) -> Int { (tenths_of_mph * 22 + 15) / 30 }
