@@ -127,12 +127,9 @@ fn Draft.visits_to(take self, number: Size) -> List<Draft> {
     if @harvest.tick >= @plan.end() and @harvest.is_meeting(number) {
       chance = chance_of(@harvest, number)
       if tried != chance and (chance.quarters_full > 0 or chance.is_stopped) {
-        for draft in take @after_visit(number) {
-          if chance.is_stopped or draft.plan.end() - @harvest.tick >= shortest_visit {
-            drafts.push(draft)
-          }
-        }
-
+        drafts.append(
+          (copy self).after_visit(number, if chance.is_stopped { 1 } else { shortest_visit })
+        )
         if chance.is_stopped { return drafts }
         tried = chance
       }
@@ -164,10 +161,11 @@ fn chance_of(harvest: Harvest, number: Int) -> Chance {
 }
 
 // Empties a combine now, and then either goes to the trucks or doesn't.
-fn Draft.after_visit(take self, number: Size) -> List<Draft> {
+fn Draft.after_visit(take self, number: Size, least_ticks: Int) -> List<Draft> {
   (id, start) = (@plan.unused_id(), @harvest.tick)
   @step(:unload(number))
   while @is_open() and can_go_on(@harvest, number) { @step(:unload(number)) }
+  if @harvest.tick - start < least_ticks { return [] }
   if not @plan.book(Visit { id, combine: number, start, end: @harvest.tick }) {
     panic("a new visit comes after all the others")
   }

@@ -34,6 +34,7 @@ pub type Preview {
   // These are none if that doesn't happen within the day.
   pub readonly cut_at: Int? = none,
   pub readonly delivered_at: Int? = none,
+  pub readonly emptied_at: List<Int?>,
   snapshots: List<Harvest> = [],
   orders: List<Order> = [],
 }
@@ -44,6 +45,7 @@ pub fn Preview.new(farm: Farm, plan: Plan) -> Preview {
     combines: List.filled(farm.combines.size, Track {}),
     spouts_blocked: List.filled(farm.combines.size, []),
     trucks: List.filled(farm.trucks, Track {}),
+    emptied_at: List.filled(farm.combines.size, none),
   }
 
   loop {
@@ -88,6 +90,9 @@ fn Preview.record(edit self, order: Order, harvest: Harvest) {
   @cart.record(harvest.cart_activity, harvest.cart.load)
   for number, machine in harvest.combines {
     @combines[number].record(machine.activity, machine.tank)
+    if @emptied_at[number] is none and harvest.is_emptied(number) {
+      @emptied_at[number] = harvest.tick
+    }
   }
 
   for number, machine in harvest.trucks { @trucks[number].record(machine.activity, machine.load) }

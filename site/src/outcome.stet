@@ -1,0 +1,66 @@
+// What came of a visit in the preview, and why.
+import ./plan { Visit }
+import ./preview { Errand, Preview }
+import ./track { Span }
+import ./words
+
+pub table Manner | label: Str {
+  on_the_move    | "On the move"
+  stopped        | "Combine stops"
+  after_cutting  | "Combine is done"
+  missed         | "Missed"
+  unneeded       | "Not needed"
+}
+
+pub fn manner_of(errands: [Errand]) -> Manner {
+  if errands.is_empty() { return :missed }
+  if errands.any(errand => errand.stopped_ticks > 0) { return :stopped }
+  if errands.any(errand => errand.moving_ticks > 0) { :on_the_move } else { :after_cutting }
+}
+
+pub data Outcome { manner: Manner, grain: Int, story: Text }
+
+pub fn Outcome.new(preview: Preview, visit: Visit) -> Outcome {
+  errands = preview.errands.filter(errand => errand.job == :visit(visit.id, visit.combine))
+  grain = errands.sum(errand => errand.grain)
+  first = errands.first() else return without_grain(preview, visit)
+  manner = manner_of(errands)
+  var story = "Takes {words.bushels(grain)}" + match manner {
+    :on_the_move => " on the move."
+    :stopped => {
+      stop = words.duration(errands.sum(errand => errand.stopped_ticks))
+      ". The spout faces standing corn, so the combine stops for {stop}."
+    }
+    else => " from a combine that's done cutting."
+  }
+
+  if first.start > visit.start {
+    story += " It starts {words.duration(first.start - visit.start)} late: {holdup(preview, visit)}."
+  }
+
+  Outcome { manner, grain, story }
+}
+
+fn without_grain(preview: Preview, visit: Visit) -> Outcome {
+  if preview.emptied_at[visit.combine] is some(tick) and tick <= visit.start {
+    return Outcome { manner: :unneeded, grain: 0, story: "The combine is done and empty by then." }
+  }
+
+  Outcome { manner: :missed, grain: 0, story: "No grain moves: {holdup(preview, visit)}." }
+}
+
+// Why no grain moves in a visit's first tick.
+fn holdup(preview: Preview, visit: Visit) -> Str {
+  cart = at(preview.cart.spans, visit.start)
+  if cart == :no_truck { return "the cart is waiting for a truck" }
+  if cart == :to_trucks or cart == :filling_truck { return "the cart has gone to the trucks" }
+  if at(preview.combines[visit.combine].spans, visit.start) == :turning {
+    return "the combine is turning"
+  }
+
+  if visit.start == 0 { "nothing has been cut yet" } else { "the cart can't get there in time" }
+}
+
+fn at<T: Copy + Owned>(spans: [Span<T>], tick: Int) -> T? {
+  spans.first_where(span => tick < span.end)?.what
+}

@@ -1,0 +1,46 @@
+import ./farm
+import ./plan { Plan }
+import ./planner
+import ./samples { plain_farm, plan_of }
+
+fn last_outcome(plan: Plan) -> (Manner, Text) {
+  outcome = Outcome(Preview(plain_farm, plan), plan.visits[plan.visits.size - 1])
+  (outcome.manner, outcome.story)
+}
+
+test "a visit on a clear pass" {
+  expect last_outcome(plan_of([(20, 25)])) == (:on_the_move, "Takes 100 bu on the move.")
+}
+
+test "a visit beside standing corn" {
+  expect last_outcome(plan_of([(70, 90)]))
+    == (
+      :stopped,
+      "Takes 275 bu. The spout faces standing corn, so the combine stops for 1 min 10 s.",
+    )
+}
+
+test "a visit that starts in a turn" {
+  (_, story) = last_outcome(plan_of([(31, 40)]))
+  expect story.ends_with(" late: the combine is turning.")
+}
+
+test "a visit while the cart is away" {
+  var plan = plan_of([(20, 25), (26, 30)])
+  plan.set_then_to_trucks(1, true)
+  expect last_outcome(plan) == (:missed, "No grain moves: the cart has gone to the trucks.")
+}
+
+test "a visit too far from the last" {
+  var plan = plan_of([(60, 70)])
+  visit = Visit { id: 2, combine: 1, start: 70, end: 72 }
+  expect plan.book(visit)
+  expect Outcome(Preview(farm.Farm {}, plan), visit).story
+    == "No grain moves: the cart can't get there in time."
+}
+
+test "a visit after the field is finished" {
+  var plan = planner.suggest(plain_farm, Plan())
+  expect plan.book(Visit { id: 99, combine: 0, start: 5000, end: 5010 })
+  expect last_outcome(plan).0 == :unneeded
+}
