@@ -12,6 +12,8 @@
   --moving: light-dark(#2a7d46, #3f9d5e);
   --standing: light-dark(#c2610c, #dd7c25);
   --stopped: light-dark(#cf2e22, #ee5a4d);
+  --after: light-dark(#63676c, #9da2a8);
+  --hatching: repeating-linear-gradient(135deg, transparent 0 4px, light-dark(#0000001c, #ffffff22) 4px 5.5px);
   --cart: light-dark(#1d63c4, #5c9bf0);
 }
 
@@ -34,7 +36,7 @@ body { background: var(--desk); }
   flex: 1;
   grid-template:
     "setup map ledger" minmax(390px, 1fr)
-    "editor editor editor" auto / 270px minmax(0, 1fr) 260px;
+    "editor editor editor" auto / 270px minmax(0, 1fr) 280px;
   gap: 10px;
 }
 

@@ -1,8 +1,10 @@
 import icons { Icon }
 import site
+import widgets/tooltips
 import ./field_map { FieldMap }
 import ./ledger { Ledger }
 import ./summary { Summary }
+import ./timeline { Timeline, ZoomButtons }
 import ./transport { Transport }
 
 const config = site.Config { base: "./" }
@@ -16,8 +18,10 @@ view Page() {
       <FieldMap/>
       <Ledger/>
       <section class="panel editor" aria-label="Timeline">
-        <div class="toolbar"><Transport/><Summary/></div>
+        <div class="toolbar"><Transport/><Summary/><ZoomButtons/></div>
+        <Timeline/>
       </section>
     </main>
+    <tooltips.Tooltips/>
   </div>
 }

@@ -12,6 +12,7 @@ test "the page opens on an example that's under way" {
 
 test "the preview plays a minute in a second, and pauses" {
   tab = open_with(plain_farm, plan_of([]))
+  tab.set_frame_rate(10)
   tab.click("Back to the start")
   tab.click("Play")
   wait(3050ms)
@@ -22,10 +23,10 @@ test "the preview plays a minute in a second, and pauses" {
 
 test "it stops at the end, and plays again from the start" {
   tab = open_with(plain_farm, plan_of([]))
-  tab.set_frame_rate(10)
+  tab.set_frame_rate(5)
   tab.click("240×")
   tab.click("Play")
-  wait(20s)
+  wait(8s)
   expect tab.texts(css(".tag")) == ["1"]
     and tab.attribute(css(".standing:last-of-type"), "width") == "0"
   tab.click("Play")

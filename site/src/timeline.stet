@@ -1,0 +1,138 @@
+// The timeline: a ruler, a track for each machine, the cart's visits and the playhead.
+import icons { Icon }
+import page
+import ./axis { Axis }
+import ./desk
+import ./playback
+import ./tracks { CartTrack, CombineTrack, TruckTrack }
+import ./units { ticks_per_minute }
+import ./visits { Visits }
+import ./words
+
+// These are in pixels. The style sheets get them as variables.
+const ruler_height = 26
+const combine_height = 70
+
+// Zooming in stops when about this much is in view.
+const least_ticks_in_view = 8 * ticks_per_minute
+
+var wanted_zoom = 1
+
+live axis = Axis(max(desk.preview.end(), desk.plan.end()))
+live most_zoom = max(1, @axis.ticks / least_ticks_in_view)
+live zoom = min(@wanted_zoom, @most_zoom)
+
+pub fn zoom_in() { @wanted_zoom = min(@zoom * 2, @most_zoom) }
+
+pub fn zoom_out() { @wanted_zoom = max(@zoom / 2, 1) }
+
+pub view ZoomButtons() {
+  <div class="zoom">
+    <button class="icon ghost" aria-label="Zoom out" disabled={@zoom == 1} on.click={zoom_out()}>
+      <Icon name={icons.zoom_out}/>
+    </button>
+    <button
+      class="icon ghost"
+      aria-label="Zoom in"
+      disabled={@zoom == @most_zoom}
+      on.click={zoom_in()}
+    >
+      <Icon name={icons.zoom_in}/>
+    </button>
+  </div>
+}
+
+pub view Timeline() {
+  task keep_playhead_in_view {
+    restart on playback.tick, @zoom
+
+    await next_draw()
+    frame = page.rect("#scroller") else return
+    lanes = page.rect("#lanes") else return
+    x = lanes.width * @axis.percent(playback.tick) / 100.0
+    if frame.x <= lanes.x + x <= frame.x + frame.width { return }
+    Window.scroll("scroller", (x - frame.width / 3.0).to_int_clamped(0, 1 << 30), 0)
+  }
+
+  <div
+    class="timeline"
+    style.--ruler-height="{ruler_height}px"
+    style.--combine-height="{combine_height}px"
+  >
+    <Names/>
+    <div id="scroller"><Lanes/></div>
+  </div>
+}
+
+view Names() {
+  <div class="names">
+    for number in 0..desk.farm.combines.size {
+      stopped = desk.preview.stopped_ticks_of(number)
+      <div class="combine-name">
+        <b>{words.combine(number)}</b>
+        <small class.loss={stopped > 0}>
+          if stopped > 0 { "Stops {words.duration(stopped)}" } else { "Never stops" }
+        </small>
+      </div>
+    }
+    <div class="cart-name"><b>"Cart"</b></div>
+    for number in 0..desk.farm.trucks { <div class="truck-name"><b>{words.truck(number)}</b></div> }
+  </div>
+}
+
+view Lanes() {
+  var is_scrubbing = false
+
+  <div
+    id="lanes"
+    style.--zoom={@zoom}
+    on.pointerdown={
+      @is_scrubbing = true
+      playback.seek(@axis.tick_at(event.x, event.width))
+    }
+    on.pointermove={if @is_scrubbing { playback.seek(@axis.tick_at(event.x, event.width)) }}
+    on.pointerup={@is_scrubbing = false}
+    on.pointercancel={@is_scrubbing = false}
+  >
+    <Ruler/>
+    for number in 0..desk.farm.combines.size { <CombineTrack axis={@axis} number={number}/> }
+    <CartTrack axis={@axis}/>
+    for number in 0..desk.farm.trucks { <TruckTrack axis={@axis} number={number}/> }
+    if desk.preview.cut_at is some(tick) {
+      <div class="finish" style.left="{@axis.percent(tick)}%"><span>"Field cut"</span></div>
+    }
+    <Visits axis={@axis}/>
+    <div class="playhead" style.left="{playback.position * 100.0 / F64(@axis.ticks)}%"></div>
+  </div>
+}
+
+view Ruler() {
+  fn step(key: KeyEvent) {
+    ticks = if key.shift { ticks_per_minute } else { 1 }
+    match key.key {
+      "ArrowLeft" => playback.seek(playback.tick - ticks)
+      "ArrowRight" => playback.seek(playback.tick + ticks)
+      "Home" => playback.seek(0)
+      "End" => playback.seek(desk.preview.end())
+      else => return
+    }
+
+    key.prevent_default()
+  }
+
+  <div
+    class="ruler"
+    role="slider"
+    tabindex="0"
+    aria-label="Time"
+    aria-valuemin="0"
+    aria-valuemax={desk.preview.end()}
+    aria-valuenow={playback.tick}
+    aria-valuetext={words.exact_time(desk.farm, playback.tick)}
+    on.keydown={step(event)}
+  >
+    for tick in @axis.marks(desk.farm, @zoom) {
+      <span style.left="{@axis.percent(tick)}%">{words.short_time(desk.farm, tick)}</span>
+    }
+  </div>
+}

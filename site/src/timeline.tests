@@ -1,0 +1,65 @@
+import test_tabs { BrowserTab, css }
+import ./pages { clock, open_smooth_day, open_with }
+import ./samples { plain_farm, plan_of }
+
+with test_tabs
+
+// The ticks at which something is drawn to start and end, going by the ruler's first two marks.
+fn ticks_of(tab: BrowserTab, target: Str, ticks_a_mark: F64) -> (F64, F64) {
+  zero = tab.bounding_box(css(".ruler span:nth-of-type(1)")).x
+  pixels = (tab.bounding_box(css(".ruler span:nth-of-type(2)")).x - zero) / ticks_a_mark
+  box = tab.bounding_box(target)
+  (((box.x - zero) / pixels).round(), ((box.x + box.width - zero) / pixels).round())
+}
+
+test "a stop, a visit and a blocked pass are drawn at their times" {
+  tab = open_with(plain_farm, plan_of([(70, 90)]))
+  expect tab.texts(css(".ruler span"))[..2] == ["9:00", "9:05"]
+  expect ticks_of(tab, css(`[data-tip="Stopped, tank full: 1 min 20 s from 9:04:30"]`), 60.0)
+    == (54.0, 70.0)
+  expect ticks_of(tab, css(".visit"), 60.0) == (70.0, 90.0)
+  expect ticks_of(tab, css(".blocked:first-child"), 60.0) == (34.0, 94.0)
+  expect tab.texts(css(".visit")) == ["275"]
+  expect tab.attribute(css(".visit"), "data-manner") == "stopped"
+}
+
+test "the tank's line rises to full, holds through the stop, and falls" {
+  tab = open_with(plain_farm, plan_of([(70, 90)]))
+  points = tab.attribute(css(".combine-track polygon"), "points") else ""
+  expect points.starts_with("0,100.0 30,40.0 34,40.0 54,0.0 70,0.0 83,94.5 84,100.0 ")
+}
+
+test "calls are drawn only once the visits have run out" {
+  expect open_smooth_day().count(css(".call")) == 0
+
+  // The 990 bushels come in three full tanks and what's left.
+  tab = open_with(plain_farm, plan_of([]))
+  expect tab.count(css(".call")) > 2 and tab.texts(css(".call"))[0] == "275"
+}
+
+test "a combine's name says how long it stops" {
+  expect open_smooth_day().texts(css(".combine-name small")) == ["Never stops"]
+}
+
+test "the ruler moves the playhead, by the pointer and by the keys" {
+  tab = open_with(plain_farm, plan_of([(70, 90)]))
+  tab.point_at(css(".ruler span:nth-of-type(3)"), 0.0, 5.0)
+  tab.pointer_down()
+  expect clock(tab) == "9:10:00 am"
+  tab.point_at(css(".ruler span:nth-of-type(2)"), 0.0, 5.0)
+  tab.pointer_up()
+  tab.point_at(css(".ruler"), 0.0, 5.0)
+  expect clock(tab) == "9:05:00 am"
+  tab.press_in("Time", "shift+right")
+  tab.press("left")
+  expect clock(tab) == "9:05:55 am"
+}
+
+test "zooming in keeps the playhead in view" {
+  tab = open_smooth_day()
+  tab.press_in("Time", "end")
+  tab.click("Zoom in")
+  (frame, playhead) = (tab.bounding_box(css("#scroller")), tab.bounding_box(css(".playhead")))
+  expect tab.bounding_box(css("#lanes")).width > frame.width * 1.9
+  expect frame.x < playhead.x < frame.x + frame.width
+}

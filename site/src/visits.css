@@ -1,0 +1,39 @@
+.block {
+  --tone: var(--moving);
+
+  position: absolute;
+  top: calc(var(--ruler-height) + var(--row) * var(--combine-height) + 3px);
+  display: block;
+  min-width: 5px;
+  height: calc(var(--combine-height) - 17px);
+  min-height: 0;
+  padding: 0;
+  border: 1px solid var(--tone);
+  border-radius: 4px;
+  background: color-mix(in srgb, var(--tone) 16%, transparent);
+}
+
+.block[data-manner="stopped"] { --tone: var(--standing); }
+.block[data-manner="after_cutting"] { --tone: var(--after); }
+.block[data-manner="missed"] { --tone: var(--stopped); border-style: dashed; }
+.block[data-manner="unneeded"] { --tone: var(--after); border-style: dashed; opacity: 0.6; }
+.call { --tone: var(--muted-foreground); border-style: dashed; background: none; }
+
+.tab {
+  position: absolute;
+  inset: 0 0 auto;
+  container-type: inline-size;
+  height: 17px;
+  border-radius: 2px 2px 0 0;
+  background: var(--tone);
+  color: light-dark(white, #14130f);
+  font-size: 10px;
+  font-weight: 650;
+  line-height: 16px;
+  text-align: center;
+}
+
+.call .tab { background: none; color: var(--tone); }
+.then { position: absolute; top: 2px; left: calc(100% + 3px); color: var(--cart); font-size: 13px; pointer-events: none; }
+
+@container (width < 16px) { .amount { display: none; } }
