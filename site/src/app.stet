@@ -1,6 +1,9 @@
 import icons { Icon }
 import site
+import widgets/shortcuts
 import widgets/tooltips
+import ./commands
+import ./desk
 import ./field_map { FieldMap }
 import ./ledger { Ledger }
 import ./summary { Summary }
@@ -10,9 +13,32 @@ import ./transport { Transport }
 const config = site.Config { base: "./" }
 
 view Page() {
-  <div class="app">
+  var listener = shortcuts.Listener()
+
+  <div
+    class="app"
+    on.keydown={if @listener.press(event, commands.all) is some(id) { commands.run(id) }}
+  >
     <header class="top">
       <h1><Icon name={icons.tractor}/>"Combine and Cart Timeline"</h1>
+      <button
+        class="icon ghost"
+        aria-label="Undo"
+        data-tip="Undo"
+        disabled={not desk.can_undo}
+        on.click={desk.step_back()}
+      >
+        <Icon name={icons.undo_2}/>
+      </button>
+      <button
+        class="icon ghost"
+        aria-label="Redo"
+        data-tip="Redo"
+        disabled={not desk.can_redo}
+        on.click={desk.step_forward()}
+      >
+        <Icon name={icons.redo_2}/>
+      </button>
     </header>
     <main class="workspace">
       <FieldMap/>

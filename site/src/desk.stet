@@ -1,10 +1,58 @@
-// The project that's open, and its preview.
+// The project that's open, its preview, and the changes that can be undone.
 import storage
+import extra/undo
+import ./plan { Plan }
 import ./preview { Preview }
 import ./project { Project, example }
 
-live saved = storage.slot("project", example())
+var history = undo.History<Project>.new(max_steps: 200)
 
-pub live farm = @saved.value.farm
-pub live plan = @saved.value.plan
+// During a drag, this is the plan as it would be if the visit were dropped now.
+var trial: Plan? = none
+
+live saved = storage.slot("project", example(), on.outside_change: forget_changes())
+
+pub live project = @saved.value
+pub live farm = @project.farm
+pub live plan = @trial else @project.plan
 pub live preview = Preview(@farm, @plan)
+
+pub live can_undo = @history.can_undo()
+pub live can_redo = @history.can_redo()
+
+// Undoing past another tab's change would erase it.
+fn forget_changes() {
+  @history.clear()
+  @trial = none
+}
+
+pub fn show_trial(plan: Plan?) { @trial = plan }
+
+// Saves a change, as one step to undo.
+pub fn commit(changed: Project) {
+  @trial = none
+  if changed == @project { return }
+  @history.record(@project)
+  @saved.set(changed)
+}
+
+pub fn change_plan(change: fn(edit Plan)) {
+  var changed = copy @project.plan
+  change(edit changed)
+  commit(Project { ..@project, plan: changed })
+}
+
+pub fn step_back() {
+  var restored = copy @project
+  if @history.undo(edit restored) { restore(restored) }
+}
+
+pub fn step_forward() {
+  var restored = copy @project
+  if @history.redo(edit restored) { restore(restored) }
+}
+
+fn restore(restored: Project) {
+  @trial = none
+  @saved.set(restored)
+}

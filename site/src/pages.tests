@@ -29,3 +29,12 @@ pub fn open_smooth_day() -> BrowserTab {
     plan,
   )
 }
+
+// The combine, start and end of each visit that's been saved.
+pub fn saved_visits(tab: BrowserTab) -> List<(Int, Int, Int)> {
+  saved_project(tab).plan.visits.map(visit => (Int(visit.combine), visit.start, visit.end))
+}
+
+pub fn saved_project(tab: BrowserTab) -> Project {
+  json.try_decode<Project>(tab.stored(:local, "project") else "") else panic("nothing is saved")
+}

@@ -3,6 +3,7 @@ import icons { Icon }
 import page
 import ./axis { Axis }
 import ./desk
+import ./editing { Grip }
 import ./playback
 import ./tracks { CartTrack, CombineTrack, TruckTrack }
 import ./units { ticks_per_minute }
@@ -16,9 +17,16 @@ const combine_height = 70
 // Zooming in stops when about this much is in view.
 const least_ticks_in_view = 8 * ticks_per_minute
 
-var wanted_zoom = 1
+// A pointer that moves no more pixels than this is making a click.
+const wobble = 3.0
 
-live axis = Axis(max(desk.preview.end(), desk.plan.end()))
+// The scale is kept for as long as a pointer is down, so that the tracks don't shift under it.
+data Press { pointer: Int, x: F64, y: F64, axis: Axis, is_on_visit: Bool, has_moved: Bool = false }
+
+var wanted_zoom = 1
+var press: Press? = none
+
+live axis = @press?.axis else Axis(max(desk.preview.end(), desk.plan.end()))
 live most_zoom = max(1, @axis.ticks / least_ticks_in_view)
 live zoom = min(@wanted_zoom, @most_zoom)
 
@@ -47,6 +55,7 @@ pub view Timeline() {
     restart on playback.tick, @zoom
 
     await next_draw()
+    if @press is not none { return }
     frame = page.rect("#scroller") else return
     lanes = page.rect("#lanes") else return
     x = lanes.width * @axis.percent(playback.tick) / 100.0
@@ -80,19 +89,38 @@ view Names() {
   </div>
 }
 
+// All of a drag is heard here, since a visit's own element moves about while it's held.
 view Lanes() {
-  var is_scrubbing = false
+  var pressed: (Int, Grip)? = none
+
+  fn begin(event: PointerEvent) {
+    visit = @pressed.take()
+    if event.button != 0 or @press is not none { return }
+    @press = Press {
+      pointer: event.id,
+      x: event.x,
+      y: event.y,
+      axis: @axis,
+      is_on_visit: visit is not none,
+    }
+
+    tick = @axis.tick_at(event.x, event.width)
+    if visit is some((id, grip)) {
+      editing.grab(id, grip, tick)
+    } else {
+      if event.y > F64(ruler_height) { editing.select(none) }
+      playback.seek(tick)
+    }
+  }
 
   <div
     id="lanes"
     style.--zoom={@zoom}
-    on.pointerdown={
-      @is_scrubbing = true
-      playback.seek(@axis.tick_at(event.x, event.width))
-    }
-    on.pointermove={if @is_scrubbing { playback.seek(@axis.tick_at(event.x, event.width)) }}
-    on.pointerup={@is_scrubbing = false}
-    on.pointercancel={@is_scrubbing = false}
+    on.pointerdown={begin(event)}
+    on.pointermove={follow(event)}
+    on.pointerup={if is_held(event) { release(editing.drop) }}
+    on.pointercancel={if is_held(event) { release(editing.cancel_drag) }}
+    on.dblclick={add_visit(event)}
   >
     <Ruler/>
     for number in 0..desk.farm.combines.size { <CombineTrack axis={@axis} number={number}/> }
@@ -101,9 +129,44 @@ view Lanes() {
     if desk.preview.cut_at is some(tick) {
       <div class="finish" style.left="{@axis.percent(tick)}%"><span>"Field cut"</span></div>
     }
-    <Visits axis={@axis}/>
+    <Visits axis={@axis} on.press={@pressed = value}/>
     <div class="playhead" style.left="{playback.position * 100.0 / F64(@axis.ticks)}%"></div>
   </div>
+}
+
+fn is_held(event: PointerEvent) -> Bool { @press?.pointer == event.id }
+
+fn follow(event: PointerEvent) {
+  if not is_held(event) { return }
+  if edit @press is some(held) and (event.x - held.x).abs() + (event.y - held.y).abs() > wobble {
+    held.has_moved = true
+  }
+
+  if @press?.has_moved != true { return }
+  tick = @axis.tick_at(event.x, event.width)
+  if @press?.is_on_visit == true {
+    editing.drag_to(tick, row_at(event).clamp(0, desk.farm.combines.size - 1))
+  } else {
+    playback.seek(tick)
+  }
+}
+
+fn release(end_drag: fn()) {
+  end_drag()
+  @press = none
+}
+
+// The combine whose track the pointer is on, which is out of range above or below them.
+fn row_at(event: PointerEvent) -> Int {
+  ((event.y - F64(ruler_height)) / F64(combine_height)).floor().to_int_clamped(-1, 99)
+}
+
+// A press on a visit selects it, and one on an empty part of a track clears the selection.
+fn add_visit(event: PointerEvent) {
+  row = row_at(event)
+  if editing.selected is none and 0 <= row < desk.farm.combines.size {
+    editing.add(row, @axis.tick_at(event.x, event.width))
+  }
 }
 
 view Ruler() {

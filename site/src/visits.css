@@ -31,9 +31,34 @@
   font-weight: 650;
   line-height: 16px;
   text-align: center;
+  pointer-events: none;
 }
 
 .call .tab { background: none; color: var(--tone); }
 .then { position: absolute; top: 2px; left: calc(100% + 3px); color: var(--cart); font-size: 13px; pointer-events: none; }
 
+.visit { cursor: grab; touch-action: none; }
+.visit:hover { z-index: 1; background: color-mix(in srgb, var(--tone) 28%, transparent); }
+.visit[aria-pressed="true"] { z-index: 2; outline: 2px solid var(--foreground); outline-offset: 0; }
+
+/* The handles are outside the block, so that even a thin one can be slid as well as trimmed. */
+.handle { position: absolute; top: 0; bottom: 0; width: 8px; cursor: col-resize; }
+.handle.start { right: 100%; }
+.handle.end { left: 100%; }
+
+.handle::after {
+  content: "";
+  position: absolute;
+  inset: 36% 0 14%;
+  width: 5px;
+  border-radius: 3px;
+  background: var(--foreground);
+  opacity: 0;
+}
+
+.handle.start::after { left: 2px; }
+.handle.end::after { left: 1px; }
+.visit:is(:hover, [aria-pressed="true"]) .handle::after { opacity: 1; }
+
+@media (pointer: coarse) { .visit[aria-pressed="true"] .handle { width: 18px; } }
 @container (width < 16px) { .amount { display: none; } }

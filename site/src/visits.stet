@@ -2,12 +2,14 @@
 import icons { Icon }
 import ./axis { Axis }
 import ./desk
+import ./editing { Grip }
 import ./outcome { Outcome }
 import ./plan { Visit }
 import ./units
 import ./words
 
-pub view Visits(axis: Axis) {
+// `on.press` says which part of which visit the pointer has gone down on.
+pub view Visits(axis: Axis, on.press: (Int, Grip)) {
   for errand in desk.preview.errands key errand.start {
     if errand.job is :call(number) {
       <div
@@ -22,23 +24,54 @@ pub view Visits(axis: Axis) {
     }
   }
   for position, visit in desk.plan.visits {
-    <VisitBlock axis={axis} visit={visit} position={position}/>
+    <VisitBlock
+      axis={axis}
+      visit={visit}
+      position={position}
+      on.press={on.press((visit.id, value))}
+    />
   }
 }
 
-view VisitBlock(axis: Axis, visit: Visit, position: Int) {
+view VisitBlock(axis: Axis, visit: Visit, position: Int, on.press: Grip) {
   live outcome = Outcome(desk.preview, visit)
 
   <button
+    id="visit-{visit.id}"
     class="plain block visit"
+    aria-pressed={editing.selected?.id == visit.id}
     data-manner={@outcome.manner.name}
     style.left="{axis.percent(visit.start)}%"
     style.width="{axis.percent(visit.ticks())}%"
     style.--row={visit.combine}
     aria-label="Visit {position + 1}"
     aria-description="{words.combine(visit.combine)} at {words.exact_time(desk.farm, visit.start)}. {@outcome.story}"
+    on.focus={editing.select(visit.id)}
+    on.pointerdown={
+      if event.target_is_self {
+        on.press(if event.shift { :onward } else { :middle })
+      }
+    }
+    on.keydown={use_key(event, visit)}
   >
     <span class="tab"><span class="amount">"{units.bushels(@outcome.grain)}"</span></span>
     if visit.then_to_trucks { <Icon class="then" name={icons.truck}/> }
+    <span class="handle start" on.pointerdown={on.press(:start)}></span>
+    <span class="handle end" on.pointerdown={on.press(:end)}></span>
   </button>
+}
+
+fn use_key(key: KeyEvent, visit: Visit) {
+  if key.alt or key.ctrl or key.meta { return }
+  grip: Grip = if key.shift { :end } else { :middle }
+  editing.select(visit.id)
+  match key.key {
+    "ArrowLeft" => editing.nudge(grip, -1)
+    "ArrowRight" => editing.nudge(grip, 1)
+    "ArrowUp" => editing.move_to_combine(visit.combine - 1)
+    "ArrowDown" => editing.move_to_combine(visit.combine + 1)
+    else => return
+  }
+
+  key.prevent_default()
 }

@@ -1,0 +1,119 @@
+import test_tabs { BrowserTab, css, open_tab }
+import ./farm
+import ./pages { clock, open_smooth_day, open_with, saved_visits, summary }
+import ./samples { plain_farm, plan_of }
+
+with test_tabs
+
+const smooth_visits: List<(Int, Int, Int)> = [
+  (0, 18, 30), (0, 80, 98), (0, 140, 166), (0, 210, 230),
+]
+
+// Points at a tick on a combine's track, going by the axis that the tracks are drawn on.
+fn point(tab: BrowserTab, tick: F64, combine: F64 = 0.0) {
+  view_box = tab.attribute(css(".cart-track svg"), "viewBox") else ""
+  ticks = view_box.words().list()[2].to_float() else panic("the axis has a length")
+  tab.point_at(
+    css("#lanes"),
+    tick / ticks * tab.bounding_box(css("#lanes")).width,
+    60.0 + 70.0 * combine,
+  )
+}
+
+fn hold(tab: BrowserTab, from: F64, to: F64, combine: F64 = 0.0) {
+  point(tab, from)
+  tab.pointer_down()
+  point(tab, to, combine)
+}
+
+test "sliding a visit shows the stop at once, and saves at the drop" {
+  tab = open_smooth_day()
+  hold(tab, 90.0, 130.0)
+
+  // The 400 bushel tank had 5.5 at tick 30, and with three turns it's full by tick 114.
+  expect tab.count(css(`[data-tip="Stopped, tank full: 30 s from 9:09:30"]`)) == 1
+  expect summary(tab)[1] != "0 min" and clock(tab) == "9:10:00 am"
+  expect saved_visits(tab) == smooth_visits
+  tab.pointer_up()
+  expect saved_visits(tab)[1] == (0, 120, 138)
+}
+
+test "a drag is one step to undo and redo" {
+  tab = open_smooth_day()
+  hold(tab, 90.0, 100.0)
+  point(tab, 110.0)
+  tab.pointer_up()
+  tab.click("Undo")
+  expect saved_visits(tab) == smooth_visits and tab.is_disabled("Undo")
+  tab.press("control+shift+z")
+  expect saved_visits(tab)[1] == (0, 100, 118)
+}
+
+test "the handles trim each end, as far as the next visit" {
+  tab = open_smooth_day()
+  hold(tab, 79.0, 69.0)
+  tab.pointer_up()
+  hold(tab, 99.0, 200.0)
+  tab.pointer_up()
+  expect saved_visits(tab)[1] == (0, 70, 140)
+}
+
+test "Shift takes the later visits along" {
+  tab = open_smooth_day()
+  tab.key_down("shift")
+  hold(tab, 150.0, 160.0)
+  tab.pointer_up()
+  expect saved_visits(tab)[1..] == [(0, 80, 98), (0, 150, 176), (0, 220, 240)]
+}
+
+test "a visit can be dragged to another combine, and no further" {
+  tab = open_with(farm.Farm {}, plan_of([(100, 130)]))
+  hold(tab, 115.0, 115.0, combine: 2.0)
+  tab.pointer_up()
+  expect saved_visits(tab) == [(1, 100, 130)]
+}
+
+test "a click selects a visit without moving it" {
+  tab = open_smooth_day()
+  tab.double_click("Visit 2")
+  expect tab.attribute("Visit 2", "aria-pressed") == "true" and tab.is_disabled("Undo")
+}
+
+test "Escape, or a change from elsewhere, ends a drag with nothing moved" {
+  tab = open_smooth_day()
+  hold(tab, 90.0, 130.0)
+  key = each("escape", "delete")
+  tab.press(key)
+  point(tab, 60.0)
+  tab.pointer_up()
+  expect saved_visits(tab) == smooth_visits.filter(visit => key == "escape" or visit.1 != 80)
+}
+
+test "another tab's change ends a drag, and can't be undone from here" {
+  tab = open_smooth_day()
+  other = open_tab("/")
+  tab.press_in("Visit 1", "left")
+  hold(tab, 90.0, 130.0)
+  other.press_in("Visit 4", "delete")
+  point(tab, 120.0)
+  tab.pointer_up()
+  expect saved_visits(tab) == [(0, 17, 29), (0, 80, 98), (0, 140, 166)] and tab.is_disabled("Undo")
+}
+
+test "a double click adds a visit that's long enough for a tank, or fits the gap" {
+  tab = open_smooth_day()
+  for tick in [40.0, 130.0] {
+    point(tab, tick)
+    tab.double_click(css("#lanes"))
+  }
+
+  expect saved_visits(tab)[1..4] == [(0, 40, 60), (0, 80, 98), (0, 130, 140)]
+}
+
+test "the keys slide, trim and move a visit, and it's still there after a reload" {
+  tab = open_with(farm.Farm {}, plan_of([(100, 130)]))
+  tab.press_in("Visit 1", "right")
+  for key in ["shift+left", "shift+left", "up", "down", "down"] { tab.press(key) }
+  tab.reload()
+  expect saved_visits(tab) == [(1, 101, 129)] and tab.count(css(".visit")) == 1
+}
