@@ -1,10 +1,12 @@
 import icons { Icon }
 import site
 import widgets/shortcuts
+import widgets/toasts
 import widgets/tooltips
 import ./commands
 import ./desk
 import ./field_map { FieldMap }
+import ./inspector { Inspector, PlanButtons }
 import ./ledger { Ledger }
 import ./summary { Summary }
 import ./timeline { Timeline, ZoomButtons }
@@ -44,10 +46,12 @@ view Page() {
       <FieldMap/>
       <Ledger/>
       <section class="panel editor" aria-label="Timeline">
-        <div class="toolbar"><Transport/><Summary/><ZoomButtons/></div>
+        <div class="toolbar"><Transport/><Summary/><PlanButtons/><ZoomButtons/></div>
         <Timeline/>
+        <Inspector/>
       </section>
     </main>
     <tooltips.Tooltips/>
+    <toasts.ToastList/>
   </div>
 }

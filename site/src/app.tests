@@ -7,7 +7,7 @@ with test_tabs
 test "the page opens on an example that's under way" {
   tab = open_tab("/")
   expect clock(tab) == "9:17:00 am"
-  expect tab.count(css(".map .combine")) == 2 and tab.count(css(".standing")) == 24
+  expect tab.count(css(".map .combine")) == 2 and tab.count(css(".map .standing")) == 24
 }
 
 test "the preview plays a minute in a second, and pauses" {
@@ -28,7 +28,7 @@ test "it stops at the end, and plays again from the start" {
   tab.click("Play")
   wait(8s)
   expect tab.texts(css(".tag")) == ["1"]
-    and tab.attribute(css(".standing:last-of-type"), "width") == "0"
+    and tab.attribute(css(".map .standing:last-of-type"), "width") == "0"
   tab.click("Play")
   expect clock(tab) == "9:00:00 am"
 }

@@ -18,7 +18,7 @@ test "a stop, a visit and a blocked pass are drawn at their times" {
   expect ticks_of(tab, css(`[data-tip="Stopped, tank full: 1 min 20 s from 9:04:30"]`), 60.0)
     == (54.0, 70.0)
   expect ticks_of(tab, css(".visit"), 60.0) == (70.0, 90.0)
-  expect ticks_of(tab, css(".blocked:first-child"), 60.0) == (34.0, 94.0)
+  expect ticks_of(tab, css(".track .blocked:first-child"), 60.0) == (34.0, 94.0)
   expect tab.texts(css(".visit")) == ["275"]
   expect tab.attribute(css(".visit"), "data-manner") == "stopped"
 }

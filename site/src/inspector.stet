@@ -1,0 +1,108 @@
+// The strip under the timeline, which explains the selected visit, or else the colors.
+import icons { Icon }
+import widgets/menus
+import ./desk
+import ./editing { Grip }
+import ./outcome { Outcome }
+import ./plan { Plan, Visit }
+import ./playback
+import ./suggesting
+import ./words
+
+pub view PlanButtons() {
+  <div class="buttons">
+    <menus.Menu popup_label="Add a visit at the playhead">
+      view label() { <Icon name={icons.plus}/>"Add a visit" }
+      for number in 0..desk.farm.combines.size {
+        <menus.MenuItem on.click={editing.add(number, playback.tick)}>
+          "{words.combine(number)}, at the playhead"
+        </menus.MenuItem>
+      }
+    </menus.Menu>
+    <button
+      class.due={desk.project.is_stale}
+      aria-busy={suggesting.replan.running}
+      data-tip="Replaces all the visits. You can undo it."
+      on.click={suggesting.replan(Plan())}
+    >
+      <Icon name={icons.wand_sparkles}/>"Suggest visits"
+    </button>
+  </div>
+}
+
+pub view Inspector() {
+  <div class="inspector">
+    if editing.selected is some(visit) { <VisitDetails visit={visit}/> } else { <Legend/> }
+  </div>
+}
+
+view VisitDetails(visit: Visit) {
+  live number = (desk.plan.position(visit.id) else 0) + 1
+
+  <p class="story" role="status">
+    <b>"Visit {@number}, {words.combine(visit.combine)}. "</b>
+    {Outcome(desk.preview, visit).story}
+  </p>
+  <Edge name="Start" grip={:start} tick={visit.start}/>
+  <Edge name="End" grip={:end} tick={visit.end}/>
+  <label>
+    <input
+      type="checkbox"
+      checked={visit.then_to_trucks}
+      on.change={set_then_to_trucks(visit.id, checked)}
+    />
+    "Then to the trucks"
+  </label>
+  <button
+    class="small"
+    data-tip="Keeps this visit and those before it, and suggests the rest."
+    on.click={suggesting.replan(desk.plan.up_to(visit.id))}
+  >
+    "Replan after this"
+  </button>
+  <button
+    class="icon ghost small"
+    aria-label="Delete visit"
+    data-tip="Delete"
+    on.click={editing.remove()}
+  >
+    <Icon name={icons.trash_2}/>
+  </button>
+}
+
+fn set_then_to_trucks(id: Int, is_on: Bool) {
+  desk.change_plan(plan => plan.set_then_to_trucks(id, is_on))
+}
+
+view Edge(name: Str, grip: Grip, tick: Int) {
+  <div class="edge">
+    <small>{name}</small>
+    <button class="icon ghost small" aria-label="{name} earlier" on.click={editing.nudge(grip, -1)}>
+      <Icon name={icons.chevron_left}/>
+    </button>
+    <time>{words.exact_time(desk.farm, tick)}</time>
+    <button class="icon ghost small" aria-label="{name} later" on.click={editing.nudge(grip, 1)}>
+      <Icon name={icons.chevron_right}/>
+    </button>
+  </div>
+}
+
+view Legend() {
+  <p class="story">
+    if desk.project.is_stale {
+      <b>"The settings have changed, and the visits haven't. "</b>
+      "Slide them, or press Suggest visits."
+    } else {
+      <b>"Drag a visit to slide it, or its edges to trim it. "</b>
+      "Double-click a track to add one."
+    }
+  </p>
+  <ul class="legend">
+    <li><i class="moving"></i>"Unloads on the move"</li>
+    <li><i class="standing"></i>"Stops to unload"</li>
+    <li><i class="stopped"></i>"Held up"</li>
+    <li><i class="blocked"></i>"Spout faces corn"</li>
+    <li><i class="driving"></i>"Cart drives"</li>
+    <li><i class="filling"></i>"Fills a truck"</li>
+  </ul>
+}

@@ -1,0 +1,64 @@
+import test_tabs { css, wait }
+import ./farm
+import ./pages { open_smooth_day, open_with, saved_project, saved_visits }
+import ./planner
+import ./samples { plain_farm, plan_of }
+
+with test_tabs
+
+test "the selected visit is explained, and its buttons change it" {
+  tab = open_with(plain_farm, plan_of([(20, 25)]))
+  tab.focus("Visit 1")
+  expect tab.texts(css(".story")) == ["Visit 1, Combine 1. Takes 100 bu on the move."]
+  for button in ["Start later", "End earlier", "End earlier", "Then to the trucks"] {
+    tab.click(button)
+  }
+
+  expect tab.texts(css(".edge time")) == ["9:01:45", "9:01:55"]
+  expect tab.texts(css(".story")) == ["Visit 1, Combine 1. Takes 40 bu on the move."]
+  expect saved_project(tab).plan.visits[0].then_to_trucks
+  tab.click("Delete visit")
+  expect saved_visits(tab).is_empty() and tab.is_visible("Spout faces corn")
+}
+
+test "a visit can be added at the playhead, twice over" {
+  tab = open_with(farm.Farm {}, Plan())
+  for _ in 0..2 {
+    tab.click("Add a visit")
+    tab.click("Combine 2, at the playhead")
+  }
+
+  expect saved_visits(tab) == [(1, 186, 204), (1, 204, 222)]
+}
+
+test "suggesting replaces the visits, and can be undone" {
+  tab = open_with(plain_farm, plan_of([(20, 25)]))
+  tab.click("Suggest visits")
+  wait(1s)
+  expect saved_project(tab).plan == planner.suggest(plain_farm, Plan())
+  tab.click("Suggest visits")
+  wait(1s)
+  expect tab.is_visible("These are already the suggested visits.")
+  tab.click("Undo")
+  expect saved_visits(tab) == [(0, 20, 25)]
+}
+
+test "replanning keeps the visits up to the selected one" {
+  tab = open_with(plain_farm, plan_of([(5, 15), (20, 25), (900, 910)]))
+  tab.focus("Visit 2")
+  tab.click("Replan after this")
+  wait(1s)
+  visits = saved_visits(tab)
+  expect visits[..2] == [(0, 5, 15), (0, 20, 25)]
+    and visits.size > 3
+    and not visits.has((0, 900, 910))
+}
+
+test "a suggestion doesn't overwrite a change that was made while it was worked out" {
+  tab = open_smooth_day()
+  tab.click("Suggest visits")
+  tab.press_in("Visit 1", "left")
+  wait(1s)
+  expect saved_visits(tab)[0] == (0, 17, 29)
+  expect tab.is_visible("The plan changed meanwhile, so the suggestion was dropped.")
+}
