@@ -35,12 +35,13 @@ body { background: var(--desk); }
   display: grid;
   flex: 1;
   grid-template:
-    "setup map ledger" minmax(390px, 1fr)
-    "editor editor editor" auto / 270px minmax(0, 1fr) 280px;
+    "setup map ledger" minmax(330px, 1fr)
+    "editor editor editor" auto / 290px minmax(0, 1fr) 280px;
   gap: 10px;
 }
 
 /* The timeline's height decides how much is left for these. */
+.workspace > .settings { grid-area: setup; contain: size; }
 .workspace > .map { grid-area: map; contain: size; }
 .workspace > .ledger { grid-area: ledger; contain: size; }
 

@@ -8,6 +8,7 @@ import ./desk
 import ./field_map { FieldMap }
 import ./inspector { Inspector, PlanButtons }
 import ./ledger { Ledger }
+import ./settings { Settings }
 import ./summary { Summary }
 import ./timeline { Timeline, ZoomButtons }
 import ./transport { Transport }
@@ -43,6 +44,7 @@ view Page() {
       </button>
     </header>
     <main class="workspace">
+      <Settings/>
       <FieldMap/>
       <Ledger/>
       <section class="panel editor" aria-label="Timeline">

@@ -1,6 +1,7 @@
 // The project that's open, its preview, and the changes that can be undone.
 import storage
 import extra/undo
+import ./farm { Farm }
 import ./plan { Plan }
 import ./preview { Preview }
 import ./project { Project, example }
@@ -40,6 +41,12 @@ pub fn change_plan(change: fn(edit Plan)) {
   var changed = copy @project.plan
   change(edit changed)
   commit(Project { ..@project, plan: changed })
+}
+
+pub fn change_farm(change: fn(edit Farm)) {
+  var changed = copy @farm
+  change(edit changed)
+  commit(@project.with_farm(changed))
 }
 
 pub fn step_back() {

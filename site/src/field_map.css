@@ -16,3 +16,7 @@ svg { width: 100%; height: 100%; min-height: 0; user-select: none; }
 .corn { fill: light-dark(#d3a02e, #b08425); }
 .close-up { position: absolute; top: 8px; right: 8px; background: var(--card); }
 .close-up[aria-pressed="true"] { background: var(--primary); color: var(--primary-foreground); }
+.gate { cursor: pointer; }
+.gate rect { fill: transparent; stroke: rgb(255 255 255 / 70%); stroke-dasharray: 3 2; }
+.gate text { fill: white; font-size: 13px; font-weight: 700; text-anchor: middle; }
+.gate:is(:hover, :focus-visible) rect { fill: #1d63c4; stroke: white; stroke-dasharray: none; }

@@ -1,6 +1,7 @@
 // The preview's picture of the field, its roads and its machines.
 import icons { Icon }
 import ./desk
+import ./farm { Gate }
 import ./machines { CartShape, CombineShape, CombineTag, TruckShape }
 import ./playback
 import ./scene { Pose, Scale }
@@ -21,6 +22,7 @@ pub view FieldMap() {
     <svg viewBox="{@left.to_fixed(1)} {@top.to_fixed(1)} {scene.width} {scene.height}">
       <Roads scale={@scale}/>
       <Crop scale={@scale}/>
+      <Gates scale={@scale}/>
       <Trucks scale={@scale}/>
       <CartShape
         pose={@cart}
@@ -115,6 +117,30 @@ view Combines(scale: Scale) {
     <CombineTag pose={pose} size={scale.machine_size()} number={number} activity={activity}/>
   }
 }
+
+// Each gate that isn't in use has a sign, which moves the trucks there.
+view Gates(scale: Scale) {
+  for gate in Gate.all {
+    if gate == desk.farm.gate { continue }
+    pose = scale.gate(playback.now.ground, gate)
+    <g
+      class="gate"
+      transform="translate({pose.x} {pose.y})"
+      role="button"
+      tabindex="0"
+      aria-label="Park at the {gate.label.lower_ascii()}"
+      data-tip="Park at the {gate.label.lower_ascii()}"
+      on.click={park_at(gate)}
+      on.keydown.enter={park_at(gate)}
+      on.keydown.space.prevent={park_at(gate)}
+    >
+      <rect x="-10" y="-10" width="20" height="20" rx="5"/>
+      <text y="4.5">"P"</text>
+    </g>
+  }
+}
+
+fn park_at(gate: Gate) { desk.change_farm(farm => farm.gate = gate) }
 
 view Trucks(scale: Scale) {
   gate = scale.gate(playback.now.ground, desk.farm.gate)

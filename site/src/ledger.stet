@@ -32,7 +32,13 @@ pub view Ledger() {
       for number, held in @tally.trucks key number {
         <Holder
           name={words.truck(number)}
-          doing={playback.next.trucks[number].activity.label}
+          doing={
+            if playback.now.is_delivered() {
+              "Done"
+            } else {
+              playback.next.trucks[number].activity.label
+            }
+          }
           held={held}
           capacity={desk.farm.truck_capacity}
         />

@@ -30,3 +30,13 @@ pub fn example() -> Project {
 
   Project { farm: Farm {}, plan }
 }
+
+// The visits stay as they are, apart from those to a combine that's gone.
+pub fn Project.with_farm(self, farm: Farm) -> Project {
+  var plan = copy @plan
+  plan.keep_combines(farm.combines.size)
+
+  // The field's name and the time of day make no difference to a plan.
+  is_same_work = Farm { ..farm, field_name: @farm.field_name, starts_at: @farm.starts_at } == @farm
+  Project { farm, plan, is_stale: @is_stale or not is_same_work }
+}

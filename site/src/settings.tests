@@ -1,0 +1,101 @@
+import test_tabs { BrowserTab, css, open_tab, wait }
+import ./farm { Farm }
+import ./pages { clock, open_smooth_day, saved_project, saved_visits, summary }
+
+with test_tabs
+
+fn enter(tab: BrowserTab, field: Str, text: Str) {
+  tab.type(field, text)
+  tab.press("enter")
+}
+
+test "each field sets its own part of the farm" {
+  tab = open_tab("/")
+  for (field, text) in [
+    ("Name", " Home 40 "), ("Rows", "528"), ("Row length", "660"), ("Yield", "200"),
+  ] {
+    enter(tab, field, text)
+  }
+
+  expect tab.texts(css(".note b")) == ["20.0 acres, 4,000 bu, 44 passes."]
+  tab.click("Combines")
+  tab.type("Header", "16 rows")
+  tab.type("Combine 2 pattern", "Middle out")
+  for (field, text) in [
+    ("Unloads at", "300"), ("Combine 2 tank", "410"), ("Combine 1 speed", "5.5"),
+  ] {
+    enter(tab, field, text)
+  }
+
+  tab.click(css("[role=tab]", text: "Cart"))
+  for (field, text) in [("Holds", "1300"), ("Speed", "15"), ("Unloads at", "700")] {
+    enter(tab, field, text)
+  }
+
+  tab.click("Trucks")
+  for (field, text) in [("How many", "3"), ("Each holds", "900"), ("Round trip", "25")] {
+    enter(tab, field, text)
+  }
+
+  tab.type("Parked at", "West gate")
+  expect saved_project(tab).farm == Farm {
+    field_name: "Home 40",
+    rows: 528,
+    row_feet: 660,
+    yield: 200,
+    header: :sixteen_row,
+    combines: [CombineSetup { speed: 5.5 }, CombineSetup { tank: 410 }],
+    combine_auger: 300,
+    cart_capacity: 1300,
+    cart_speed: 15,
+    cart_auger: 700,
+    trucks: 3,
+    truck_capacity: 900,
+    round_trip: 25,
+    gate: :west,
+  }
+}
+
+test "an entry that's out of range, or isn't a number, changes nothing" {
+  tab = open_smooth_day()
+  for text in ["0", "9999", "lots", ""] {
+    tab.type("Rows", text)
+    tab.press("tab")
+    expect saved_project(tab).farm.rows == 72 and tab.value("Rows") == "72"
+  }
+}
+
+test "the start moves every time, and doesn't call for new visits" {
+  tab = open_smooth_day()
+  enter(tab, "Start", "13:30")
+  expect summary(tab)[0] == "1:46 pm" and clock(tab) == "1:47:00 pm"
+  expect not saved_project(tab).is_stale
+}
+
+test "a smaller tank adds stops to the same visits, until new ones are suggested" {
+  tab = open_smooth_day()
+  notice = "The settings have changed, and the visits haven't."
+  tab.click("Combines")
+  enter(tab, "Combine 1 tank", "200")
+  expect summary(tab)[1] != "0 min" and saved_visits(tab).size == 4 and tab.is_visible(notice)
+  tab.click("Suggest visits")
+  wait(1s)
+  expect not tab.is_visible(notice)
+}
+
+test "removing a combine removes its visits, and Undo brings both back" {
+  tab = open_tab("/")
+  tab.click("Combines")
+  tab.click("Remove last")
+  expect tab.count(css(".visit")) == 7 and tab.is_disabled("Remove last")
+  tab.click("Undo")
+  for _ in 0..2 { tab.click("Add one") }
+  expect tab.count(css(".visit")) == 16 and tab.count(css(".combine-track")) == 4
+  expect tab.is_disabled("Add one")
+}
+
+test "a sign on the road moves the trucks" {
+  tab = open_tab("/")
+  tab.click("Park at the west gate")
+  expect saved_project(tab).farm.gate == :west and tab.is_visible("Park at the south gate")
+}
