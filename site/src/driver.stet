@@ -5,6 +5,10 @@
 // he goes to whichever combine has stopped, so that any plan finishes the field.
 import ./harvest { Harvest, Order }
 import ./plan { Plan, Visit }
+import ./units { ticks_per_minute }
+
+// He always waits for a truck that's due back within this long.
+const patience = 3 * ticks_per_minute
 
 // What he's busy with. A call is an unplanned visit to a combine that has stopped.
 pub type Job = visit(id: Int, combine: Int) | call(combine: Int) | haul | rest
@@ -64,16 +68,19 @@ fn Driver.close_visits(edit self, plan: Plan, harvest: Harvest) {
   }
 }
 
-// A visit ends early once a standing combine is empty, so as not to hold it up any longer.
 fn is_visit_over(visit: Visit, harvest: Harvest) -> Bool {
-  combine = harvest.combines[visit.combine]
-  was_emptied =
-    harvest.tick > visit.start and combine.activity == :stopped_to_unload and combine.tank == 0
-  harvest.tick >= visit.end or was_emptied or harvest.is_emptied(visit.combine)
+  harvest.tick >= visit.end
+    or harvest.is_emptied(visit.combine)
+    or (harvest.tick > visit.start and has_taken_all(harvest, visit.combine))
+}
+
+// He pulls away before a visit's time is up if he has just emptied the tank or filled the cart.
+pub fn has_taken_all(harvest: Harvest, number: Int) -> Bool {
+  harvest.cart_activity == :loading and (is_drained(harvest, number) or harvest.cart_room() == 0)
 }
 
 // On the move a tank is never quite empty, since it keeps what was cut in the latest tick.
-pub fn is_drained(harvest: Harvest, number: Int) -> Bool {
+fn is_drained(harvest: Harvest, number: Int) -> Bool {
   combine = harvest.combines[number]
   one_tick = combine.feet_per_tick * harvest.ground.passes[combine.pass()].grain_per_foot
   combine.tank <= if combine.activity == :unloading_on_the_move { one_tick } else { 0 }
@@ -83,11 +90,15 @@ fn has_room_for_a_tank(harvest: Harvest) -> Bool {
   harvest.combines.all(combine => combine.capacity <= harvest.cart_room())
 }
 
-// He doesn't wait at the gate for a truck if he could be taking another tankful.
+// He doesn't wait long at the gate for a truck if he could be taking another tankful.
 pub fn is_haul_over(harvest: Harvest) -> Bool {
   if harvest.cart.load == 0 { return true }
   harvest.cart.spot == harvest.gate
-    and harvest.truck_to_fill() is none
+    and not is_truck_at_hand(harvest)
     and has_room_for_a_tank(harvest)
     and not harvest.is_all_emptied()
+}
+
+fn is_truck_at_hand(harvest: Harvest) -> Bool {
+  harvest.trucks.any(truck => truck.can_be_filled() or 0 < truck.ticks_away <= patience)
 }

@@ -30,8 +30,8 @@ test "sliding a visit shows the stop at once, and saves at the drop" {
   tab = open_smooth_day()
   hold(tab, 90.0, 130.0)
 
-  // The 400 bushel tank had 5.5 at tick 30, and with three turns it's full by tick 114.
-  expect tab.count(css(`[data-tip="Stopped, tank full: 30 s from 9:09:30"]`)) == 1
+  // The 400 bushel tank had 33 at tick 30, and with three turns it's full by tick 109.
+  expect tab.count(css(`[data-tip="Stopped, tank full: 55 s from 9:09:05"]`)) == 1
   expect summary(tab)[1] != "0 min" and clock(tab) == "9:10:00 am"
   expect saved_visits(tab) == smooth_visits
   tab.pointer_up()

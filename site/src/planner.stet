@@ -19,6 +19,10 @@ const cart_cost = 8
 // A combine that's still moving isn't worth a visit of under half a minute.
 const shortest_visit = 6
 
+// A visit that ends by itself is booked for this much longer, so that a small delay doesn't spoil
+// it.
+const spare_ticks = 8
+
 // About this many drafts are extended in all, so a small field is searched more widely.
 const effort = 400
 const widest_beam = 8
@@ -166,7 +170,9 @@ fn Draft.after_visit(take self, number: Size, least_ticks: Int) -> List<Draft> {
   @step(:unload(number))
   while @is_open() and can_go_on(@harvest, number) { @step(:unload(number)) }
   if @harvest.tick - start < least_ticks { return [] }
-  if not @plan.book(Visit { id, combine: number, start, end: @harvest.tick }) {
+  spare = if driver.has_taken_all(@harvest, number) { spare_ticks } else { 0 }
+  end = min(@harvest.tick + spare, last_tick)
+  if not @plan.book(Visit { id, combine: number, start, end }) {
     panic("a new visit comes after all the others")
   }
 
@@ -179,5 +185,5 @@ fn Draft.after_visit(take self, number: Size, least_ticks: Int) -> List<Draft> {
 }
 
 fn can_go_on(harvest: Harvest, number: Int) -> Bool {
-  harvest.cart_room() > 0 and harvest.is_meeting(number) and not driver.is_drained(harvest, number)
+  harvest.is_meeting(number) and not driver.has_taken_all(harvest, number)
 }

@@ -77,3 +77,9 @@ test "any plan delivers the whole crop, and the tracks agree with the replay" (
   middle = preview.cart.levels[preview.cart.levels.size / 2]
   expect preview.at(middle.tick).cart.load == middle.grain
 }
+
+test "a visit ends early when the tank is empty" {
+  // The tank has 99 bushels at tick 18, and loses 14.5 in each tick.
+  errand = Preview(plain_farm, plan_of([(18, 30)])).errands[0]
+  expect (errand.end, errand.grain) == (25, units.grain(132))
+}

@@ -16,10 +16,10 @@ fn is_plan_for(farm: Farm, plan: Plan) -> Bool {
 // The planner's suggestion for the example, which is written out so that the page opens at once.
 // Each has a combine, a start, an end, and whether the cart then goes to the trucks.
 const example_visits = [
-  (0, 44, 57, false), (1, 76, 94, false), (0, 115, 129, false), (1, 137, 144, true),
-  (0, 197, 217, false), (1, 233, 256, true), (0, 312, 325, false), (1, 335, 349, false),
-  (1, 363, 372, true), (0, 420, 443, false), (1, 454, 472, true), (0, 522, 540, false),
-  (1, 551, 555, false), (1, 573, 576, true), (1, 623, 645, false), (0, 653, 669, true),
+  (0, 44, 65, false), (1, 76, 102, false), (0, 115, 129, false), (1, 137, 152, true),
+  (0, 197, 225, false), (1, 233, 264, true), (0, 312, 325, false), (1, 335, 349, false),
+  (1, 353, 368, true), (0, 419, 450, false), (1, 455, 462, false), (1, 466, 487, true),
+  (0, 521, 547, false), (1, 547, 563, true), (1, 607, 637, false), (0, 637, 661, true),
 ]
 
 pub fn example() -> Project {
