@@ -1,9 +1,11 @@
-import icons { Icon }
+// The page's frame, which holds the panels and opens the dialogs.
+import icons { Drawing, Icon }
 import site
 import widgets/shortcuts
 import widgets/toasts
 import widgets/tooltips
 import ./commands
+import ./compare { Compare }
 import ./desk
 import ./field_map { FieldMap }
 import ./inspector { Inspector, PlanButtons }
@@ -15,6 +17,10 @@ import ./transport { Transport }
 
 const config = site.Config { base: "./" }
 
+type Sheet = compare
+
+var open_sheet: Sheet? = none
+
 view Page() {
   var listener = shortcuts.Listener()
 
@@ -22,27 +28,7 @@ view Page() {
     class="app"
     on.keydown={if @listener.press(event, commands.all) is some(id) { commands.run(id) }}
   >
-    <header class="top">
-      <h1><Icon name={icons.tractor}/>"Combine and Cart Timeline"</h1>
-      <button
-        class="icon ghost"
-        aria-label="Undo"
-        data-tip="Undo"
-        disabled={not desk.can_undo}
-        on.click={desk.step_back()}
-      >
-        <Icon name={icons.undo_2}/>
-      </button>
-      <button
-        class="icon ghost"
-        aria-label="Redo"
-        data-tip="Redo"
-        disabled={not desk.can_redo}
-        on.click={desk.step_forward()}
-      >
-        <Icon name={icons.redo_2}/>
-      </button>
-    </header>
+    <TopBar/>
     <main class="workspace">
       <Settings/>
       <FieldMap/>
@@ -53,7 +39,35 @@ view Page() {
         <Inspector/>
       </section>
     </main>
+    if @open_sheet is some(sheet) {
+      match sheet {
+        :compare => <Compare on.close={@open_sheet = none}/>
+      }
+    }
     <tooltips.Tooltips/>
     <toasts.ToastList/>
   </div>
+}
+
+view TopBar() {
+  <header class="top">
+    <h1><Icon name={icons.tractor}/>"Combine and Cart Timeline"</h1>
+    <IconButton
+      label="Undo"
+      icon={icons.undo_2}
+      disabled={not desk.can_undo}
+      on.click={desk.step_back()}
+    />
+    <IconButton
+      label="Redo"
+      icon={icons.redo_2}
+      disabled={not desk.can_redo}
+      on.click={desk.step_forward()}
+    />
+    <button on.click={@open_sheet = :compare}><Icon name={icons.scale}/>"Compare"</button>
+  </header>
+}
+
+view IconButton(label: Str, icon: Drawing, ...button) {
+  <button class="icon ghost" aria-label={label} data-tip={label} ...><Icon name={icon}/></button>
 }

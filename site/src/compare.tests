@@ -1,0 +1,64 @@
+import test_tabs { BrowserTab, css, open_tab, wait }
+import ./farm
+import ./pages { open_smooth_day, open_with, saved_project, summary }
+import ./plan { Plan }
+import ./samples { plain_farm }
+
+with test_tabs
+
+fn compare(tab: BrowserTab) {
+  tab.click("Compare")
+  wait(1s)
+}
+
+// A card's figures, in the order that the timeline's summary has them.
+fn figures(tab: BrowserTab, card: Str) -> List<Text> {
+  tab.texts(css(`[aria-label="` + card + `"] :is(.finish b, dd)`))[..4]
+}
+
+test "a card promises just what the timeline shows once it's chosen" {
+  set_time_limit(120s)
+
+  (card, button) = each(("An extra truck", "Add the truck"), ("Another parking spot", "Park there"))
+  tab = open_with(plain_farm, Plan())
+  before = summary(tab)
+  compare(tab)
+  promised = figures(tab, card)
+  tab.click(button)
+  expect summary(tab) == promised and promised != before
+  expect saved_project(tab).farm.trucks == if button == "Add the truck" { 2 } else { 1 }
+  tab.click("Undo")
+  expect summary(tab) == before
+}
+
+test "the example's best gate is offered first, and another can be picked" {
+  set_time_limit(120s)
+
+  // The field is cut at tick 624 as it is, 594 with a third truck, and 580 and 610 at these gates.
+  tab = open_tab("/")
+  compare(tab)
+  expect tab.texts(css(".verdict"))
+    == ["Parking at the west gate beats an extra truck by 1 min 10 s."]
+  expect tab.texts(css(".option .badge")) == ["2 min 30 s sooner", "3 min 40 s sooner"]
+  tab.type("Parking spot", "Southeast gate, 9:50 am")
+  expect tab.texts(css(".verdict"))
+    == ["An extra truck beats parking at the southeast gate by 1 min 20 s."]
+  tab.click("Park there")
+  expect saved_project(tab).farm.gate == :southeast
+}
+
+test "without replanning, every card has the manager's own visits" {
+  tab = open_smooth_day()
+  own = summary(tab)
+  tab.click("Compare")
+  tab.click("Replan the visits for each, where that beats mine")
+  wait(1s)
+  expect figures(tab, "No change") == own
+  expect tab.texts(css(".option dd:last-child")) == ["As they are", "As they are", "As they are"]
+}
+
+test "with six trucks, only the parking is compared" {
+  tab = open_with(farm.Farm { ..plain_farm, trucks: 6 }, Plan())
+  compare(tab)
+  expect tab.texts(css(".option h3")) == ["No change", "Another parking spot"]
+}

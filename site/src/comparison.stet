@@ -1,0 +1,97 @@
+// What an extra truck or another parking spot would do for a project.
+import ./farm { Farm, Gate, most_trucks }
+import ./plan { Plan }
+import ./planner
+import ./preview { Preview }
+import ./project { Project }
+import ./track { Span }
+import ./units { last_tick }
+import ./words
+
+pub type Change = nothing | extra_truck | park(Gate)
+
+pub fn changes_for(farm: Farm) -> List<Change> {
+  var changes: List<Change> = [:nothing]
+  if farm.trucks < most_trucks { changes.push(:extra_truck) }
+  changes + Gate.all.filter(gate => gate != farm.gate).map(gate => Change.park(gate))
+}
+
+fn Change.applied_to(self, farm: Farm) -> Farm {
+  match self {
+    :nothing => farm
+    :extra_truck => Farm { ..farm, trucks: farm.trucks + 1 }
+    :park(gate) => Farm { ..farm, gate }
+  }
+}
+
+// The project with a change made, and how its harvest goes.
+pub data Trial {
+  change: Change,
+  project: Project,
+  cut_at: Int?,
+  delivered_at: Int?,
+  stopped_ticks: Int,
+  truck_wait_ticks: Int,
+  // For each combine until it's done, whether it was stopped.
+  stops: List<List<Span<Bool>>>,
+}
+
+// With `replans`, it has new visits if those cut the field sooner than the manager's own.
+pub fn Trial.new(project: Project, change: Change, replans: Bool) -> Trial {
+  farm = change.applied_to(project.farm)
+  own = trial_of(change, project.with_farm(farm))
+  if not replans { return own }
+  suggested = trial_of(change, Project { farm, plan: planner.suggest(farm, Plan()) })
+  if suggested.rank() < own.rank() { return suggested }
+  Trial { ..own, project: Project { ..own.project, is_stale: false } }
+}
+
+fn trial_of(change: Change, project: Project) -> Trial {
+  preview = Preview(project.farm, project.plan)
+  Trial {
+    change,
+    project,
+    cut_at: preview.cut_at,
+    delivered_at: preview.delivered_at,
+    stopped_ticks: preview.stopped_ticks(),
+    truck_wait_ticks: preview.truck_wait_ticks(),
+    stops: preview.combines.map(
+      track => track.spans
+        .filter(span => span.what != :done)
+        .map(span => Span { what: span.what.is_stop, start: span.start, end: span.end })
+    ),
+  }
+}
+
+// Lower is better.
+pub fn Trial.rank(self) -> (Int, Int) {
+  (@cut_at else last_tick + 1, @delivered_at else last_tick + 1)
+}
+
+// How a trial's finish differs from another's, such as "2 min sooner".
+pub fn difference(cut_at: Int?, before: Int?) -> Text {
+  (some(now), some(then)) = (cut_at, before) else return ""
+  if now == then { return "No sooner" }
+  "{words.duration((now - then).abs())} {if now < then { "sooner" } else { "later" }}"
+}
+
+// Says which cuts the field soonest, from the ticks at which each does.
+pub fn verdict(as_it_is: Int?, with_truck: Int?, at_gate: Int?, gate: Gate) -> Text {
+  never_cut = last_tick + 1
+  (before, truck, parked) =
+    (as_it_is else never_cut, with_truck else never_cut, at_gate else never_cut)
+  place = "the {gate.label.lower_ascii()}"
+  if min(truck, parked) >= before { return "Neither change gets the field cut any sooner." }
+  if truck == parked { return "Parking at {place} does as much as an extra truck." }
+  margin = if max(truck, parked) == never_cut {
+    ""
+  } else {
+    " by {words.duration((truck - parked).abs())}"
+  }
+
+  if truck < parked {
+    "An extra truck beats parking at {place}{margin}."
+  } else {
+    "Parking at {place} beats an extra truck{margin}."
+  }
+}
