@@ -47,3 +47,5 @@ body { background: var(--desk); }
 
 .editor { grid-area: editor; }
 .toolbar { display: flex; flex-wrap: wrap; align-items: center; gap: 8px 16px; padding: 8px 10px; }
+
+@media print { .app:has(> dialog) > :not(dialog) { display: none; } }

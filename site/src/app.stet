@@ -10,6 +10,7 @@ import ./desk
 import ./field_map { FieldMap }
 import ./inspector { Inspector, PlanButtons }
 import ./ledger { Ledger }
+import ./order_sheet { OrderSheet }
 import ./settings { Settings }
 import ./summary { Summary }
 import ./timeline { Timeline, ZoomButtons }
@@ -17,7 +18,7 @@ import ./transport { Transport }
 
 const config = site.Config { base: "./" }
 
-type Sheet = compare
+type Sheet = compare | order
 
 var open_sheet: Sheet? = none
 
@@ -42,6 +43,7 @@ view Page() {
     if @open_sheet is some(sheet) {
       match sheet {
         :compare => <Compare on.close={@open_sheet = none}/>
+        :order => <OrderSheet on.close={@open_sheet = none}/>
       }
     }
     <tooltips.Tooltips/>
@@ -65,6 +67,7 @@ view TopBar() {
       on.click={desk.step_forward()}
     />
     <button on.click={@open_sheet = :compare}><Icon name={icons.scale}/>"Compare"</button>
+    <button on.click={@open_sheet = :order}><Icon name={icons.printer}/>"Driver's order"</button>
   </header>
 }
 

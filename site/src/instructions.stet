@@ -1,0 +1,64 @@
+// The cart driver's order: a line for each time that grain goes into the cart or out of it.
+import fields
+import ./farm { Farm }
+import ./ground { Ground }
+import ./outcome { manner_of }
+import ./preview { Errand, Preview }
+import ./tally { round_together }
+import ./units
+import ./words
+
+pub data Line {
+  step: Int,
+  time: Text,
+  go_to: Text,
+  place: Text,
+  task: Text,
+  // These are negative when the cart unloads.
+  bushels: Int,
+  in_cart: Int,
+}
+
+pub Line is fields.Fields
+
+pub fn lines_for(farm: Farm, preview: Preview) -> List<Line> {
+  ground = Ground(farm)
+
+  // Rounded together, the amounts add up down the page to what's in the cart.
+  amounts = round_together(preview.errands.map(it => if it.job == :haul { -it.grain } else { it.grain }))
+  var lines = List<Line>(), in_cart = 0
+  for n, errand in preview.errands {
+    in_cart += amounts[n]
+    lines.push(Line {
+      step: n + 1,
+      time: words.exact_time(farm, errand.start),
+      go_to: destination(errand),
+      place: errand.pass.map(pass => pass_words(ground, pass)) else farm.gate.label,
+      task: task_words(ground, errand),
+      bushels: amounts[n],
+      in_cart,
+    })
+  }
+
+  lines
+}
+
+fn destination(errand: Errand) -> Text {
+  errand.job.combine().map(number => words.combine(number)) else errand.trucks.map(words.truck).join(", ")
+}
+
+fn pass_words(ground: Ground, pass: Int) -> Text {
+  "Pass {pass + 1}, {if ground.passes[pass].heads_east { "eastbound" } else { "westbound" }}"
+}
+
+fn task_words(ground: Ground, errand: Errand) -> Text {
+  pass = errand.pass else return "Unload"
+  side = if ground.passes[pass].heads_east { "north" } else { "south" }
+  task = match manner_of([errand]) {
+    :on_the_move => "On the move, {side} side"
+    :stopped if errand.moving_ticks > 0 => "Partly on the move, partly stopped"
+    :stopped => "It stops: pull in behind"
+    else => "It's done cutting: empty it"
+  }
+  if errand.job is :call(_) { "When it calls. {task}" } else { task }
+}

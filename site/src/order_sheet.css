@@ -1,0 +1,11 @@
+.order { width: 60rem; max-width: calc(100vw - 20px); }
+.briefing, .alert { margin: 0 0 12px; }
+.haul { color: var(--cart); }
+.order :global(:is(td, th)) { padding-block: 5px; font-variant-numeric: tabular-nums; }
+.order :global(tr:has(.haul)) { --row-background: var(--muted); }
+
+@media print {
+  .order { width: auto; max-width: none; font-size: 10pt; }
+  .order :global(:is(td, th)) { height: auto; padding-block: 3px; }
+  .order :global(td:not(:nth-child(5))) { white-space: nowrap; }
+}

@@ -1,0 +1,65 @@
+// The dialog that shows the cart driver's order, and prints it.
+import icons { Icon }
+import extra/data_table { column }
+import widgets/dialog
+import ./desk
+import ./dialog_header { DialogHeader }
+import ./instructions { lines_for }
+import ./words
+
+pub view OrderSheet(on.close) {
+  live columns = [
+    column("step", "Step", sortable: false, width: 52, numeric: true),
+    column("time", "Time", sortable: false, width: 96),
+    column("go_to", "Go to", sortable: false, width: 140),
+    column("place", "Where", sortable: false, width: 160),
+    column("task", "What to do", sortable: false),
+    column("bushels", "Bushels", sortable: false, width: 84, numeric: true),
+    column("in_cart", "In the cart", sortable: false, width: 92, numeric: true),
+  ]
+  live lines = lines_for(desk.farm, desk.preview)
+  live table = data_table.table(@lines, line => "{line.step}", @columns, is_paged: false)
+
+  <dialog.Dialog class="order" aria-label="Driver's order" on.close={on.close()}>
+    <DialogHeader title="Cart driver's order" on.close={on.close()}>
+      <button class="primary" on.click={Window.print()}><Icon name={icons.printer}/>"Print"</button>
+    </DialogHeader>
+    <Briefing/>
+    <data_table.Table table={@table} label="Steps">
+      view cell(line, field) {
+        match field {
+          "go_to" => <b class.haul={line.bushels < 0}>{line.go_to}</b>
+          "bushels" => "{if line.bushels < 0 { "−" } else { "+" }}{line.bushels.abs().with_commas()}"
+          "in_cart" => "{line.in_cart.with_commas()}"
+          else => "{@table.cell_text(line, field)}"
+        }
+      }
+    </data_table.Table>
+  </dialog.Dialog>
+}
+
+view Briefing() {
+  live idle_visits = desk.plan.visits.count(visit => {
+    not desk.preview.errands.any(errand => errand.job == :visit(visit.id, visit.combine))
+  })
+
+  farm = desk.farm
+
+  <p class="briefing">
+    if not farm.field_name.is_empty() { <b>"{farm.field_name}. "</b> }
+    "Start at {words.time(farm, 0)} from the {farm.gate.label.lower_ascii()}. "
+    if desk.preview.cut_at is some(tick) { "The field should be cut by {words.time(farm, tick)}. " }
+    "Passes are counted from the north side. Keep to cut ground, and leave for each step as soon as "
+    "the last is done."
+  </p>
+  if desk.preview.delivered_at is none {
+    <p class="alert warning">
+      "This covers only the first 24 hours, and the harvest takes longer."
+    </p>
+  }
+  if @idle_visits > 0 {
+    <p class="alert warning">
+      "Left out, since no grain would move: {@idle_visits.with_noun("visit", "visits")}."
+    </p>
+  }
+}
