@@ -23,6 +23,8 @@ body { background: var(--desk); }
 .top { display: flex; flex-wrap: wrap; align-items: center; gap: 8px; }
 .top h1 { display: flex; align-items: center; gap: 8px; margin: 0 auto 0 0; font-size: 1.2rem; }
 .top h1 svg { color: var(--primary-text); font-size: 1.5rem; }
+.top > button:not(.ghost) { border: 1px solid var(--border); background: var(--card); }
+.app > .alert { margin: 0; }
 
 .panel {
   min-width: 0;
@@ -35,17 +37,30 @@ body { background: var(--desk); }
   display: grid;
   flex: 1;
   grid-template:
-    "setup map ledger" minmax(330px, 1fr)
+    "setup map ledger" 1fr
     "editor editor editor" auto / 290px minmax(0, 1fr) 280px;
   gap: 10px;
 }
 
-/* The timeline's height decides how much is left for these. */
+/* The settings and the map take the height that's left, which is at least what the ledger needs. */
 .workspace > .settings { grid-area: setup; contain: size; }
-.workspace > .map { grid-area: map; contain: size; }
-.workspace > .ledger { grid-area: ledger; contain: size; }
+.workspace > .map { grid-area: map; min-height: 330px; contain: size; }
+.workspace > .ledger { grid-area: ledger; }
 
 .editor { grid-area: editor; }
 .toolbar { display: flex; flex-wrap: wrap; align-items: center; gap: 8px 16px; padding: 8px 10px; }
+
+@media (width < 1100px) {
+  .workspace { grid-template: "map map" auto "editor editor" auto "setup ledger" auto / 1fr 1fr; align-content: start; }
+  .workspace > .map { aspect-ratio: 2; width: 100%; min-height: 0; max-height: 45vh; }
+  .workspace > .settings { contain: none; }
+}
+
+@media (width < 700px) {
+  .app { padding-inline: 8px; }
+  .top h1 { flex-basis: calc(100% - 9rem); font-size: 1rem; }
+  .top > button:not(.ghost) { flex: auto; }
+  .workspace { grid-template: "map" "editor" "setup" "ledger" / minmax(0, 1fr); }
+}
 
 @media print { .app:has(> dialog) > :not(dialog) { display: none; } }

@@ -1,6 +1,7 @@
 // The page's frame, which holds the panels and opens the dialogs.
 import icons { Drawing, Icon }
 import site
+import widgets/menus
 import widgets/shortcuts
 import widgets/toasts
 import widgets/tooltips
@@ -8,17 +9,21 @@ import ./commands
 import ./compare { Compare }
 import ./desk
 import ./field_map { FieldMap }
+import ./help { Help }
 import ./inspector { Inspector, PlanButtons }
 import ./ledger { Ledger }
 import ./order_sheet { OrderSheet }
+import ./plan { Plan }
+import ./project { example_farms }
 import ./settings { Settings }
+import ./suggesting
 import ./summary { Summary }
 import ./timeline { Timeline, ZoomButtons }
 import ./transport { Transport }
 
 const config = site.Config { base: "./" }
 
-type Sheet = compare | order
+type Sheet = compare | order | help
 
 var open_sheet: Sheet? = none
 
@@ -30,6 +35,9 @@ view Page() {
     on.keydown={if @listener.press(event, commands.all) is some(id) { commands.run(id) }}
   >
     <TopBar/>
+    if desk.is_unreadable {
+      <p class="alert warning">"Your saved plan couldn't be read, so this is the example."</p>
+    }
     <main class="workspace">
       <Settings/>
       <FieldMap/>
@@ -43,6 +51,7 @@ view Page() {
     if @open_sheet is some(sheet) {
       match sheet {
         :compare => <Compare on.close={@open_sheet = none}/>
+        :help => <Help on.close={@open_sheet = none}/>
         :order => <OrderSheet on.close={@open_sheet = none}/>
       }
     }
@@ -66,6 +75,15 @@ view TopBar() {
       disabled={not desk.can_redo}
       on.click={desk.step_forward()}
     />
+    <IconButton label="How it works" icon={icons.circle_help} on.click={@open_sheet = :help}/>
+    <menus.Menu popup_label="Examples">
+      view label() { "Examples" <Icon name={icons.chevron_down}/> }
+      for farm in example_farms key farm.field_name {
+        <menus.MenuItem on.click={suggesting.replan(farm, Plan())}>
+          "{farm.field_name}: {farm.acres().to_fixed(0)} acres, {farm.combines.size} combines"
+        </menus.MenuItem>
+      }
+    </menus.Menu>
     <button on.click={@open_sheet = :compare}><Icon name={icons.scale}/>"Compare"</button>
     <button on.click={@open_sheet = :order}><Icon name={icons.printer}/>"Driver's order"</button>
   </header>

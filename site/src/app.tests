@@ -41,3 +41,52 @@ test "the picture marks a combine that's full, where it stopped" {
   widths = [3, 4, 5].map(n => tab.attribute(css(".map svg > rect:nth-of-type({n - 1})"), "width"))
   expect widths.map(width => width?.to_float()?.round()) == [some(0.0), some(234.0), some(701.0)]
 }
+
+test "an example replaces the project, and Undo brings that back" {
+  set_time_limit(120s)
+
+  tab = open_with(plain_farm, plan_of([(20, 25)]))
+  tab.click("Examples")
+  tab.click("Home quarter: 160 acres, 3 combines")
+  wait(1s)
+  expect tab.texts(css(".note b")) == ["160.0 acres, 35,200 bu, 88 passes."]
+  expect tab.count(css(".visit")) > 50 and tab.count(css(".call")) == 0
+  tab.click("Undo")
+  expect tab.value("Name") == "Test plot" and tab.count(css(".visit")) == 1
+}
+
+test "a save that can't be read is reported" {
+  tab = open_tab("/")
+  tab.store(:local, "project", `{"farm":{"rows":-3}}`)
+  tab.reload()
+  expect tab.is_visible("Your saved plan couldn't be read, so this is the example.")
+}
+
+test "the keys play and zoom, but not from a dialog or a field" {
+  tab = open_with(plain_farm, plan_of([(20, 25)]))
+  tab.press_in("Visit 1", "space")
+  expect tab.is_visible("Pause")
+  tab.press("p")
+  tab.press("=")
+  expect tab.is_visible("Play") and not tab.is_disabled("Zoom out")
+  tab.press_in("Name", "delete")
+  tab.click("How it works")
+  tab.press("delete")
+  tab.press("escape")
+  expect tab.count(css(".visit")) == 1
+}
+
+test "the page fits a phone" {
+  tab = open_tab("/")
+  tab.resize(360, 740)
+  tab.focus("Visit 2")
+  expect not tab.overflows_horizontally(css("html"))
+}
+
+test "random use doesn't break the page" {
+  set_time_limit(180s)
+
+  tab = open_with(plain_farm, plan_of([(20, 25), (70, 90)]))
+  tab.set_frame_rate(2)
+  tab.run_random_steps(80)
+}

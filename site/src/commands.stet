@@ -10,7 +10,6 @@ pub type Action = play | remove | cancel | zoom_in | zoom_out | undo | redo
 pub const all: List<Command<Action>> = [
   Command { id: :play, label: "Play or pause", keys: "p" },
   Command { id: :remove, label: "Delete the selected visit", keys: "delete" },
-  Command { id: :remove, label: "Delete the selected visit", keys: "backspace" },
   Command { id: :cancel, label: "Cancel a drag, or clear the selection", keys: "escape" },
   Command { id: :zoom_in, label: "Zoom in", keys: "=" },
   Command { id: :zoom_out, label: "Zoom out", keys: "-" },

@@ -18,6 +18,7 @@ pub live farm = @project.farm
 pub live plan = @trial else @project.plan
 pub live preview = Preview(@farm, @plan)
 
+pub live is_unreadable = @saved.is_unreadable
 pub live can_undo = @history.can_undo()
 pub live can_redo = @history.can_redo()
 

@@ -23,7 +23,7 @@ pub view PlanButtons() {
       class.due={desk.project.is_stale}
       aria-busy={suggesting.replan.running}
       data-tip="Replaces all the visits. You can undo it."
-      on.click={suggesting.replan(Plan())}
+      on.click={suggesting.replan(desk.farm, Plan())}
     >
       <Icon name={icons.wand_sparkles}/>"Suggest visits"
     </button>
@@ -56,7 +56,7 @@ view VisitDetails(visit: Visit) {
   <button
     class="small"
     data-tip="Keeps this visit and those before it, and suggests the rest."
-    on.click={suggesting.replan(desk.plan.up_to(visit.id))}
+    on.click={suggesting.replan(desk.farm, desk.plan.up_to(visit.id))}
   >
     "Replan after this"
   </button>

@@ -5,7 +5,6 @@ import ./ground { Ground }
 import ./outcome { manner_of }
 import ./preview { Errand, Preview }
 import ./tally { round_together }
-import ./units
 import ./words
 
 pub data Line {
@@ -25,7 +24,8 @@ pub fn lines_for(farm: Farm, preview: Preview) -> List<Line> {
   ground = Ground(farm)
 
   // Rounded together, the amounts add up down the page to what's in the cart.
-  amounts = round_together(preview.errands.map(it => if it.job == :haul { -it.grain } else { it.grain }))
+  amounts =
+    round_together(preview.errands.map(it => if it.job == :haul { -it.grain } else { it.grain }))
   var lines = List<Line>(), in_cart = 0
   for n, errand in preview.errands {
     in_cart += amounts[n]
@@ -44,7 +44,8 @@ pub fn lines_for(farm: Farm, preview: Preview) -> List<Line> {
 }
 
 fn destination(errand: Errand) -> Text {
-  errand.job.combine().map(number => words.combine(number)) else errand.trucks.map(words.truck).join(", ")
+  errand.job.combine().map(number => words.combine(number))
+    else errand.trucks.map(words.truck).join(", ")
 }
 
 fn pass_words(ground: Ground, pass: Int) -> Text {
@@ -60,5 +61,6 @@ fn task_words(ground: Ground, errand: Errand) -> Text {
     :stopped => "It stops: pull in behind"
     else => "It's done cutting: empty it"
   }
+
   if errand.job is :call(_) { "When it calls. {task}" } else { task }
 }

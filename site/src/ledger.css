@@ -1,4 +1,4 @@
-.ledger { display: flex; flex-direction: column; gap: 8px; padding: 12px 14px; overflow-y: auto; }
+.ledger { display: flex; flex-direction: column; gap: 8px; padding: 12px 14px; }
 h2 { display: flex; justify-content: space-between; align-items: baseline; margin: 0; font-size: 1rem; }
 h2 small { font-weight: 400; }
 ul { display: grid; flex: 1; align-content: space-around; gap: 6px; margin: 0; padding: 0; list-style: none; }

@@ -1,6 +1,6 @@
 // All that's saved: a farm, and a plan for it.
 import json { Json }
-import ./farm { Farm }
+import ./farm { CombineSetup, Farm }
 import ./plan { Plan, Visit }
 
 // It's stale if the farm has changed since the visits were last suggested.
@@ -40,3 +40,35 @@ pub fn Project.with_farm(self, farm: Farm) -> Project {
   is_same_work = Farm { ..farm, field_name: @farm.field_name, starts_at: @farm.starts_at } == @farm
   Project { farm, plan, is_stale: @is_stale or not is_same_work }
 }
+
+// The farms that the manager can start from. The first is the example's.
+pub const example_farms = [
+  Farm {},
+  Farm {
+    field_name: "North eighty",
+    rows: 528,
+    row_feet: 2640,
+    yield: 195,
+    header: :eight_row,
+    combines: [CombineSetup { tank: 300 }, CombineSetup { tank: 300 }],
+    cart_capacity: 1100,
+    cart_speed: 14,
+    round_trip: 25,
+    gate: :west,
+  },
+  Farm {
+    field_name: "Home quarter",
+    starts_at: 8 * 60,
+    rows: 1056,
+    row_feet: 2640,
+    yield: 220,
+    combines: List.filled(3, CombineSetup { tank: 450, speed: 4.0 }),
+    combine_auger: 330,
+    cart_capacity: 2000,
+    cart_speed: 16,
+    cart_auger: 1000,
+    trucks: 4,
+    round_trip: 30,
+    gate: :southwest,
+  },
+]

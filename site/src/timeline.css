@@ -60,7 +60,7 @@
 }
 
 @media (width < 700px) {
-  .names { width: 5.8rem; font-size: 0.85rem; }
+  .names { width: 5.8rem; font-size: 0.8rem; }
   .names div { padding-left: 8px; }
-  .names small { white-space: normal; }
+  .names small { display: block; max-width: 4.6rem; font-size: inherit; white-space: normal; }
 }

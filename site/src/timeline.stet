@@ -175,6 +175,7 @@ view Ruler() {
     match key.key {
       "ArrowLeft" => playback.seek(playback.tick - ticks)
       "ArrowRight" => playback.seek(playback.tick + ticks)
+      " " => playback.toggle()
       "Home" => playback.seek(0)
       "End" => playback.seek(desk.preview.end())
       else => return

@@ -5,6 +5,7 @@ import ./desk
 import ./editing { Grip }
 import ./outcome { Outcome }
 import ./plan { Visit }
+import ./playback
 import ./units
 import ./words
 
@@ -70,6 +71,8 @@ fn use_key(key: KeyEvent, visit: Visit) {
     "ArrowRight" => editing.nudge(grip, 1)
     "ArrowUp" => editing.move_to_combine(visit.combine - 1)
     "ArrowDown" => editing.move_to_combine(visit.combine + 1)
+    " " => playback.toggle()
+    "Backspace" => editing.remove()
     else => return
   }
 
