@@ -18,7 +18,7 @@ import ./project { example_farms }
 import ./settings { Settings }
 import ./suggesting
 import ./summary { Summary }
-import ./timeline { Timeline, ZoomButtons }
+import ./timeline { Timeline }
 import ./transport { Transport }
 
 const config = site.Config { base: "./" }
@@ -43,7 +43,7 @@ view Page() {
       <FieldMap/>
       <Ledger/>
       <section class="panel editor" aria-label="Timeline">
-        <div class="toolbar"><Transport/><Summary/><PlanButtons/><ZoomButtons/></div>
+        <div class="toolbar"><Transport/><Summary/><PlanButtons/></div>
         <Timeline/>
         <Inspector/>
       </section>

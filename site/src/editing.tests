@@ -117,3 +117,27 @@ test "the keys slide, trim and move a visit, and it's still there after a reload
   tab.reload()
   expect saved_visits(tab) == [(1, 101, 129)] and tab.count(css(".visit")) == 1
 }
+
+test "a finger drags a visit, and a second finger doesn't disturb it" {
+  tab = open_smooth_day()
+  first = tab.bounding_box("Visit 2")
+  lanes = tab.bounding_box(css("#lanes"))
+  (x, eighteen_ticks) = (first.x - lanes.x + first.width / 2.0, first.width)
+  tab.finger_down(css("#lanes"), x, 60.0)
+  tab.finger_move(css("#lanes"), x + eighteen_ticks, 60.0)
+  tab.finger_down(css(".ruler"), 5.0, 5.0, finger: 2)
+  tab.finger_up(finger: 2)
+  expect saved_visits(tab) == smooth_visits
+  tab.finger_up()
+  expect saved_visits(tab)[1] == (0, 98, 116)
+}
+
+test "Undo in the middle of a drag ends it" {
+  tab = open_smooth_day()
+  tab.press_in("Visit 1", "left")
+  hold(tab, 90.0, 130.0)
+  tab.press("control+z")
+  point(tab, 120.0)
+  tab.pointer_up()
+  expect saved_visits(tab) == smooth_visits and not tab.is_disabled("Redo")
+}

@@ -21,4 +21,4 @@ svg { width: 100%; height: 100%; min-height: 0; user-select: none; }
 .gate text { fill: white; font-size: 13px; font-weight: 700; text-anchor: middle; }
 .gate:is(:hover, :focus-visible) rect { fill: #1d63c4; stroke: white; stroke-dasharray: none; }
 
-@media (width < 700px) { .close-up { top: 4px; right: 4px; gap: 0; font-size: 0; } .close-up :global(svg) { font-size: 1rem; } }
+@media (width < 700px) { .close-up { top: 4px; right: 4px; gap: 0; padding: 6px; font-size: 0; } .close-up :global(svg) { font-size: 1rem; } }

@@ -11,7 +11,9 @@ pub view Help(on.close) {
       <section>
         <h3>"The harvest"</h3>
         <ul>
-          <li>"Every harvested bushel is in one tank, the cart or a truck, or has been delivered."</li>
+          <li>
+            "Every harvested bushel is in one tank, the cart or a truck, or has been delivered."
+          </li>
           <li>"A combine with a full tank stops until the cart comes."</li>
           <li>
             "It unloads on the move only if the cart has reached it and its spout, on the left, "

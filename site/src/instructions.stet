@@ -8,7 +8,7 @@ import ./tally { round_together }
 import ./words
 
 pub data Line {
-  step: Int,
+  step: Text,
   time: Text,
   go_to: Text,
   place: Text,
@@ -30,7 +30,7 @@ pub fn lines_for(farm: Farm, preview: Preview) -> List<Line> {
   for n, errand in preview.errands {
     in_cart += amounts[n]
     lines.push(Line {
-      step: n + 1,
+      step: "{n + 1}",
       time: words.exact_time(farm, errand.start),
       go_to: destination(errand),
       place: errand.pass.map(pass => pass_words(ground, pass)) else farm.gate.label,

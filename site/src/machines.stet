@@ -56,9 +56,9 @@ pub view CombineTag(pose: Pose, size: F64, number: Int, activity: Activity) {
   live width = 11.0 + 6.0 * F64(@text.char_count())
 
   // It goes on the right of the combine, where it can't hide the cart.
-  live heading = (pose.degrees * pi / 180.0).cos()
-  live x = pose.x - @heading * 20.0 * size
-  live y = pose.y + @heading * (15.0 * size + 11.0)
+  live angle = pose.degrees * pi / 180.0
+  live x = pose.x - @angle.cos() * 20.0 * size - @angle.sin() * (15.0 * size + 11.0)
+  live y = pose.y - @angle.sin() * 20.0 * size + @angle.cos() * (15.0 * size + 11.0)
 
   <g
     class="tag"

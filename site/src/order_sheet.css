@@ -1,7 +1,7 @@
 .order { width: 60rem; max-width: calc(100vw - 20px); }
 .briefing, .alert { margin: 0 0 12px; }
 .haul { color: var(--cart); }
-.order :global(:is(td, th)) { padding-block: 5px; font-variant-numeric: tabular-nums; }
+.order :global(:is(td, th)) { padding-block: 2px; font-variant-numeric: tabular-nums; }
 .order :global(tr:has(.haul)) { --row-background: var(--muted); }
 
 @media print {

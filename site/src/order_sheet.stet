@@ -9,7 +9,7 @@ import ./words
 
 pub view OrderSheet(on.close) {
   live columns = [
-    column("step", "Step", sortable: false, width: 52, numeric: true),
+    column("step", "Step", sortable: false, width: 56),
     column("time", "Time", sortable: false, width: 96),
     column("go_to", "Go to", sortable: false, width: 140),
     column("place", "Where", sortable: false, width: 160),
@@ -18,7 +18,7 @@ pub view OrderSheet(on.close) {
     column("in_cart", "In the cart", sortable: false, width: 92, numeric: true),
   ]
   live lines = lines_for(desk.farm, desk.preview)
-  live table = data_table.table(@lines, line => "{line.step}", @columns, is_paged: false)
+  live table = data_table.table(@lines, line => line.step, @columns, is_paged: false)
 
   <dialog.Dialog class="order" aria-label="Driver's order" on.close={on.close()}>
     <DialogHeader title="Cart driver's order" on.close={on.close()}>

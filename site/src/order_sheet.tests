@@ -35,6 +35,7 @@ test "beside standing corn, the order says that the combine will stop" {
 test "the example's order takes the whole crop to the trucks" {
   tab = open_tab("/")
   tab.click("Driver's order")
+  expect not tab.overflows_horizontally(css(".order td", text: "9:03:40"))
   tab.set_printing(true)
   amounts = tab.texts(css(".order td:nth-child(6)"))
   expect amounts.count(it => it.starts_with("+")) == 16 and tab.count(css(".order .alert")) == 0

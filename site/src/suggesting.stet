@@ -19,6 +19,9 @@ pub action replan(farm: Farm, kept: Plan) {
     return
   }
 
-  if (farm, plan) == (before.farm, before.plan) { toasts.show("These are already the suggested visits.") }
+  if (farm, plan) == (before.farm, before.plan) {
+    toasts.show("These are already the suggested visits.")
+  }
+
   desk.commit(Project { farm, plan })
 }

@@ -8,13 +8,13 @@
   user-select: none;
 }
 
-.zoom { display: flex; }
-
-.names { width: 9.2rem; padding-top: var(--ruler-height); border-right: 1px solid var(--border); }
+.names { width: 9.2rem; border-right: 1px solid var(--border); }
 .names div { align-content: center; padding-inline: 12px 0; border-top: 1px solid var(--border); line-height: 1.3; }
 .names b { display: block; font-weight: 600; }
 .names small { color: var(--muted-foreground); white-space: nowrap; }
 .names .loss { color: var(--stopped); }
+.names .zoom { display: flex; justify-content: end; height: var(--ruler-height); border: 0; background: var(--muted); }
+.zoom button { height: 100%; min-height: 0; }
 .combine-name { height: var(--combine-height); }
 .cart-name { height: var(--cart-height); }
 .truck-name { height: var(--truck-height); }

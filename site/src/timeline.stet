@@ -34,7 +34,7 @@ pub fn zoom_in() { @wanted_zoom = min(@zoom * 2, @most_zoom) }
 
 pub fn zoom_out() { @wanted_zoom = max(@zoom / 2, 1) }
 
-pub view ZoomButtons() {
+view ZoomButtons() {
   <div class="zoom">
     <button class="icon ghost" aria-label="Zoom out" disabled={@zoom == 1} on.click={zoom_out()}>
       <Icon name={icons.zoom_out}/>
@@ -75,6 +75,7 @@ pub view Timeline() {
 
 view Names() {
   <div class="names">
+    <ZoomButtons/>
     for number in 0..desk.farm.combines.size {
       stopped = desk.preview.stopped_ticks_of(number)
       <div class="combine-name">
@@ -95,7 +96,13 @@ view Lanes() {
 
   fn begin(event: PointerEvent) {
     visit = @pressed.take()
-    if event.button != 0 or @press is not none { return }
+    is_second_finger = @press is not none and not is_held(event)
+
+    // On a Mac, a press with Ctrl opens a menu, and is never heard to end.
+    if event.button != 0 or event.ctrl or is_second_finger { return }
+
+    // A finger on an empty part of a track is there to scroll.
+    if event.touch and visit is none and event.y > F64(ruler_height) { return editing.select(none) }
     @press = Press {
       pointer: event.id,
       x: event.x,
