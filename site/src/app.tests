@@ -6,7 +6,7 @@ with test_tabs
 
 test "the page opens on an example that's under way" {
   tab = open_tab("/")
-  expect clock(tab) == "9:17:00 am"
+  expect clock(tab) == "9:18:00 am"
   expect tab.count(css(".map .combine")) == 2 and tab.count(css(".map .standing")) == 24
 }
 

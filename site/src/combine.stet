@@ -53,6 +53,11 @@ pub fn Combine.heading(self, ground: Ground) -> Int {
   if ground.passes[@pass()].heads_east { 1 } else { -1 }
 }
 
+// In feet a tick. It's negative heading west, and 0 if it has stopped.
+pub fn Combine.speed_east(self, ground: Ground) -> Int {
+  if @is_done(ground) or @is_full(ground) { 0 } else { @feet_per_tick * @heading(ground) }
+}
+
 // The last foot of its pass that has been cut.
 pub fn Combine.along(self, ground: Ground) -> Int {
   pass = ground.passes[@pass()]

@@ -41,6 +41,11 @@ pub view Compare(on.close) {
       </div>
     } else {
       <Results trials={@trials} on.adopt={adopt(value)}/>
+      if @replans {
+        <p class="caution">
+          "Replanned visits are good but not always the best, so don't read much into a gap of a few percent."
+        </p>
+      }
     }
   </dialog.Dialog>
 }

@@ -61,7 +61,7 @@ pub data Farm {
   cart_auger: AugerRate = 600,
   trucks: TruckCount = 2,
   truck_capacity: LoadBushels = 950,
-  round_trip: TripMinutes = 18,
+  round_trip: TripMinutes = 22,
   gate: Gate = :south,
 }
 

@@ -150,19 +150,20 @@ fn Harvest.move_cart(edit self, order: Order) {
     :wait => @cart_activity = :idle
     :follow(number) | :unload(number) => {
       spot = @combines[number].meeting_spot(@ground)
-      @drive_to(spot)
+      drift = @combines[number].speed_east(@ground) * 100 / @cart.feet_per_tick
+      @drive_to(spot, drift)
       @cart_activity = if @cart.spot == spot { :following } else { :to_combine }
     }
     :fill_truck if @cart.spot == @gate => @fill_truck()
     :fill_truck => {
-      @drive_to(@gate)
+      @drive_to(@gate, 0)
       @cart_activity = :to_trucks
     }
   }
 }
 
-fn Harvest.drive_to(edit self, spot: Spot) {
-  @cart.spot = route.drive(@ground, @cart.spot, spot, @cart.feet_per_tick)
+fn Harvest.drive_to(edit self, spot: Spot, drift: Int) {
+  @cart.spot = route.drive(@ground, @cart.spot, spot, @cart.feet_per_tick, drift: drift)
 }
 
 fn Harvest.fill_truck(edit self) {

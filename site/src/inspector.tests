@@ -28,7 +28,7 @@ test "a visit can be added at the playhead, twice over" {
     tab.click("Combine 2, at the playhead")
   }
 
-  expect saved_visits(tab) == [(1, 186, 204), (1, 204, 222)]
+  expect saved_visits(tab) == [(1, 198, 216), (1, 216, 234)]
 }
 
 test "suggesting replaces the visits, and can be undone" {

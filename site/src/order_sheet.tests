@@ -35,10 +35,10 @@ test "beside standing corn, the order says that the combine will stop" {
 test "the example's order takes the whole crop to the trucks" {
   tab = open_tab("/")
   tab.click("Driver's order")
-  expect not tab.overflows_horizontally(css(".order td", text: "9:03:40"))
+  expect not tab.overflows_horizontally(css(".order td", text: "9:03:05"))
   tab.set_printing(true)
   amounts = tab.texts(css(".order td:nth-child(6)"))
-  expect amounts.count(it => it.starts_with("+")) == 16 and tab.count(css(".order .alert")) == 0
+  expect amounts.count(it => it.starts_with("+")) == 14 and tab.count(css(".order .alert")) == 0
   expect tab.texts(css(".order td:nth-child(7)")).last() == "0"
   expect not tab.is_visible("Print") and not tab.is_visible("Play")
 }

@@ -168,7 +168,7 @@ fn chance_of(harvest: Harvest, number: Int) -> Chance {
 fn Draft.after_visit(take self, number: Size, least_ticks: Int) -> List<Draft> {
   (id, start) = (@plan.unused_id(), @harvest.tick)
   @step(:unload(number))
-  while @is_open() and can_go_on(@harvest, number) { @step(:unload(number)) }
+  while @is_open() and can_go_on(@harvest, number, start) { @step(:unload(number)) }
   if @harvest.tick - start < least_ticks { return [] }
   spare = if driver.has_taken_all(@harvest, number) { spare_ticks } else { 0 }
   end = min(@harvest.tick + spare, last_tick)
@@ -184,6 +184,8 @@ fn Draft.after_visit(take self, number: Size, least_ticks: Int) -> List<Draft> {
   drafts
 }
 
-fn can_go_on(harvest: Harvest, number: Int) -> Bool {
-  harvest.is_meeting(number) and not driver.has_taken_all(harvest, number)
+// A visit ends at a turn, unless it has only just begun.
+fn can_go_on(harvest: Harvest, number: Int, start: Int) -> Bool {
+  (harvest.is_meeting(number) or harvest.tick - start < shortest_visit)
+    and not driver.has_taken_all(harvest, number)
 }

@@ -10,7 +10,7 @@ pub table Speed | times: Int {
 
 // It's in ticks, with a fraction so that the machines move smoothly. The page opens partway
 // through, when there's more to see than a field of corn.
-var wanted = F64(17 * ticks_per_minute)
+var wanted = F64(18 * ticks_per_minute)
 
 pub var is_playing = false
 pub var speed = Speed.usual

@@ -16,10 +16,10 @@ fn is_plan_for(farm: Farm, plan: Plan) -> Bool {
 // The planner's suggestion for the example, which is written out so that the page opens at once.
 // Each has a combine, a start, an end, and whether the cart then goes to the trucks.
 const example_visits = [
-  (0, 44, 65, false), (1, 76, 102, false), (0, 115, 129, false), (1, 137, 152, true),
-  (0, 197, 225, false), (1, 233, 264, true), (0, 312, 325, false), (1, 335, 349, false),
-  (1, 353, 368, true), (0, 419, 450, false), (1, 455, 462, false), (1, 466, 487, true),
-  (0, 521, 547, false), (1, 547, 563, true), (1, 607, 637, false), (0, 637, 661, true),
+  (1, 37, 54, false), (0, 61, 87, true), (1, 124, 137, false), (0, 145, 171, true),
+  (1, 210, 241, false), (0, 250, 270, true), (1, 321, 341, false), (0, 356, 372, false),
+  (1, 410, 428, true), (1, 492, 518, false), (0, 529, 560, true), (1, 591, 622, false),
+  (1, 622, 631, false), (0, 643, 672, true),
 ]
 
 pub fn example() -> Project {

@@ -17,14 +17,15 @@ pub fn is_clear(ground: Ground, from: Spot, to: Spot) -> Bool {
   true
 }
 
-// Drives up to `feet` toward `to` by a short route, and returns the spot that it gets to.
-pub fn drive(ground: Ground, from: Spot, to: Spot, feet: Int) -> Spot {
+// Drives up to `feet` toward `to` by a quick route, and returns the spot that it gets to. If the
+// goal is moving, `drift` is its speed eastward, as a percentage of the cart's.
+pub fn drive(ground: Ground, from: Spot, to: Spot, feet: Int, drift: Int = 0) -> Spot {
   require feet >= 0
   claim distance(from, result) <= feet
   claim if ground.is_cut_at(from) { ground.is_cut_at(result) }
 
   var here = from, feet_left = feet
-  for corner in corners(ground, from, to) {
+  for corner in corners(ground, from, to, drift) {
     next = drive_straight(ground, here, corner, feet_left)
     feet_left -= distance(here, next)
     here = next
@@ -57,10 +58,10 @@ spec fn is_all_cut(ground: Ground, a: Spot, b: Spot) -> Bool {
 }
 
 // The corners of a route, which end with `to`. There are none if there's no way there.
-fn corners(ground: Ground, from: Spot, to: Spot) -> List<Spot> {
+fn corners(ground: Ground, from: Spot, to: Spot, drift: Int = 0) -> List<Spot> {
   if from == to { return [] }
-  shortest(ground, from, routes_crossing_once(ground, from, to))
-    else shortest(ground, from, routes_from_end_to_end(ground, from, to))
+  quickest(ground, from, drift, routes_crossing_once(ground, from, to))
+    else quickest(ground, from, drift, routes_from_end_to_end(ground, from, to))
     else []
 }
 
@@ -91,9 +92,19 @@ fn routes_from_end_to_end(ground: Ground, from: Spot, to: Spot) -> List<List<Spo
   routes
 }
 
-fn shortest(ground: Ground, from: Spot, take routes: List<List<Spot>>) -> List<Spot>? {
-  routes.sort_by(route => length_of(from, route))
+fn quickest(ground: Ground, from: Spot, drift: Int, take routes: List<List<Spot>>) -> List<Spot>? {
+  routes.sort_by(
+    route => length_of(from, route) * 100 / max(1, 100 - approach(from, route) * drift)
+  )
   routes.first_where(route => is_drivable(ground, from, route))
+}
+
+// It's 1 if a route last follows the rows eastward, and -1 if westward. Meeting a combine head-on
+// can be quicker than a shorter route that has to chase it.
+fn approach(from: Spot, route: [Spot]) -> Int {
+  goal = route[route.size - 1].along
+  before = route.last_where(corner => corner.along != goal) else from
+  (goal - before.along).clamp(-1, 1)
 }
 
 fn length_of(from: Spot, route: [Spot]) -> Int {

@@ -24,6 +24,13 @@ test "the cart goes round standing corn by the nearer headland" {
   expect feet_between(ground, in_lane(0, 800), in_lane(2, 800)) == 245 + 60 + 245
 }
 
+test "the cart takes the longer way, if that meets a moving combine head-on" {
+  ground = ground_with([1000, 0, 1000])
+  (from, to) = (in_lane(0, 400), in_lane(2, 400))
+  expect drive(ground, from, to, 88) == in_lane(0, 312)
+  expect drive(ground, from, to, 88, drift: 37) == in_lane(0, 488)
+}
+
 test "a pass that's cut from the far end is reached by the outside round" {
   ground = ground_with([200, 300])
   expect feet_between(ground, in_lane(0, 100), in_lane(1, 800)) == 145 + 30 + 1090 + 60 + 245

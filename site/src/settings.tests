@@ -68,7 +68,7 @@ test "an entry that's out of range, or isn't a number, changes nothing" {
 test "the start moves every time, and doesn't call for new visits" {
   tab = open_smooth_day()
   enter(tab, "Start", "13:30")
-  expect summary(tab)[0] == "1:46 pm" and clock(tab) == "1:47:00 pm"
+  expect summary(tab)[0] == "1:46 pm" and clock(tab) == "1:48:00 pm"
   expect not saved_project(tab).is_stale
 }
 
@@ -87,10 +87,10 @@ test "removing a combine removes its visits, and Undo brings both back" {
   tab = open_tab("/")
   tab.click("Combines")
   tab.click("Remove last")
-  expect tab.count(css(".visit")) == 7 and tab.is_disabled("Remove last")
+  expect tab.count(css(".visit")) == 6 and tab.is_disabled("Remove last")
   tab.click("Undo")
   for _ in 0..2 { tab.click("Add one") }
-  expect tab.count(css(".visit")) == 16 and tab.count(css(".combine-track")) == 4
+  expect tab.count(css(".visit")) == 14 and tab.count(css(".combine-track")) == 4
   expect tab.is_disabled("Add one")
 }
 
