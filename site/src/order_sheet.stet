@@ -10,7 +10,7 @@ import ./words
 pub view OrderSheet(on.close) {
   live columns = [
     column("step", "Step", sortable: false, width: 56),
-    column("time", "Time", sortable: false, width: 96),
+    column("time", "Time", sortable: false, width: 160),
     column("go_to", "Go to", sortable: false, width: 140),
     column("place", "Where", sortable: false, width: 160),
     column("task", "What to do", sortable: false),

@@ -14,12 +14,19 @@ test "the order says when, where and how much, and leaves out a missed visit" {
   plan.set_then_to_trucks(2, true)
   tab = open_with(plain_farm, plan)
   tab.click("Driver's order")
-  expect row(tab, 1)
-    == ["1", "9:01:40", "Combine 1", "Pass 1, eastbound", "On the move, north side", "+100", "100"]
+  expect row(tab, 1) == [
+    "1",
+    "9:01:40–9:02:05",
+    "Combine 1",
+    "Pass 1, eastbound",
+    "On the move, north side",
+    "+100",
+    "100",
+  ]
 
   // The second visit empties the tank in its 17th tick. By then 78 ticks have cut 429 bushels.
   expect row(tab, 2)[1..5]
-    == ["9:05:50", "Combine 1", "Pass 3, eastbound", "On the move, north side"]
+    == ["9:05:50–9:07:15", "Combine 1", "Pass 3, eastbound", "On the move, north side"]
   expect row(tab, 2)[5..] == ["+329", "429"]
   expect row(tab, 3)[2..] == ["Truck 1", "Northwest gate", "Unload", "−429", "0"]
   expect row(tab, 4)[3..5] == ["Pass 5, eastbound", "When it calls. On the move, north side"]
@@ -35,7 +42,7 @@ test "beside standing corn, the order says that the combine will stop" {
 test "the example's order takes the whole crop to the trucks" {
   tab = open_tab("/")
   tab.click("Driver's order")
-  expect not tab.overflows_horizontally(css(".order td", text: "9:03:05"))
+  expect not tab.overflows_horizontally(css(".order td", text: "9:03:05–9:03:50"))
   tab.set_printing(true)
   amounts = tab.texts(css(".order td:nth-child(6)"))
   expect amounts.count(it => it.starts_with("+")) == 14 and tab.count(css(".order .alert")) == 0
