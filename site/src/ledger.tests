@@ -1,4 +1,4 @@
-import test_tabs { css }
+import test_tabs { css, open_tab }
 import ./pages { open_smooth_day, open_with, summary }
 import ./samples { plain_farm, plan_of }
 
@@ -15,7 +15,21 @@ test "the ledger accounts for every bushel" {
   expect tab.texts(css(".ledger dd")) == ["407", "583"]
 }
 
-test "the summary gives the finish, and adds up the stops" {
-  // Six passes and five turns take 200 ticks.
-  expect summary(open_smooth_day())[..2] == ["9:16 am", "0 min"]
+test "the summary gives the finish, the wait for a truck and the last delivery" {
+  // Six passes and five turns take 200 ticks. The cart tops up the truck in tick 226, waits 119 for
+  // it to come back and fills it in 10, and that load arrives 60 later.
+  expect summary(open_smooth_day()) == ["9:16 am", "0 min", "9 min 55 s", "9:34 am"]
+}
+
+test "the summary adds up the stops of all the combines" {
+  tab = open_tab("/")
+  expect tab.texts(css(".combine-name small")) == ["Stops 7 min 10 s", "Stops 7 min 20 s"]
+  expect summary(tab)[1] == "14 min 30 s"
+}
+
+test "at the end, the whole crop has been delivered" {
+  tab = open_smooth_day()
+  tab.press_in("Time", "end")
+  expect tab.texts(css(".ledger .held")) == ["0", "0", "0", "990"]
+  expect tab.texts(css(".ledger dd")) == ["990", "0"]
 }

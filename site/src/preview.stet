@@ -135,7 +135,3 @@ pub fn Preview.stopped_ticks(self) -> Int {
 pub fn Preview.truck_wait_ticks(self) -> Int {
   @cart.spans.sum(span => if span.what == :no_truck { span.ticks() } else { 0 })
 }
-
-pub fn Preview.truckloads(self) -> Int {
-  @trucks.sum(track => track.spans.count(span => span.what == :hauling))
-}
