@@ -2,7 +2,7 @@ import test_tabs { BrowserTab, css, open_tab, wait }
 import ./farm
 import ./pages { open_smooth_day, open_with, saved_project, summary }
 import ./plan { Plan }
-import ./samples { plain_farm }
+import ./samples { plain_farm, plan_of }
 
 with test_tabs
 
@@ -61,4 +61,13 @@ test "with six trucks, only the parking is compared" {
   tab = open_with(farm.Farm { ..plain_farm, trucks: 6 }, Plan())
   compare(tab)
   expect tab.texts(css(".option h3")) == ["No change", "Another parking spot"]
+}
+
+test "a card's bar is red where its combine stops" {
+  tab = open_with(plain_farm, plan_of([(70, 90)]))
+  tab.click("Compare")
+  tab.click("Replan the visits for each, where that beats mine")
+  wait(1s)
+  first_stop = css(`[aria-label="No change"] .cutting + .stop`)
+  expect tab.attribute(first_stop, "x") == "54" and tab.attribute(first_stop, "width") == "16"
 }

@@ -71,6 +71,8 @@ test "a visit can be dragged to another combine, and no further" {
   hold(tab, 115.0, 115.0, combine: 2.0)
   tab.pointer_up()
   expect saved_visits(tab) == [(1, 100, 130)]
+  tracks = tab.bounding_boxes(css(".combine-track"))
+  expect tracks.map(track => track.overlaps(tab.bounding_box("Visit 1"))) == [false, true]
 }
 
 test "a click selects a visit without moving it" {

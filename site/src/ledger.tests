@@ -13,6 +13,8 @@ test "the ledger accounts for every bushel" {
   expect tab.texts(css(".ledger .doing"))[..3]
     == ["Stopped, tank full", "Following a combine", "Parked"]
   expect tab.texts(css(".ledger dd")) == ["407", "583"]
+  gauges = tab.bounding_boxes(css(".gauge span"))
+  expect (gauges[1].width / gauges[0].width * 600.0).round() == 132.0
 }
 
 test "the summary gives the finish, the wait for a truck and the last delivery" {

@@ -70,4 +70,7 @@ test "the cart's wait, the truck's trip and the finish are drawn at their times"
   expect ticks_of(tab, css(".trip.back"), 60.0) == (287.0, 346.0)
   expect ticks_of(tab, css("#lanes .finish"), 60.0).0 == 200.0
   expect tab.attribute(css(".truck-track polygon"), "points")?.contains(" 227,0.0 ") == true
+
+  // After its second visit, the cart has 489.5 of its 600 bushels.
+  expect tab.attribute(css(".cart-track polygon"), "points")?.contains(" 98,18.4 ") == true
 }
