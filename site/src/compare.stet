@@ -4,7 +4,6 @@ import widgets/dialog
 import ./comparison { Change, Trial, changes_for, difference, verdict }
 import ./desk
 import ./dialog_header { DialogHeader }
-import ./farm { Gate }
 import ./words
 
 pub view Compare(on.close) {

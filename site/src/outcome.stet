@@ -4,13 +4,7 @@ import ./preview { Errand, Preview }
 import ./track { Span }
 import ./words
 
-pub table Manner | label: Str {
-  on_the_move    | "On the move"
-  stopped        | "Combine stops"
-  after_cutting  | "Combine is done"
-  missed         | "Missed"
-  unneeded       | "Not needed"
-}
+pub type Manner = on_the_move | stopped | after_cutting | missed | unneeded
 
 pub fn manner_of(errands: [Errand]) -> Manner {
   if errands.is_empty() { return :missed }
