@@ -38,6 +38,10 @@ pub fn Combine.new(farm: Farm, number: Int) -> Combine {
   }
 }
 
+pub spec fn Combine.is_same_machine(self, other: Combine) -> Bool {
+  @capacity == other.capacity and @feet_per_tick == other.feet_per_tick and @passes == other.passes
+}
+
 // The pass that it's cutting or turning onto, or the last one if it's done.
 pub fn Combine.pass(self) -> Int { @passes[@passes_behind] }
 

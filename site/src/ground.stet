@@ -48,6 +48,17 @@ pub spec fn Ground.harvested(self) -> Int {
   @passes.sum(pass => pass.feet_cut * pass.grain_per_foot)
 }
 
+// Whether the two differ only in how much has been cut.
+pub spec fn Ground.is_same_field(self, other: Ground) -> Bool {
+  @length == other.length
+    and @pass_width == other.pass_width
+    and @passes.size == other.passes.size
+    and every n, pass in @passes {
+      pass.heads_east == other.passes[n].heads_east
+        and pass.grain_per_foot == other.passes[n].grain_per_foot
+    }
+}
+
 pub fn Ground.feet_left(self, pass: Int) -> Int { @length - @passes[pass].feet_cut }
 
 // Cuts some more of a pass, and returns the grain from it.

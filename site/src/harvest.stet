@@ -4,6 +4,7 @@ import ./combine { Combine }
 import ./farm { Farm }
 import ./ground { Ground, Spot, distance }
 import ./route
+import ./rules
 import ./truck { Truck }
 import ./units
 
@@ -34,7 +35,7 @@ pub type Harvest {
   pub readonly gate: Spot,
   // How much grain the augers move in a tick.
   pub readonly combine_auger: Size,
-  cart_auger: Size,
+  pub readonly cart_auger: Size,
 }
   // Every harvested bushel is in exactly one tank, cart or truck, or has been delivered.
   claim @ground.harvested()
@@ -47,8 +48,15 @@ pub type Harvest {
   claim @ground.is_cut_at(@cart.spot)
   // It can keep up with any combine.
   claim every combine in @combines { combine.feet_per_tick <= @cart.feet_per_tick }
+  // Nothing that happens changes what the manager set.
+  claim every method { rules.keeps_settings(old self, self) }
 
 pub fn Harvest.new(farm: Farm) -> Harvest {
+  claim rules.has_field_of(result, farm)
+  claim rules.has_machines_of(result, farm)
+  claim rules.has_gate_of(result, farm)
+  claim result.tick == 0 and result.ground.harvested() == 0 and result.cart.spot == result.gate
+
   ground = Ground(farm)
   gate = ground.spot_of(farm.gate)
   Harvest {

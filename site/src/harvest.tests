@@ -1,4 +1,4 @@
-import ./samples { plain_farm }
+import ./samples { mixed_farm, plain_farm }
 
 fn repeat(edit harvest: Harvest, order: Order, ticks: Int) {
   for _ in 0..ticks { harvest.step(order) }
@@ -19,6 +19,15 @@ test "a cart that only follows takes nothing" {
   var harvest = Harvest(plain_farm)
   repeat(edit harvest, :follow(0), 100)
   expect harvest.cart.load == 0 and harvest.combines[0].tank == units.grain(275)
+}
+
+test "each combine cuts at its own speed, and stops when its own tank is full" {
+  var harvest = Harvest(mixed_farm)
+  repeat(edit harvest, :wait, 6)
+  expect harvest.combines.map(it => it.tank) == [33, 33, 22, 44].map(units.grain)
+  repeat(edit harvest, :wait, 94)
+  expect harvest.combines.map(it => it.tank) == [220, 308, 176, 264].map(units.grain)
+  expect harvest.combines.all(it => it.activity == :full)
 }
 
 test "a full truck leaves, delivers halfway through its trip, and comes back" {

@@ -17,6 +17,19 @@ pub const plain_farm = Farm {
   gate: :northwest,
 }
 
+// Four unlike combines have two of those passes each. They cut 5.5, 5.5, 3.67 and 7.33 bushels in a
+// tick, and each tank holds more than one pass and less than two.
+pub const mixed_farm = Farm {
+  ..plain_farm,
+  rows: 96,
+  combines: [
+    CombineSetup { tank: 220, pattern: :back_and_forth },
+    CombineSetup { tank: 308, pattern: :middle_out },
+    CombineSetup { tank: 176, speed: 3.0, pattern: :back_and_forth },
+    CombineSetup { tank: 264, speed: 6.0, pattern: :middle_out },
+  ],
+}
+
 // Visits to the first combine, from their starts and ends. Their ids count from 1.
 pub fn plan_of(times: [(Int, Int)]) -> Plan {
   var plan = Plan()

@@ -18,6 +18,12 @@ pub fn grain(bushels: Int) -> Int { bushels * grain_per_bushel }
 
 pub fn grain_per_tick(bushels_a_minute: Int) -> Int { grain(bushels_a_minute) / ticks_per_minute }
 
+// Whether this many feet in a tick is a speed, to the nearest foot.
+pub spec fn is_speed(feet: Int, tenths_of_mph: Int) -> Bool {
+  tenths_in_an_hour = 10 * 60 * ticks_per_minute
+  (feet * tenths_in_an_hour - tenths_of_mph * 5280).abs() <= tenths_in_an_hour / 2
+}
+
 // Rounds to the nearest bushel.
 pub fn bushels(amount: Int) -> Int { (amount + grain_per_bushel / 2).floor_div(grain_per_bushel) }
 
