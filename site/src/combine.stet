@@ -1,6 +1,7 @@
 // A combine, which works through its passes for as long as its tank has room.
 import ./farm { Farm }
 import ./ground { Ground, Spot, headland }
+import ./rules { place_of }
 import ./units
 
 // How far behind the header the cart pulls up, when there's no room for it alongside.
@@ -28,6 +29,7 @@ pub type Combine {
 }
   claim 0 <= @tank <= @capacity
   claim @feet_per_tick > 0
+  claim 0 <= @passes_behind < @passes.size and @turn_left >= 0
 
 pub fn Combine.new(farm: Farm, number: Int) -> Combine {
   setup = farm.combines[number]
@@ -40,6 +42,12 @@ pub fn Combine.new(farm: Farm, number: Int) -> Combine {
 
 pub spec fn Combine.is_same_machine(self, other: Combine) -> Bool {
   @capacity == other.capacity and @feet_per_tick == other.feet_per_tick and @passes == other.passes
+}
+
+pub spec fn Combine.is_north_of(self, other: Combine) -> Bool {
+  every north in @passes {
+    every south in other.passes { north < south }
+  }
 }
 
 // The pass that it's cutting or turning onto, or the last one if it's done.
@@ -77,6 +85,8 @@ pub fn Combine.under_spout(self, ground: Ground) -> Spot {
 
 // Whether the spout is over cut ground, and would stay so through another tick of cutting.
 pub fn Combine.spout_is_clear(self, ground: Ground) -> Bool {
+  claim result == place_of(self, ground).has_room_alongside()
+
   reach = min(@feet_per_tick, ground.feet_left(@pass())) * @heading(ground)
   ground.is_cut_between(@spout_lane(ground), @along(ground), @along(ground) + reach)
 }
@@ -88,8 +98,27 @@ pub fn Combine.meeting_spot(self, ground: Ground) -> Spot {
   Spot { along: @along(ground) - feet_behind * @heading(ground), across: ground.middle_of(@pass()) }
 }
 
+// Whether it and its passes are just as they were.
+pub spec fn Combine.has_stood(self, ground: Ground, before: Combine, was: Ground) -> Bool {
+  identical(self, before)
+    and every pass in @passes { ground.passes[pass].feet_cut == was.passes[pass].feet_cut }
+}
+
+// Whether it has cut all that it could in a tick, and kept the grain.
+pub spec fn Combine.has_worked(self, ground: Ground, before: Combine, was: Ground) -> Bool {
+  pass = was.passes[before.passes[before.passes_behind]]
+  feet = ground.passes[before.passes[before.passes_behind]].feet_cut - pass.feet_cut
+  can_go_on = pass.feet_cut + feet < was.length and @tank + pass.grain_per_foot <= @capacity
+  @tank == before.tank + feet * pass.grain_per_foot
+    and 0 <= feet <= @feet_per_tick
+    and if before.turn_left > 0 { feet == 0 } else { feet == @feet_per_tick or not can_go_on }
+}
+
 // Spends a tick turning or cutting, if it can.
 pub fn Combine.work(edit self, edit ground: Ground) {
+  proved require 0 <= @passes[@passes_behind] < ground.passes.size
+  claim @has_worked(ground, old self, old ground)
+
   // All that it cuts goes into its tank.
   claim @tank - old @tank == ground.harvested() - old ground.harvested()
 
@@ -133,6 +162,9 @@ pub fn Combine.turn_length(self, ground: Ground) -> Int {
 
 // Whether a cart at this spot can take grain now.
 pub fn Combine.is_met(self, ground: Ground, cart: Spot) -> Bool {
+  claim if result { place_of(self, ground).is_in_reach(cart) }
+  claim if @turn_left == 0 and not result { not place_of(self, ground).is_in_reach(cart) }
+
   @turn_left == 0 and cart == @meeting_spot(ground)
 }
 

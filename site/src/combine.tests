@@ -17,6 +17,17 @@ test "a combine cuts until its tank is full, and then stands" {
   expect ground.passes[0].feet_cut == 600
 }
 
+test "a tank with room for just one more foot isn't full" {
+  // It's beside standing corn, so it stands while it gives up a foot's grain.
+  var (combine, ground) = after(farm_with(:middle_out, tank: 100), 30)
+  var cart = combine.meeting_spot(ground)
+  expect combine.is_full(ground)
+  _ = combine.unload(edit ground, edit cart, 12 * 242)
+  expect not combine.is_full(ground)
+  combine.work(edit ground)
+  expect combine.is_full(ground) and combine.tank == units.grain(100)
+}
+
 test "it takes four ticks to turn onto the next pass" {
   farm = farm_with(:back_and_forth)
   expect after(farm, 30).0.pass() == 1

@@ -84,6 +84,9 @@ pub fn Farm.rows_in(self, pass: Int) -> Int { min(@header.rows, @rows - pass * @
 
 // The passes that a combine cuts, in order. It heads east on the first, and turns round after each.
 pub fn Farm.passes_of(self, combine: Int) -> List<Int> {
+  claim result.size > 0
+  claim every pass in result { @block_start(combine) <= pass < @block_start(combine + 1) }
+
   first = @pass_count() * combine / @combines.size
   count = @pass_count() * (combine + 1) / @combines.size - first
   match @combines[combine].pattern {
@@ -91,6 +94,9 @@ pub fn Farm.passes_of(self, combine: Int) -> List<Int> {
     :middle_out => List.filled_by(count, n => first + count / 2 + from_middle(n))
   }
 }
+
+// The first pass of a combine's share of the field.
+pub spec fn Farm.block_start(self, combine: Int) -> Int { @pass_count() * combine / @combines.size }
 
 // Circling to the left from the middle keeps the spout, which is on the left, over cut ground.
 fn from_middle(n: Int) -> Int {

@@ -82,7 +82,16 @@ pub fn Ground.standing(self, lane: Int) -> (Int, Int) {
   if pass.heads_east { (pass.feet_cut, @length) } else { (0, @length - pass.feet_cut) }
 }
 
+// Corn stands in a pass from where its combine has got to, up to the far end, and nowhere else.
+pub spec fn Ground.has_corn(self, lane: Int, along: Int) -> Bool {
+  pass = @passes.get(lane) else return false
+  feet_from_start = if pass.heads_east { along } else { @length - 1 - along }
+  pass.feet_cut <= feet_from_start < @length
+}
+
 pub fn Ground.is_cut(self, lane: Int, along: Int) -> Bool {
+  claim result == not @has_corn(lane, along)
+
   (west, east) = @standing(lane)
   along < west or along >= east
 }
@@ -91,11 +100,10 @@ pub fn Ground.is_cut_at(self, spot: Spot) -> Bool { @is_cut(@lane_at(spot.across
 
 // Whether a lane is cut all the way between two points, which may come in either order.
 pub fn Ground.is_cut_between(self, lane: Int, from: Int, to: Int) -> Bool {
-  claim if result {
-    every along in min(from, to)..=max(from, to) { @is_cut(lane, along) }
-  }
+  claim result == every along in min(from, to)..=max(from, to) { not @has_corn(lane, along) }
 
   (west, east) = @standing(lane)
+  prove west == east or min(from, to) >= east or @has_corn(lane, max(west, min(from, to)))
   west == east or max(from, to) < west or min(from, to) >= east
 }
 

@@ -4,7 +4,8 @@ import ./combine { Combine }
 import ./farm { Farm }
 import ./ground { Ground, Spot, distance }
 import ./route
-import ./rules
+import ./rules { work_of }
+import ./step_lemmas { has_stood, has_worked }
 import ./truck { Truck }
 import ./units
 
@@ -44,10 +45,18 @@ pub type Harvest {
       + @trucks.sum(truck => truck.load)
       + @delivered
   claim 0 <= @cart.load <= @cart.capacity and @delivered >= 0
+  claim @combine_auger > 0 and @cart_auger > 0
   // The cart is never in standing corn.
   claim @ground.is_cut_at(@cart.spot)
   // It can keep up with any combine.
   claim every combine in @combines { combine.feet_per_tick <= @cart.feet_per_tick }
+  // Each combine's passes are in the field, and north of the next combine's, so none is shared.
+  claim every combine in @combines {
+    every pass in combine.passes { 0 <= pass < @ground.passes.size }
+  }
+  claim every later in 0..@combines.size {
+    every earlier in 0..later { @combines[earlier].is_north_of(@combines[later]) }
+  }
   // Nothing that happens changes what the manager set.
   claim every method { rules.keeps_settings(old self, self) }
 
@@ -111,6 +120,17 @@ pub fn Harvest.step(edit self, order: Order) {
   // The cart is never faster than its top speed, so it can't turn up where it couldn't get to.
   claim distance(old @cart.spot, @cart.spot) <= @cart.feet_per_tick
 
+  // Each combine keeps these rules, which rules.stet spells out.
+  claim every n in 0..@combines.size { work_of(old self, self, n).stops_when_full() }
+  claim every n in 0..@combines.size { work_of(old self, self, n).cuts_what_it_can() }
+  claim every n in 0..@combines.size {
+    work_of(old self, self, n).unloads_if(order == :unload(n), old @cart, @combine_auger)
+  }
+
+  claim every n in 0..@combines.size {
+    work_of(old self, self, n).unloads_over_cut_ground(old @cart.spot, @cart.spot)
+  }
+
   // It gains grain only from a combine that it was sent to, and had reached.
   claim if @cart.load > old @cart.load {
     order is :unload(number) and (old self).is_meeting(number)
@@ -120,19 +140,27 @@ pub fn Harvest.step(edit self, order: Order) {
   @move_trucks()
   if order is :unload(number) and @can_unload(number) {
     @unload(number)
+    spec unloaded = self
     @move_combines(except: number)
+    proof step_lemmas.one_unloaded(old self, unloaded, self, number)
   } else {
     @move_combines(except: none)
     @move_cart(order)
+    proof step_lemmas.all_worked(old self, self, order)
   }
 }
 
 fn Harvest.can_unload(self, number: Int) -> Bool {
+  claim result == step_lemmas.can_unload(self, number)
+
   @is_meeting(number) and @combines[number].tank > 0 and @cart_room() > 0
 }
 
 fn Harvest.unload(edit self, number: Int) {
   require @can_unload(number)
+  claim step_lemmas.keeps_the_rules(old self, self, number, true)
+  claim every n in 0..@combines.size { n == number or has_stood(old self, self, n) }
+  claim distance(old @cart.spot, @cart.spot) <= @cart.feet_per_tick
 
   limit = min(@combine_auger, @cart_room())
   @cart.load += @combines[number].unload(edit @ground, edit @cart.spot, limit)
@@ -140,7 +168,19 @@ fn Harvest.unload(edit self, number: Int) {
 }
 
 fn Harvest.move_combines(edit self, except: Int? = none) {
+  claim every n in 0..@combines.size {
+    if except == n { has_stood(old self, self, n) } else { has_worked(old self, self, n) }
+  }
+
   for number in 0..@combines.size {
+    invariant every n in 0..@combines.size {
+      if except == n or n >= number {
+        @combines[n].has_stood(@ground, old @combines[n], old @ground)
+      } else {
+        @combines[n].has_worked(@ground, old @combines[n], old @ground)
+      }
+    }
+
     invariant @ground.harvested() - @combines.sum(combine => combine.tank)
       == old (@ground.harvested() - @combines.sum(combine => combine.tank))
 
@@ -149,11 +189,17 @@ fn Harvest.move_combines(edit self, except: Int? = none) {
 }
 
 fn Harvest.move_trucks(edit self) {
+  claim identical(self, Harvest { ..old self, trucks: @trucks, delivered: @delivered })
+
   is_last_load = @cart.load == 0 and @is_all_emptied()
   for number in 0..@trucks.size { @delivered += @trucks[number].work(is_last_load) }
 }
 
 fn Harvest.move_cart(edit self, order: Order) {
+  claim identical(@ground, old @ground) and identical(@combines, old @combines)
+  claim distance(old @cart.spot, @cart.spot) <= @cart.feet_per_tick
+  claim @cart.load <= old @cart.load
+
   match order {
     :wait => @cart_activity = :idle
     :follow(number) | :unload(number) => {

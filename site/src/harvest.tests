@@ -30,6 +30,15 @@ test "each combine cuts at its own speed, and stops when its own tank is full" {
   expect harvest.combines.all(it => it.activity == :full)
 }
 
+test "any combine gives the cart 20 bushels in a tick, and the others keep theirs" {
+  number = each(0..4)
+  var harvest = Harvest(mixed_farm)
+  repeat(edit harvest, :follow(number), 100)
+  harvest.step(:unload(number))
+  expect harvest.cart.load == units.grain(20)
+  expect harvest.combines.count(it => it.activity == :full) == 3
+}
+
 test "a full truck leaves, delivers halfway through its trip, and comes back" {
   var harvest = Harvest(plain_farm)
   while harvest.cart_room() > 0 { harvest.step(:unload(0)) }

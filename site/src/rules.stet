@@ -2,9 +2,10 @@
 //
 // They go by the numbers in the fields, and call none of the helpers that the harvest is worked out
 // with, so that a slip in one of those can't change a rule along with it.
+import ./combine { Combine }
 import ./farm { Farm }
-import ./ground { headland }
-import ./harvest { Harvest }
+import ./ground { Ground, Pass, Spot, headland }
+import ./harvest { Cart, Harvest }
 import ./units { grain_per_bushel, is_speed, ticks_per_minute }
 
 // The passes are as wide as the header, and hold the manager's rows at the manager's yield.
@@ -65,4 +66,101 @@ pub spec fn keeps_settings(before: Harvest, after: Harvest) -> Bool {
       truck.capacity == before.trucks[number].capacity
         and truck.trip_ticks == before.trucks[number].trip_ticks
     }
+}
+
+// A combine where it is in the field.
+pub spec data Place { combine: Combine, ground: Ground, lane: Int, pass: Pass }
+
+pub spec fn place_of(combine: Combine, ground: Ground) -> Place {
+  lane = combine.passes[combine.passes_behind]
+  Place { combine, ground, lane, pass: ground.passes[lane] }
+}
+
+// How far east it would be after cutting this many more feet.
+spec fn Place.along(self, feet: Int) -> Int {
+  cut = @pass.feet_cut + feet
+  if @pass.heads_east { cut - 1 } else { @ground.length - cut }
+}
+
+// The spout is on the left, and the lanes are numbered from the north.
+spec fn Place.spout_lane(self) -> Int {
+  if @pass.heads_east { @lane - 1 } else { @lane + 1 }
+}
+
+// Whether the ground under the spout is cut, from here to this many feet on.
+spec fn Place.is_cut_under_spout(self, feet: Int) -> Bool {
+  every along in min(@along(0), @along(feet))..=max(@along(0), @along(feet)) {
+    not @ground.has_corn(@spout_lane(), along)
+  }
+}
+
+// Whether it could cut for a whole tick with its spout over cut ground.
+pub spec fn Place.has_room_alongside(self) -> Bool {
+  @is_cut_under_spout(min(@combine.feet_per_tick, @ground.length - @pass.feet_cut))
+}
+
+// Whether a spot is in the middle of a lane, and level with the combine when it's `feet` further
+// on.
+spec fn Place.is_level(self, spot: Spot, lane: Int, feet: Int) -> Bool {
+  spot.along == @along(feet) and spot.across == lane * @ground.pass_width + @ground.pass_width / 2
+}
+
+// The cart takes grain under the spout if there's room for it there, and otherwise 60 feet behind.
+// It takes none in a turn.
+pub spec fn Place.is_in_reach(self, cart: Spot) -> Bool {
+  @combine.turn_left == 0
+    and if @has_room_alongside() {
+      @is_level(cart, @spout_lane(), 0)
+    } else {
+      @is_level(cart, @lane, -60)
+    }
+}
+
+// What one combine did in a tick, going by its tank and the ground, and not by what it says it did.
+// `given` is all the grain that it had or cut, and no longer has.
+pub spec data Work { start: Place, feet: Int, given: Int, tank: Int }
+
+pub spec fn work_of(before: Harvest, after: Harvest, number: Int) -> Work {
+  start = place_of(before.combines[number], before.ground)
+  feet = after.ground.passes[start.lane].feet_cut - start.pass.feet_cut
+  tank = after.combines[number].tank
+  Work { start, feet, given: start.combine.tank + feet * start.pass.grain_per_foot - tank, tank }
+}
+
+spec fn Place.has_room_for_a_foot(self, tank: Int) -> Bool {
+  tank + @pass.grain_per_foot <= @combine.capacity
+}
+
+// A full combine stops harvesting: one with no room for a foot cuts none until grain leaves it.
+pub spec fn Work.stops_when_full(self) -> Bool {
+  opaque
+  @start.has_room_for_a_foot(@start.combine.tank) or @given > 0 or @feet == 0
+}
+
+// It cuts at its own speed, until its pass ends or its tank has no room for another foot. It cuts
+// nothing in a turn, or while it unloads with no room for the cart alongside.
+pub spec fn Work.cuts_what_it_can(self) -> Bool {
+  opaque
+  Place { combine, ground, pass, .. } = @start
+  if combine.turn_left > 0 or (@given > 0 and not @start.has_room_alongside()) { return @feet == 0 }
+  can_go_on = pass.feet_cut + @feet < ground.length and @start.has_room_for_a_foot(@tank)
+  0 <= @feet <= combine.feet_per_tick and (@feet == combine.feet_per_tick or not can_go_on)
+}
+
+// If it both cuts and gives up grain, the cart is under its spout from start to finish, on ground
+// that was cut before the tick began.
+pub spec fn Work.unloads_over_cut_ground(self, cart_before: Spot, cart_after: Spot) -> Bool {
+  opaque
+  if @given == 0 or @feet == 0 { return true }
+  @start.is_level(cart_before, @start.spout_lane(), 0)
+    and @start.is_level(cart_after, @start.spout_lane(), @feet)
+    and @start.is_cut_under_spout(@feet)
+}
+
+// Grain leaves it just when the cart was sent for it and has got there. It goes at the auger's
+// rate, for as long as there's grain in the tank and room in the cart.
+pub spec fn Work.unloads_if(self, is_ordered: Bool, cart: Cart, auger: Int) -> Bool {
+  opaque
+  if not is_ordered or not @start.is_in_reach(cart.spot) { return @given == 0 }
+  @given == min(auger, min(@start.combine.tank, cart.capacity - cart.load))
 }
