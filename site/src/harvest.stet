@@ -106,6 +106,13 @@ pub fn Harvest.is_meeting(self, number: Int) -> Bool {
 
 // The parked truck that's nearest to full, so that one is finished before another is begun.
 pub fn Harvest.truck_to_fill(self) -> Int? {
+  claim (result is none) == every truck in @trucks { not truck.can_be_filled() }
+  claim if result is some(n) {
+    0 <= n < @trucks.size
+      and @trucks[n].can_be_filled()
+      and every truck in @trucks { not truck.can_be_filled() or truck.load <= @trucks[n].load }
+  }
+
   var best: Int? = none
   for number, truck in @trucks {
     if not truck.can_be_filled() { continue }
@@ -134,6 +141,16 @@ pub fn Harvest.step(edit self, order: Order) {
   // It gains grain only from a combine that it was sent to, and had reached.
   claim if @cart.load > old @cart.load {
     order is :unload(number) and (old self).is_meeting(number)
+  }
+
+  // It gains just what that combine gave, and loses grain only to a truck at the gate.
+  claim if order is :unload(n) and 0 <= n < @combines.size {
+    @cart.load == old @cart.load + work_of(old self, self, n).given
+  }
+
+  claim rules.fills_at_the_gate(old self, self, order == :fill_truck)
+  claim every n, truck in @trucks {
+    rules.keeps_to_its_trip(old @trucks[n], truck, rules.is_last_load(old self))
   }
 
   @tick += 1
@@ -190,8 +207,13 @@ fn Harvest.move_combines(edit self, except: Int? = none) {
 
 fn Harvest.move_trucks(edit self) {
   claim identical(self, Harvest { ..old self, trucks: @trucks, delivered: @delivered })
+  claim every n, truck in @trucks {
+    rules.keeps_to_its_trip(old @trucks[n], truck, rules.is_last_load(old self))
+      and truck.load <= old @trucks[n].load
+  }
 
   is_last_load = @cart.load == 0 and @is_all_emptied()
+  prove is_last_load == rules.is_last_load(self)
   for number in 0..@trucks.size { @delivered += @trucks[number].work(is_last_load) }
 }
 
@@ -199,6 +221,13 @@ fn Harvest.move_cart(edit self, order: Order) {
   claim identical(@ground, old @ground) and identical(@combines, old @combines)
   claim distance(old @cart.spot, @cart.spot) <= @cart.feet_per_tick
   claim @cart.load <= old @cart.load
+  claim rules.fills_at_the_gate(old self, self, order == :fill_truck)
+  claim if order != :fill_truck { @cart.load == old @cart.load }
+  claim every n, truck in @trucks {
+    truck.ticks_away == old @trucks[n].ticks_away
+      and truck.load >= old @trucks[n].load
+      and (truck.ticks_away == 0 or truck.load == old @trucks[n].load)
+  }
 
   match order {
     :wait => @cart_activity = :idle

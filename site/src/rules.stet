@@ -6,6 +6,7 @@ import ./combine { Combine }
 import ./farm { Farm }
 import ./ground { Ground, Pass, Spot, headland }
 import ./harvest { Cart, Harvest }
+import ./truck { Truck }
 import ./units { grain_per_bushel, is_speed, ticks_per_minute }
 
 // The passes are as wide as the header, and hold the manager's rows at the manager's yield.
@@ -163,4 +164,57 @@ pub spec fn Work.unloads_if(self, is_ordered: Bool, cart: Cart, auger: Int) -> B
   opaque
   if not is_ordered or not @start.is_in_reach(cart.spot) { return @given == 0 }
   @given == min(auger, min(@start.combine.tank, cart.capacity - cart.load))
+}
+
+// Whether all the grain has been cut, and is in the trucks or beyond them.
+pub spec fn is_last_load(harvest: Harvest) -> Bool {
+  harvest.cart.load == 0 and every n in 0..harvest.combines.size {
+    place = place_of(harvest.combines[n], harvest.ground)
+    place.combine.tank == 0 and place.pass.feet_cut == harvest.ground.length
+  }
+}
+
+// A truck leaves just when it's full or has the last of the field, and is away for its whole trip.
+// It gives up its load halfway through, and at no other time.
+pub spec fn keeps_to_its_trip(before: Truck, after: Truck, is_last: Bool) -> Bool {
+  leaves = before.load == before.capacity or (is_last and before.load > 0)
+  to_go = if before.ticks_away == 0 and leaves { before.trip_ticks } else { before.ticks_away }
+  after.ticks_away == max(0, to_go - 1)
+    and if after.ticks_away == 0 {
+      after.load >= before.load
+    } else {
+      after.load == if after.ticks_away <= before.trip_ticks / 2 { 0 } else { before.load }
+    }
+}
+
+// A cart that's standing at the gate to unload fills one truck that's there and has room, if
+// there's any, at its auger's rate. Otherwise no grain leaves the cart, and no truck gains any.
+pub spec fn fills_at_the_gate(before: Harvest, after: Harvest, is_ordered: Bool) -> Bool {
+  opaque
+  poured = before.cart.load - after.cart.load
+  if not is_ordered
+      or before.cart.spot != before.gate
+      or not any n in 0..before.trucks.size { is_waiting(before, after, n) } {
+    return poured <= 0 and every n in 0..before.trucks.size { gain_of(before, after, n) <= 0 }
+  }
+
+  after.cart.spot == before.gate and any n in 0..before.trucks.size { fills_only(before, after, n) }
+}
+
+pub spec fn fills_only(before: Harvest, after: Harvest, number: Int) -> Bool {
+  poured = before.cart.load - after.cart.load
+  room = before.trucks[number].capacity - before.trucks[number].load
+  is_waiting(before, after, number)
+    and poured == min(before.cart_auger, min(before.cart.load, room))
+    and gain_of(before, after, number) == poured
+    and every n in 0..before.trucks.size { n == number or gain_of(before, after, n) <= 0 }
+}
+
+// Whether a truck is at the gate by the end of a tick, and had room.
+pub spec fn is_waiting(before: Harvest, after: Harvest, n: Int) -> Bool {
+  after.trucks[n].ticks_away == 0 and before.trucks[n].load < before.trucks[n].capacity
+}
+
+pub spec fn gain_of(before: Harvest, after: Harvest, n: Int) -> Int {
+  after.trucks[n].load - before.trucks[n].load
 }

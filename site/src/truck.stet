@@ -1,5 +1,6 @@
 // A truck, which is filled at the gate, delivers halfway through its trip and comes back.
 import ./farm { Farm }
+import ./rules
 import ./units
 
 pub table Activity | label: Str {
@@ -18,6 +19,9 @@ pub type Truck {
   pub readonly activity: Activity = :parked,
 }
   claim 0 <= @load <= @capacity
+  claim 0 <= @ticks_away < @trip_ticks and @trip_ticks >= 4
+  // It comes back empty.
+  claim if 0 < @ticks_away <= @trip_ticks / 2 { @load == 0 }
 
 pub fn Truck.new(farm: Farm) -> Truck {
   Truck {
@@ -42,6 +46,7 @@ pub fn Truck.fill(edit self, offered: Int) -> Int {
 // or with part of a load if there's no more grain to come.
 pub fn Truck.work(edit self, is_last_load: Bool) -> Int {
   claim result >= 0 and @load + result == old @load
+  claim rules.keeps_to_its_trip(old self, self, is_last_load) and @load <= old @load
 
   if @ticks_away == 0 {
     if @load == @capacity or (is_last_load and @load > 0) {
