@@ -47,7 +47,7 @@ pub type Harvest {
   claim 0 <= @cart.load <= @cart.capacity and @delivered >= 0
   claim @combine_auger > 0 and @cart_auger > 0
   // The cart is never in standing corn.
-  claim @ground.is_cut_at(@cart.spot)
+  claim not @ground.has_corn(@cart.spot.across.floor_div(@ground.pass_width), @cart.spot.along)
   // It can keep up with any combine.
   claim every combine in @combines { combine.feet_per_tick <= @cart.feet_per_tick }
   // Each combine's passes are in the field, and north of the next combine's, so none is shared.
@@ -126,6 +126,10 @@ pub fn Harvest.truck_to_fill(self) -> Int? {
 pub fn Harvest.step(edit self, order: Order) {
   // The cart is never faster than its top speed, so it can't turn up where it couldn't get to.
   claim distance(old @cart.spot, @cart.spot) <= @cart.feet_per_tick
+
+  // Nor does it cross standing corn. When it takes grain, the rules below say where it goes.
+  claim @cart.load > old @cart.load
+    or route.can_drive(@ground, old @cart.spot, @cart.spot, @cart.feet_per_tick)
 
   // Each combine keeps these rules, which rules.stet spells out.
   claim every n in 0..@combines.size { work_of(old self, self, n).stops_when_full() }
@@ -220,6 +224,7 @@ fn Harvest.move_trucks(edit self) {
 fn Harvest.move_cart(edit self, order: Order) {
   claim identical(@ground, old @ground) and identical(@combines, old @combines)
   claim distance(old @cart.spot, @cart.spot) <= @cart.feet_per_tick
+  claim route.can_drive(@ground, old @cart.spot, @cart.spot, @cart.feet_per_tick)
   claim @cart.load <= old @cart.load
   claim rules.fills_at_the_gate(old self, self, order == :fill_truck)
   claim if order != :fill_truck { @cart.load == old @cart.load }

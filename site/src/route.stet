@@ -23,10 +23,20 @@ pub fn drive(ground: Ground, from: Spot, to: Spot, feet: Int, drift: Int = 0) ->
   require feet >= 0
   claim distance(from, result) <= feet
   claim if ground.is_cut_at(from) { ground.is_cut_at(result) }
+  claim can_drive(ground, from, result, feet)
 
   var here = from, feet_left = feet
   for corner in corners(ground, from, to, drift) {
+    invariant if ground.is_cut_at(from) { ground.is_cut_at(here) }
+    invariant every allowed in feet - feet_left..=feet { can_drive(ground, from, here, allowed) }
+
     next = drive_straight(ground, here, corner, feet_left)
+    prove every allowed in feet - feet_left + feet_apart(here, next)..=feet {
+      can_drive(ground, from, next, allowed)
+    } by {
+      prove can_drive(ground, from, here, allowed - feet_apart(here, next))
+    }
+
     feet_left -= distance(here, next)
     here = next
     if here != corner { break }
@@ -40,6 +50,7 @@ fn drive_straight(ground: Ground, from: Spot, to: Spot, feet: Int) -> Spot {
   require feet >= 0
   claim distance(from, result) <= feet
   claim result == from or is_all_cut(ground, from, result)
+  claim result == from or ground.is_cut_at(result)
 
   next = Spot {
     along: from.along + (to.along - from.along).clamp(-feet, feet),
@@ -52,8 +63,25 @@ fn drive_straight(ground: Ground, from: Spot, to: Spot, feet: Int) -> Spot {
 spec fn is_all_cut(ground: Ground, a: Spot, b: Spot) -> Bool {
   every along in min(a.along, b.along)..=max(a.along, b.along) {
     every across in min(a.across, b.across)..=max(a.across, b.across) {
-      ground.is_cut(ground.lane_at(across), along)
+      not ground.has_corn(across.floor_div(ground.pass_width), along)
     }
+  }
+}
+
+spec fn feet_apart(a: Spot, b: Spot) -> Int {
+  max(a.along - b.along, b.along - a.along) + max(a.across - b.across, b.across - a.across)
+}
+
+// Whether a way of at most `feet` leads from one spot to the other, all of it on cut ground. Being
+// near isn't enough, since a pass of standing corn is narrower than a tick's drive.
+pub spec fn can_drive(ground: Ground, from: Spot, to: Spot, feet: Int) -> Bool {
+  decreases feet
+
+  if feet < 0 { return false }
+  from == to or any corner: Spot {
+    corner != to
+      and is_all_cut(ground, corner, to)
+      and can_drive(ground, from, corner, feet - feet_apart(corner, to))
   }
 }
 

@@ -149,10 +149,11 @@ pub spec fn Work.cuts_what_it_can(self) -> Bool {
 }
 
 // If it both cuts and gives up grain, the cart is under its spout from start to finish, on ground
-// that was cut before the tick began.
+// that was cut before the tick began. If it stands to give up grain, so does the cart.
 pub spec fn Work.unloads_over_cut_ground(self, cart_before: Spot, cart_after: Spot) -> Bool {
   opaque
-  if @given == 0 or @feet == 0 { return true }
+  if @given == 0 { return true }
+  if @feet == 0 { return cart_after == cart_before }
   @start.is_level(cart_before, @start.spout_lane(), 0)
     and @start.is_level(cart_after, @start.spout_lane(), @feet)
     and @start.is_cut_under_spout(@feet)
