@@ -109,7 +109,18 @@ pub spec fn Combine.has_worked(self, ground: Ground, before: Combine, was: Groun
   pass = was.passes[before.passes[before.passes_behind]]
   feet = ground.passes[before.passes[before.passes_behind]].feet_cut - pass.feet_cut
   can_go_on = pass.feet_cut + feet < was.length and @tank + pass.grain_per_foot <= @capacity
-  @tank == before.tank + feet * pass.grain_per_foot
+  activity: Activity = if before.turn_left > 0 {
+    :turning
+  } else if feet > 0 {
+    :cutting
+  } else if pass.feet_cut == was.length {
+    :done
+  } else {
+    :full
+  }
+
+  @activity == activity
+    and @tank == before.tank + feet * pass.grain_per_foot
     and 0 <= feet <= @feet_per_tick
     and if before.turn_left > 0 { feet == 0 } else { feet == @feet_per_tick or not can_go_on }
 }
@@ -195,8 +206,11 @@ pub fn Combine.unload(edit self, edit ground: Ground, edit cart: Spot, limit: In
     @activity = :done
   } else if @spout_is_clear(ground) {
     heading = @heading(ground)
-    cart.along += @cut(edit ground) * heading
-    @activity = :unloading_on_the_move
+    feet = @cut(edit ground)
+    cart.along += feet * heading
+
+    // A cart that's all but full may not have made room for a foot.
+    @activity = if feet > 0 { :unloading_on_the_move } else { :full }
   } else {
     @activity = :stopped_to_unload
   }

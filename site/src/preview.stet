@@ -103,7 +103,9 @@ fn Errand.add_tick(edit self, harvest: Harvest, grain: Int) {
   @grain += grain
   if @job.combine() is some(number) {
     activity = harvest.combines[number].activity
-    if activity == :unloading_on_the_move { @moving_ticks += 1 }
+
+    // A combine that's still full has the cart alongside, so the visit isn't what stopped it.
+    if activity is :unloading_on_the_move | :full { @moving_ticks += 1 }
     if activity == :stopped_to_unload { @stopped_ticks += 1 }
   }
 

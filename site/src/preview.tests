@@ -83,3 +83,14 @@ test "a visit ends early when the tank is empty" {
   errand = Preview(plain_farm, plan_of([(18, 30)])).errands[0]
   expect (errand.end, errand.grain) == (25, units.grain(132))
 }
+
+test "a full combine that gives the cart less than a foot's grain is still stopped" {
+  // The first tankful leaves the cart a 24th of a bushel of room, and a foot is a seventh.
+  combines: farm.CombineSetups = [farm.CombineSetup { tank: 300, pattern: :back_and_forth }]
+  farm = Farm { ..plain_farm, row_feet: 1500, yield: 210, combines, cart_capacity: 300 }
+  preview = Preview(farm, plan_of([(100, 130), (300, 310)]))
+  (before, after) = (preview.at(300), preview.at(301))
+  expect after.cart.load - before.cart.load == 720 and after.ground == before.ground
+  expect after.combines[0].activity == :full
+  expect preview.errands[1].moving_ticks == 1
+}

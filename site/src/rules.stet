@@ -119,13 +119,13 @@ pub spec fn Place.is_in_reach(self, cart: Spot) -> Bool {
 
 // What one combine did in a tick, going by its tank and the ground, and not by what it says it did.
 // `given` is all the grain that it had or cut, and no longer has.
-pub spec data Work { start: Place, feet: Int, given: Int, tank: Int }
+pub spec data Work { start: Place, feet: Int, given: Int, end: Combine }
 
 pub spec fn work_of(before: Harvest, after: Harvest, number: Int) -> Work {
   start = place_of(before.combines[number], before.ground)
   feet = after.ground.passes[start.lane].feet_cut - start.pass.feet_cut
-  tank = after.combines[number].tank
-  Work { start, feet, given: start.combine.tank + feet * start.pass.grain_per_foot - tank, tank }
+  end = after.combines[number]
+  Work { start, feet, given: start.combine.tank + feet * start.pass.grain_per_foot - end.tank, end }
 }
 
 spec fn Place.has_room_for_a_foot(self, tank: Int) -> Bool {
@@ -144,7 +144,7 @@ pub spec fn Work.cuts_what_it_can(self) -> Bool {
   opaque
   Place { combine, ground, pass, .. } = @start
   if combine.turn_left > 0 or (@given > 0 and not @start.has_room_alongside()) { return @feet == 0 }
-  can_go_on = pass.feet_cut + @feet < ground.length and @start.has_room_for_a_foot(@tank)
+  can_go_on = pass.feet_cut + @feet < ground.length and @start.has_room_for_a_foot(@end.tank)
   0 <= @feet <= combine.feet_per_tick and (@feet == combine.feet_per_tick or not can_go_on)
 }
 
@@ -165,6 +165,21 @@ pub spec fn Work.unloads_if(self, is_ordered: Bool, cart: Cart, auger: Int) -> B
   opaque
   if not is_ordered or not @start.is_in_reach(cart.spot) { return @given == 0 }
   @given == min(auger, min(@start.combine.tank, cart.capacity - cart.load))
+}
+
+// The timeline shows a stop just when it stands with corn to cut, and gives the true reason.
+pub spec fn Work.is_reported(self) -> Bool {
+  opaque
+  (is_turning, is_done) =
+    (@start.combine.turn_left > 0, @start.pass.feet_cut == @start.ground.length)
+  @end.activity.is_stop == (@feet == 0 and not is_turning and not is_done) and match @end.activity {
+    :cutting => @feet > 0 and @given == 0
+    :turning => is_turning
+    :unloading_on_the_move => @feet > 0 and @given > 0
+    :stopped_to_unload => @given > 0 and not @start.has_room_alongside()
+    :full => not @start.has_room_for_a_foot(@end.tank)
+    :done => is_done
+  }
 }
 
 // Whether all the grain has been cut, and is in the trucks or beyond them.
