@@ -28,7 +28,7 @@ pub type Combine {
   pub readonly activity: Activity = :cutting,
 }
   claim 0 <= @tank <= @capacity
-  claim @feet_per_tick > 0
+  claim @capacity > 0 and @feet_per_tick > 0
   claim 0 <= @passes_behind < @passes.size and @turn_left >= 0
 
 pub fn Combine.new(farm: Farm, number: Int) -> Combine {

@@ -5,6 +5,7 @@
 // he goes to whichever combine has stopped, so that any plan finishes the field.
 import ./harvest { Harvest, Order }
 import ./plan { Plan, Visit }
+import ./rules { Place, place_of }
 import ./units { ticks_per_minute }
 
 // He always waits for a truck that's due back within this long.
@@ -30,6 +31,23 @@ pub fn Driver.decide(edit self, plan: Plan, harvest: Harvest) -> (Job, Order) {
 
 // This is none once the visits have run out, and he isn't hauling.
 pub fn Driver.decide_by_plan(edit self, plan: Plan, harvest: Harvest) -> (Job, Order)? {
+  // He takes grain only during a visit, from the combine that it's to. Until it's time he follows.
+  claim if result is some((:visit(id, number), order)) {
+    any visit in plan.visits {
+      visit.id == id
+        and visit.combine == number
+        and harvest.tick < visit.end
+        and order == if harvest.tick < visit.start { :follow(number) } else { :unload(number) }
+    }
+  }
+
+  claim if result is some((job, order)) {
+    job is :visit(_, _) or (job, order) == (:haul, :fill_truck)
+  }
+
+  // A full cart goes to the trucks, or waits at the gate for one.
+  claim if harvest.cart.load == harvest.cart.capacity { result == some((:haul, :fill_truck)) }
+
   @close_visits(plan, harvest)
   @is_hauling = (@is_hauling or harvest.cart_room() == 0) and not is_haul_over(harvest)
   if @is_hauling { return (:haul, :fill_truck) }
@@ -56,12 +74,27 @@ fn Driver.decide_on_call(edit self, harvest: Harvest) -> (Job, Order) {
 
 // A combine that's full is losing time, and one that's done isn't.
 fn first_stopped(harvest: Harvest) -> Int? {
+  claim (result is none) == every n in 0..harvest.combines.size { need_of(harvest, n) == 0 }
+  claim if result is some(chosen) {
+    0 <= chosen < harvest.combines.size
+      and every n in 0..harvest.combines.size { need_of(harvest, n) <= need_of(harvest, chosen) }
+  }
+
   ground = harvest.ground
   harvest.combines.find_where(it => it.is_full(ground) and not it.is_done(ground))
     else harvest.combines.find_where(it => it.tank > 0 and it.is_done(ground))
 }
 
+// It's 2 for a combine that's full with corn to cut, and 1 for one that's done and has grain.
+spec fn need_of(harvest: Harvest, number: Int) -> Int {
+  Place { combine, ground, pass, .. } = place_of(harvest.combines[number], harvest.ground)
+  if pass.feet_cut == ground.length { return min(combine.tank, 1) }
+  if combine.tank + pass.grain_per_foot > combine.capacity { 2 } else { 0 }
+}
+
 fn Driver.close_visits(edit self, plan: Plan, harvest: Harvest) {
+  claim if plan.visits.get(@visits_behind) is some(next) { harvest.tick < next.end }
+
   while plan.visits.get(@visits_behind) is some(visit) and is_visit_over(visit, harvest) {
     if visit.then_to_trucks { @is_hauling = true }
     @visits_behind += 1

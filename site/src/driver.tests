@@ -1,5 +1,5 @@
 import ./farm { Farm }
-import ./samples { plain_farm }
+import ./samples { mixed_farm, plain_farm, plan_of }
 
 // The cart came to the gate full, and has just filled the only truck. The tank holds 275 bushels.
 fn after_filling_the_truck(farm: Farm) -> Harvest {
@@ -9,9 +9,9 @@ fn after_filling_the_truck(farm: Farm) -> Harvest {
   harvest
 }
 
-test "with room for a tankful, the driver waits only for a truck that's due soon" {
+test "with room for a tankful, the driver waits only for a truck that's due in three minutes" {
   var harvest = after_filling_the_truck(plain_farm)
-  while harvest.trucks[0].ticks_away != patience + 1 { harvest.step(:wait) }
+  while harvest.trucks[0].ticks_away != 37 { harvest.step(:wait) }
   expect is_haul_over(harvest)
   harvest.step(:wait)
   expect not is_haul_over(harvest)
@@ -24,4 +24,42 @@ test "without that room, he waits however long it takes" {
     combines,
     truck_capacity: 300,
   }))
+}
+
+test "with no visits left, he goes to a combine that's full before one that's done" {
+  // The first combine has room for both of its passes, and the second doesn't.
+  var farm = mixed_farm
+  farm.combines[0].tank = 400
+  var harvest = Harvest(farm), driver = Driver()
+  expect driver.decide(plan_of([]), harvest) == (:rest, :wait)
+  for _ in 0..100 { harvest.step(:wait) }
+  expect harvest.combines[..2].map(it => it.activity.name) == ["done", "full"]
+  expect driver.decide(plan_of([]), harvest) == (:call(1), :unload(1))
+}
+
+test "he stays on a call until that tank is empty, though another combine has stopped" {
+  var harvest = Harvest(mixed_farm), driver = Driver()
+  var callers = List<Int>()
+  while harvest.cart.load < units.grain(100) {
+    (job, order) = driver.decide(plan_of([]), harvest)
+    if job.combine() is some(number) and not callers.has(number) { callers.push(number) }
+    harvest.step(order)
+  }
+
+  // The fourth fills in tick 39, and the first in tick 44.
+  expect callers == [3] and harvest.combines[0].activity == :full
+}
+
+test "a visit ends when the cart fills, and he goes to the trucks unbidden" {
+  var harvest = Harvest(Farm { ..plain_farm, cart_capacity: 300 }), driver = Driver()
+  plan = plan_of([(20, 25), (70, 400), (400, 420)])
+  var jobs = List<Job>()
+  while harvest.tick < 200 {
+    (job, order) = driver.decide(plan, harvest)
+    if jobs.last() != job { jobs.push(job) }
+    harvest.step(order)
+  }
+
+  expect jobs == [:visit(1, 0), :visit(2, 0), :haul, :visit(3, 0)]
+  expect harvest.trucks[0].load == units.grain(300)
 }

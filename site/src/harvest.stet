@@ -45,7 +45,7 @@ pub type Harvest {
       + @trucks.sum(truck => truck.load)
       + @delivered
   claim 0 <= @cart.load <= @cart.capacity and @delivered >= 0
-  claim @combine_auger > 0 and @cart_auger > 0
+  claim @combine_auger > 0 and @cart_auger > 0 and @cart.capacity > 0 and @combines.size > 0
   // The cart is never in standing corn.
   claim not @ground.has_corn(@cart.spot.across.floor_div(@ground.pass_width), @cart.spot.along)
   // It can keep up with any combine.
