@@ -1,5 +1,4 @@
-import ./plan { Visit }
-import ./samples { plain_farm, plan_of }
+import ./samples { RandomVisit, plain_farm, plan_of, small_project }
 
 fn stops(preview: Preview) -> List<(Str, Int, Int)> {
   spans = preview.combines[0].spans.filter(span => span.what.is_stop)
@@ -53,23 +52,11 @@ test "a field that takes more than a day isn't called finished" {
 
 test "any plan delivers the whole crop, and the tracks agree with the replay" (
   any_farm: Farm,
-  visits: List<(u8, u8, u8, Bool)>,
+  visits: List<RandomVisit>,
 ) {
   set_time_limit(120s)
 
-  // The field is small enough for the slowest machines to finish within the day.
-  farm = Farm { ..any_farm, rows: 64 + any_farm.rows % 16, row_feet: 400 + any_farm.row_feet % 200 }
-  var plan = Plan()
-  for (number, start, ticks, then_to_trucks) in visits {
-    _ = plan.book_near(Visit {
-      id: plan.unused_id(),
-      combine: Int(number) % farm.combines.size,
-      start,
-      end: Int(start) + 1 + ticks % 40,
-      then_to_trucks,
-    })
-  }
-
+  (farm, plan) = small_project(any_farm, visits)
   preview = Preview(farm, plan)
   expect preview.at(preview.end()).delivered == farm.crop()
   expect preview.errands.sum(it => if it.job == :haul { it.grain } else { 0 }) == farm.crop()
@@ -93,4 +80,59 @@ test "a full combine that gives the cart less than a foot's grain is still stopp
   expect after.cart.load - before.cart.load == 720 and after.ground == before.ground
   expect after.combines[0].activity == :full
   expect preview.errands[1].moving_ticks == 1
+}
+
+// The harvest at every tick, from driving the plan with nothing recorded.
+fn plain_run(farm: Farm, plan: Plan) -> List<Harvest> {
+  var harvest = Harvest(farm), driver = Driver()
+  var moments: List<Harvest> = [harvest]
+  while harvest.delivered < farm.crop() {
+    harvest.step(driver.decide(plan, harvest).1)
+    moments.push(harvest)
+  }
+
+  moments
+}
+
+// Whether a track, read back a tick at a time, has these activities and loads.
+fn has_ticks<T: Equal + Copy + Owned>(track: Track<T>, ticks: [(T, Int)]) -> Bool {
+  doings = track.spans.flat_map(span => List.filled(span.end - span.start, span.what))
+  var loads = List<Int>()
+  for n in 1..track.levels.size {
+    (from, to) = (track.levels[n - 1], track.levels[n])
+    for tick in 1..=to.tick - from.tick {
+      loads.push(from.grain + (to.grain - from.grain) * tick / (to.tick - from.tick))
+    }
+  }
+
+  doings == ticks.map(it => it.0) and loads == ticks.map(it => it.1)
+}
+
+test "every track, time and total is what a plain run of the harvest gives" (
+  any_farm: Farm,
+  visits: List<RandomVisit>,
+) {
+  set_time_limit(120s)
+
+  (farm, plan) = small_project(any_farm, visits)
+  (preview, moments) = (Preview(farm, plan), plain_run(farm, plan))
+  ticks = moments[1..]
+  expect preview.end() == ticks.size and preview.delivered_at == ticks.size
+  expect preview.cut_at
+    == moments.find_where(it => it.ground.passes.all(pass => pass.feet_cut == farm.row_feet))
+  for tick in 0..moments.size by 13 { expect preview.at(tick) == moments[tick] }
+
+  expect has_ticks(preview.cart, ticks.map(it => (it.cart_activity, it.cart.load)))
+  expect preview.truck_wait_ticks() == ticks.count(it => it.cart_activity == :no_truck)
+  for n in 0..farm.trucks {
+    expect has_ticks(preview.trucks[n], ticks.map(it => (it.trucks[n].activity, it.trucks[n].load)))
+  }
+
+  for n in 0..farm.combines.size {
+    states = ticks.map(it => (it.combines[n].activity, it.combines[n].tank))
+    expect has_ticks(preview.combines[n], states)
+    expect preview.emptied_at[n] == states.find_last_where(it => it.1 > 0).map(last => last + 2)
+  }
+
+  expect preview.stopped_ticks() == ticks.sum(it => it.combines.count(one => one.activity.is_stop))
 }

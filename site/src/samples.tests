@@ -30,6 +30,26 @@ pub const mixed_farm = Farm {
   ],
 }
 
+// A visit's combine, start and length, and whether the cart then goes to the trucks.
+pub type RandomVisit = (u8, u8, u8, Bool)
+
+// Any machines, on a field that's small enough for the slowest of them to finish within the day.
+pub fn small_project(any_farm: Farm, visits: [RandomVisit]) -> (Farm, Plan) {
+  farm = Farm { ..any_farm, rows: 64 + any_farm.rows % 16, row_feet: 400 + any_farm.row_feet % 200 }
+  var plan = Plan()
+  for (number, start, ticks, then_to_trucks) in visits {
+    _ = plan.book_near(Visit {
+      id: plan.unused_id(),
+      combine: Int(number) % farm.combines.size,
+      start,
+      end: Int(start) + 1 + ticks % 40,
+      then_to_trucks,
+    })
+  }
+
+  (farm, plan)
+}
+
 // Visits to the first combine, from their starts and ends. Their ids count from 1.
 pub fn plan_of(times: [(Int, Int)]) -> Plan {
   var plan = Plan()

@@ -1,0 +1,42 @@
+import ./samples { RandomVisit, small_project }
+import ./units
+
+test "each line of the order is what the machines do between its times" (
+  any_farm: Farm,
+  visits: List<RandomVisit>,
+) {
+  set_time_limit(120s)
+
+  (farm, plan) = small_project(any_farm, visits)
+  preview = Preview(farm, plan)
+  lines = lines_for(farm, preview)
+  expect lines.size == preview.errands.size and lines.last()?.in_cart == 0
+
+  var load = 0
+  for n, errand in preview.errands {
+    (line, before, after) = (lines[n], preview.at(errand.start), preview.at(errand.end))
+
+    // No grain has gone in or out since the line before.
+    expect before.cart.load == load
+    load = after.cart.load
+    expect line.in_cart == units.bushels(load)
+    expect line.bushels == units.bushels(load) - units.bushels(before.cart.load)
+
+    first = preview.at(errand.start + 1)
+    if first.cart.load > before.cart.load {
+      number = errand.job.combine() else panic("grain comes from a combine")
+      expect before.is_meeting(number) and line.go_to == "Combine {number + 1}"
+      pass = before.combines[number].pass()
+      heading = if before.combines[number].passes_behind % 2 == 0 { "east" } else { "west" }
+      expect line.place == "Pass {pass + 1}, {heading}bound"
+      if line.task.ends_with(" side") {
+        is_north = before.cart.spot.across < before.ground.middle_of(pass)
+        expect line.task.ends_with(if is_north { "north side" } else { "south side" })
+      }
+    } else {
+      number = first.trucks.find_where(it => it.activity == :filling) else panic("a truck has it")
+      expect line.go_to.starts_with("Truck {number + 1}") and line.task == "Unload"
+      expect line.place == farm.gate.label
+    }
+  }
+}
