@@ -12,7 +12,7 @@ pub type TankBushels = Int where 100 <= it <= 600, "Enter 100 to 600 bushels."
 pub type LoadBushels = Int where 300 <= it <= 2500, "Enter 300 to 2,500 bushels."
 pub type AugerRate = Int where 120 <= it <= 1200, "Enter 120 to 1,200 bushels a minute."
 pub type Mph = Decimal(1)
-pub type CombineSpeed = Mph where 2.0 <= it <= 7.0, "Enter 2 to 7 mph."
+pub type CombineSpeed = Mph where 2.0 <= it <= 7.0, "Enter 2.0 to 7.0 mph."
 pub type CartSpeed = Int where 8 <= it <= 20, "Enter 8 to 20 mph."
 pub type TruckCount = Int where 1 <= it <= most_trucks, "Enter 1 to 6 trucks."
 pub type TripMinutes = Int where 4 <= it <= 180, "Enter 4 to 180 minutes."

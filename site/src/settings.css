@@ -15,7 +15,6 @@
 label { min-width: 0; gap: 3px; margin: 0; font-size: 0.9rem; }
 input, select { width: 100%; min-width: 0; }
 .input small { padding-right: 8px; color: var(--muted-foreground); font-weight: 400; white-space: nowrap; }
-.input:has(:invalid) { border-color: var(--stopped); }
 .note { margin: 2px 0 0; color: var(--muted-foreground); font-size: 0.9rem; line-height: 1.4; }
 .note b { display: block; color: var(--foreground); font-weight: 600; }
 

@@ -1,8 +1,11 @@
 // The panel in which the manager describes the field and the machines.
 import icons { Icon }
+import json { Json }
 import time { TimeOfDay }
 import widgets/tabs
+import widgets/toasts
 import ./desk { change_farm }
+import ./entries
 import ./farm { CombineSetup, Gate, Header, Pattern, most_combines }
 import ./words
 
@@ -46,30 +49,24 @@ view FieldSettings() {
       on.change={change_farm(it => it.field_name = value.trim())}
     />
   </label>
-  <Entry name="Rows" unit="30 in">
-    <input
-      inputmode="decimal"
-      aria-label="Rows"
-      value={desk.farm.rows}
-      on.change={change_farm(it => it.rows = value)}
-    />
-  </Entry>
-  <Entry name="Row length" unit="ft">
-    <input
-      inputmode="decimal"
-      aria-label="Row length"
-      value={desk.farm.row_feet}
-      on.change={change_farm(it => it.row_feet = value)}
-    />
-  </Entry>
-  <Entry name="Yield" unit="bu/ac">
-    <input
-      inputmode="decimal"
-      aria-label="Yield"
-      value={desk.farm.yield}
-      on.change={change_farm(it => it.yield = value)}
-    />
-  </Entry>
+  <Entry
+    name="Rows"
+    unit="30 in"
+    number={desk.farm.rows}
+    on.change={change_farm(it => it.rows = value)}
+  />
+  <Entry
+    name="Row length"
+    unit="ft"
+    number={desk.farm.row_feet}
+    on.change={change_farm(it => it.row_feet = value)}
+  />
+  <Entry
+    name="Yield"
+    unit="bu/ac"
+    number={desk.farm.yield}
+    on.change={change_farm(it => it.yield = value)}
+  />
   <label>
     "Start"
     <input
@@ -93,14 +90,12 @@ view CombineSettings() {
       for header in Header.all { <option value={header.name}>"{header.rows} rows"</option> }
     </select>
   </label>
-  <Entry name="Unloads at" unit="bu/min">
-    <input
-      inputmode="decimal"
-      aria-label="Unloads at"
-      value={desk.farm.combine_auger}
-      on.change={change_farm(it => it.combine_auger = value)}
-    />
-  </Entry>
+  <Entry
+    name="Unloads at"
+    unit="bu/min"
+    number={desk.farm.combine_auger}
+    on.change={change_farm(it => it.combine_auger = value)}
+  />
   for number, setup in desk.farm.combines key number { <OneCombine number={number} setup={setup}/> }
   <button
     class="small"
@@ -134,50 +129,42 @@ view OneCombine(number: Int, setup: CombineSetup) {
     >
       for pattern in Pattern.all { <option value={pattern.name}>{pattern.label}</option> }
     </select>
-    <Entry name="Tank" unit="bu">
-      <input
-        inputmode="decimal"
-        aria-label="{@name} tank"
-        value={setup.tank}
-        on.change={change_farm(it => it.combines[number].tank = value)}
-      />
-    </Entry>
-    <Entry name="Speed" unit="mph">
-      <input
-        inputmode="decimal"
-        aria-label="{@name} speed"
-        value={setup.speed}
-        on.change={change_farm(it => it.combines[number].speed = value)}
-      />
-    </Entry>
+    <Entry
+      name="Tank"
+      label="{@name} tank"
+      unit="bu"
+      number={setup.tank}
+      on.change={change_farm(it => it.combines[number].tank = value)}
+    />
+    <Entry
+      name="Speed"
+      label="{@name} speed"
+      unit="mph"
+      number={setup.speed}
+      on.change={change_farm(it => it.combines[number].speed = value)}
+    />
   </div>
 }
 
 view CartSettings() {
-  <Entry name="Holds" unit="bu">
-    <input
-      inputmode="decimal"
-      aria-label="Holds"
-      value={desk.farm.cart_capacity}
-      on.change={change_farm(it => it.cart_capacity = value)}
-    />
-  </Entry>
-  <Entry name="Speed" unit="mph">
-    <input
-      inputmode="decimal"
-      aria-label="Speed"
-      value={desk.farm.cart_speed}
-      on.change={change_farm(it => it.cart_speed = value)}
-    />
-  </Entry>
-  <Entry name="Unloads at" unit="bu/min">
-    <input
-      inputmode="decimal"
-      aria-label="Unloads at"
-      value={desk.farm.cart_auger}
-      on.change={change_farm(it => it.cart_auger = value)}
-    />
-  </Entry>
+  <Entry
+    name="Holds"
+    unit="bu"
+    number={desk.farm.cart_capacity}
+    on.change={change_farm(it => it.cart_capacity = value)}
+  />
+  <Entry
+    name="Speed"
+    unit="mph"
+    number={desk.farm.cart_speed}
+    on.change={change_farm(it => it.cart_speed = value)}
+  />
+  <Entry
+    name="Unloads at"
+    unit="bu/min"
+    number={desk.farm.cart_auger}
+    on.change={change_farm(it => it.cart_auger = value)}
+  />
   <p class="note">
     "The cart keeps to cut ground. It heads for its next visit as soon as it's free, and goes to "
     "the trucks when it's full or a visit sends it there."
@@ -185,30 +172,23 @@ view CartSettings() {
 }
 
 view TruckSettings() {
-  <Entry name="How many">
-    <input
-      inputmode="decimal"
-      aria-label="How many"
-      value={desk.farm.trucks}
-      on.change={change_farm(it => it.trucks = value)}
-    />
-  </Entry>
-  <Entry name="Each holds" unit="bu">
-    <input
-      inputmode="decimal"
-      aria-label="Each holds"
-      value={desk.farm.truck_capacity}
-      on.change={change_farm(it => it.truck_capacity = value)}
-    />
-  </Entry>
-  <Entry name="Round trip" unit="min">
-    <input
-      inputmode="decimal"
-      aria-label="Round trip"
-      value={desk.farm.round_trip}
-      on.change={change_farm(it => it.round_trip = value)}
-    />
-  </Entry>
+  <Entry
+    name="How many"
+    number={desk.farm.trucks}
+    on.change={change_farm(it => it.trucks = value)}
+  />
+  <Entry
+    name="Each holds"
+    unit="bu"
+    number={desk.farm.truck_capacity}
+    on.change={change_farm(it => it.truck_capacity = value)}
+  />
+  <Entry
+    name="Round trip"
+    unit="min"
+    number={desk.farm.round_trip}
+    on.change={change_farm(it => it.round_trip = value)}
+  />
   <label class="whole">
     "Parked at"
     <select value={desk.farm.gate} on.change={change_farm(it => it.gate = value)}>
@@ -221,6 +201,28 @@ view TruckSettings() {
 }
 
 // A number's type has its limits, so an entry that's outside them never reaches `on.change`.
-view Entry(name: Str, children: view(), unit: Str = "") {
-  <label>{name}<span class="input">children()<small>{unit}</small></span></label>
+view Entry<T: Json + Shown + Copy + Owned>(
+  name: Str,
+  number: T,
+  on.change: T,
+  unit: Str = "",
+  label: Str? = none,
+) {
+  live full_name = label else name
+
+  fn enter(text: Str) {
+    if entries.read<T>(text) is some(entered) {
+      on.change(entered)
+    } else {
+      toasts.show("{@full_name}: {entries.limits<T>()}", kind: :error)
+    }
+  }
+
+  <label>
+    {name}
+    <span class="input">
+      <input inputmode="decimal" aria-label={@full_name} value="{number}" on.change={enter(value)}/>
+      <small>{unit}</small>
+    </span>
+  </label>
 }

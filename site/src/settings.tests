@@ -62,6 +62,43 @@ test "an entry that's out of range, or isn't a number, changes nothing" {
     tab.type("Rows", text)
     tab.press("tab")
     expect saved_project(tab).farm.rows == 72 and tab.value("Rows") == "72"
+    expect tab.is_visible("Rows: Enter 64 to 1,056 rows.")
+    wait(10s)
+    expect not tab.is_visible("Rows: Enter 64 to 1,056 rows.")
+  }
+}
+
+// Each has a tab, a field, an entry that's just too low, its limits, one that's just too high, and
+// what the manager is told.
+const limits = [
+  ("Field", "Rows", "63", "64", "1056", "1057", "Enter 64 to 1,056 rows."),
+  ("Field", "Row length", "399", "400", "2640", "2641", "Enter 400 to 2,640 feet."),
+  ("Field", "Yield", "49", "50", "350", "351", "Enter 50 to 350 bushels an acre."),
+  ("Combines", "Unloads at", "119", "120", "1200", "1201", "Enter 120 to 1,200 bushels a minute."),
+  ("Combines", "Combine 1 tank", "99", "100", "600", "601", "Enter 100 to 600 bushels."),
+  ("Combines", "Combine 1 speed", "1.9", "2.0", "7.0", "7.1", "Enter 2.0 to 7.0 mph."),
+  ("Cart", "Holds", "299", "300", "2500", "2501", "Enter 300 to 2,500 bushels."),
+  ("Cart", "Speed", "7", "8", "20", "21", "Enter 8 to 20 mph."),
+  ("Cart", "Unloads at", "119", "120", "1200", "1201", "Enter 120 to 1,200 bushels a minute."),
+  ("Trucks", "How many", "0", "1", "6", "7", "Enter 1 to 6 trucks."),
+  ("Trucks", "Each holds", "299", "300", "2500", "2501", "Enter 300 to 2,500 bushels."),
+  ("Trucks", "Round trip", "3", "4", "180", "181", "Enter 4 to 180 minutes."),
+]
+
+test "each field takes its limits, and says what they are when it refuses an entry" {
+  set_time_limit(120s)
+
+  (part, field, too_low, lowest, highest, too_high, sentence) = limits[each(0..limits.size)]
+  tab = open_smooth_day()
+  tab.click(css("[role=tab]", text: part))
+  for (accepted, refused) in [(lowest, too_low), (highest, too_high)] {
+    enter(tab, field, accepted)
+    expect not tab.is_visible("{field}: {sentence}")
+    before = saved_project(tab)
+    enter(tab, field, refused)
+    expect tab.is_visible("{field}: {sentence}")
+    expect tab.value(field) == accepted and saved_project(tab) == before
+    wait(10s)
   }
 }
 
