@@ -1,6 +1,8 @@
-import test_tabs { BrowserTab, css, open_tab }
-import ./farm { Farm }
-import ./pages { open_with }
+import test_tabs { BrowserTab, css, open_tab, wait }
+import ./farm { CombineSetup, Farm }
+import ./pages { open_with, saved_project }
+import ./preview { Preview }
+import ./project { Project }
 import ./samples { plain_farm, plan_of }
 
 with test_tabs
@@ -48,6 +50,59 @@ test "the example's order takes the whole crop to the trucks" {
   expect amounts.count(it => it.starts_with("+")) == 14 and tab.count(css(".order .alert")) == 0
   expect tab.texts(css(".order td:nth-child(7)")).last() == "0"
   expect not tab.is_visible("Print") and not tab.is_visible("Play")
+}
+
+// Prints the order, and expects every one of its steps on the paper, from the first to the last.
+fn expect_whole_print(tab: BrowserTab, project: Project) {
+  lines = lines_for(project.farm, Preview(project.farm, project.plan))
+
+  // The screen has only the rows that are in view.
+  expect tab.count(css(".order tbody tr")) < lines.size
+  tab.set_printing(true)
+  expect tab.texts(css(".order td:nth-child(1)")) == List.filled_by(lines.size, n => "{n + 1}")
+  expect tab.texts(css(".order td:nth-child(2)")) == lines.map(line => line.time)
+
+  // A box that scrolled would cut the print off at its own height.
+  last = tab.bounding_boxes(css(".order td:nth-child(1)"))[lines.size - 1]
+  for frame in tab.bounding_boxes(css(".order, .order :has(tbody)")) {
+    expect last.y + last.height <= frame.y + frame.height + 1.0
+  }
+}
+
+test "Home quarter's order prints whole, even after it's been scrolled" {
+  set_time_limit(120s)
+
+  tab = open_tab("/")
+  tab.click("Examples")
+  tab.click("Home quarter: 160 acres, 3 combines")
+  wait(1s)
+  tab.click("Driver's order")
+  tab.scroll_by(css(".order tbody"), 0.0, each(0.0, 1500.0))
+  expect_whole_print(tab, saved_project(tab))
+  expect tab.texts(css(".order td:nth-child(7)")).last() == "0"
+  expect tab.count(css(".order tbody tr")) > 100
+}
+
+test "an order that fills the day with the smallest loads prints whole" {
+  set_time_limit(120s)
+
+  farm = Farm {
+    rows: 1056,
+    row_feet: 2640,
+    yield: 350,
+    combines: List.filled(4, CombineSetup { tank: 100, speed: 7.0 }),
+    combine_auger: 1200,
+    cart_capacity: 300,
+    cart_speed: 20,
+    cart_auger: 1200,
+    trucks: 6,
+    round_trip: 4,
+  }
+
+  tab = open_with(farm, plan_of([]))
+  tab.click("Driver's order")
+  expect_whole_print(tab, Project { farm, plan: plan_of([]) })
+  expect tab.count(css(".order tbody tr")) > 600
 }
 
 test "an order for more than a day says that it's cut short" {
