@@ -104,7 +104,7 @@ pub spec fn Combine.has_stood(self, ground: Ground, before: Combine, was: Ground
     and every pass in @passes { ground.passes[pass].feet_cut == was.passes[pass].feet_cut }
 }
 
-// Whether it has cut all that it could in a tick, and kept the grain.
+// Whether it has cut or turned as far as it could in a tick, and kept the grain.
 pub spec fn Combine.has_worked(self, ground: Ground, before: Combine, was: Ground) -> Bool {
   pass = was.passes[before.passes[before.passes_behind]]
   feet = ground.passes[before.passes[before.passes_behind]].feet_cut - pass.feet_cut
@@ -119,7 +119,17 @@ pub spec fn Combine.has_worked(self, ground: Ground, before: Combine, was: Groun
     :full
   }
 
+  next = before.passes_behind + 1
+  ends_pass = feet > 0 and pass.feet_cut + feet == was.length and next < before.passes.size
+  turn_left = if ends_pass {
+    2 * headland + (before.passes[next] - before.passes[next - 1]).abs() * was.pass_width
+  } else {
+    max(0, before.turn_left - before.feet_per_tick)
+  }
+
   @activity == activity
+    and @turn_left == turn_left
+    and @passes_behind == (if ends_pass { next } else { before.passes_behind })
     and @tank == before.tank + feet * pass.grain_per_foot
     and 0 <= feet <= @feet_per_tick
     and if before.turn_left > 0 { feet == 0 } else { feet == @feet_per_tick or not can_go_on }

@@ -134,6 +134,7 @@ pub fn Harvest.step(edit self, order: Order) {
   // Each combine keeps these rules, which rules.stet spells out.
   claim every n in 0..@combines.size { work_of(old self, self, n).stops_when_full() }
   claim every n in 0..@combines.size { work_of(old self, self, n).cuts_what_it_can() }
+  claim every n in 0..@combines.size { work_of(old self, self, n).turns_between_passes() }
   claim every n in 0..@combines.size { work_of(old self, self, n).is_reported() }
   claim every n in 0..@combines.size {
     work_of(old self, self, n).unloads_if(order == :unload(n), old @cart, @combine_auger)

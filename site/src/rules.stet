@@ -167,6 +167,21 @@ pub spec fn Work.unloads_if(self, is_ordered: Bool, cart: Cart, auger: Int) -> B
   @given == min(auger, min(@start.combine.tank, cart.capacity - cart.load))
 }
 
+// It goes on to its next pass as soon as one is cut, and drives the whole turn at its own speed:
+// out to the headland, across, and in again.
+pub spec fn Work.turns_between_passes(self) -> Bool {
+  opaque
+  Place { combine, ground, lane, pass } = @start
+  next = combine.passes_behind + 1
+  if @feet > 0 and pass.feet_cut + @feet == ground.length and next < combine.passes.size {
+    across = (combine.passes[next] - lane).abs() * ground.pass_width
+    return @end.passes_behind == next and @end.turn_left == headland + across + headland
+  }
+
+  @end.passes_behind == combine.passes_behind
+    and @end.turn_left == max(0, combine.turn_left - combine.feet_per_tick)
+}
+
 // The timeline shows a stop just when it stands with corn to cut, and gives the true reason.
 pub spec fn Work.is_reported(self) -> Bool {
   opaque
