@@ -1,4 +1,5 @@
-import ./farm { Farm }
+import ./farm { CombineSetup, Farm }
+import ./preview { Preview }
 import ./samples { mixed_farm, plain_farm, plan_of }
 
 // The cart came to the gate full, and has just filled the only truck. The tank holds 275 bushels.
@@ -62,4 +63,48 @@ test "a visit ends when the cart fills, and he goes to the trucks unbidden" {
 
   expect jobs == [:visit(1, 0), :visit(2, 0), :haul, :visit(3, 0)]
   expect harvest.trucks[0].load == units.grain(300)
+}
+
+test "he needs room for the largest tank, and not just for one of them" {
+  // The cart has room for 300 bushels, and the second tank holds 308.
+  harvest = after_filling_the_truck(Farm { ..mixed_farm, cart_capacity: 320, truck_capacity: 300 })
+  expect harvest.cart_room() == units.grain(300) and not is_haul_over(harvest)
+}
+
+test "he goes all the way to the gate before he gives up on a truck" {
+  var harvest = after_filling_the_truck(plain_farm)
+  for _ in 0..3 { harvest.step(:follow(0)) }
+  while harvest.cart.spot != harvest.gate {
+    expect not is_haul_over(harvest)
+    harvest.step(:fill_truck)
+  }
+
+  expect is_haul_over(harvest)
+}
+
+// What he's busy with through a whole harvest, with each job listed as it begins.
+fn jobs_of(farm: Farm, plan: Plan) -> List<Job> {
+  var harvest = Harvest(farm), driver = Driver(), jobs = List<Job>()
+  while not harvest.is_delivered() {
+    (job, order) = driver.decide(plan, harvest)
+    if job != :rest and jobs.last() != job { jobs.push(job) }
+    harvest.step(order)
+  }
+
+  jobs
+}
+
+test "on call, he makes room for a tankful before he goes to a combine" {
+  // A tankful leaves the cart with room for less than another.
+  var farm = Farm { ..plain_farm, cart_capacity: 500, trucks: 3 }
+  expect jobs_of(farm, plan_of([]))[..4] == [:call(0), :haul, :call(0), :haul]
+  farm.cart_capacity = 2000
+  expect jobs_of(farm, plan_of([]))[..2] == [:call(0), :haul]
+}
+
+test "he skips the visits to a combine that's done and empty, and waits at the gate with the last" {
+  farm = Farm { ..plain_farm, combines: [CombineSetup { tank: 600 }], cart_capacity: 2000 }
+  plan = plan_of([(100, 200), (400, 500), (9000, 9010)])
+  expect jobs_of(farm, plan) == [:visit(1, 0), :visit(2, 0), :haul]
+  expect Preview(farm, plan).cart.spans.count(span => span.what == :no_truck) == 1
 }

@@ -26,7 +26,11 @@ pub fn Plan.position(self, id: Int) -> Size? { @visits.find_where(visit => visit
 
 pub fn Plan.find(self, id: Int) -> Visit? { @visits.first_where(visit => visit.id == id) }
 
-pub fn Plan.unused_id(self) -> Size { (@visits.map(visit => visit.id).max() else 0) + 1 }
+pub fn Plan.unused_id(self) -> Size {
+  claim every visit in @visits { visit.id != result }
+
+  (@visits.map(visit => visit.id).max() else 0) + 1
+}
 
 pub fn Plan.end(self) -> Int { @visits.last()?.end else 0 }
 
@@ -71,6 +75,17 @@ pub fn Plan.remove(edit self, id: Int) {
 
 // Moves a visit as near to `start` as it fits, which may be past its neighbors.
 pub fn Plan.slide(edit self, id: Int, combine: Size, start: Int) {
+  // It keeps its length and its errand to the trucks, and no other visit changes.
+  claim if old @find(id) is some(was) {
+    any visit in @visits {
+      visit == Visit { ..was, combine, start: visit.start, end: visit.end }
+        and visit.end - visit.start == was.end - was.start
+    }
+  }
+
+  claim @visits.size == old @visits.size
+  claim every other in old @visits { other.id == id or @visits.has(other) }
+
   visit = @find(id) else return
   @remove(id)
   if not @book_near(Visit { ..visit, combine, start, end: start + visit.ticks() }) {
@@ -104,6 +119,9 @@ pub fn Plan.trim_end(edit self, id: Int, end: Int) {
 }
 
 pub fn Plan.set_then_to_trucks(edit self, id: Int, then_to_trucks: Bool) {
+  claim if old @find(id) is some(was) { @find(id) == Visit { ..was, then_to_trucks } }
+  claim every other in old @visits { other.id == id or @visits.has(other) }
+
   position = @position(id) else return
   @visits[position].then_to_trucks = then_to_trucks
 }

@@ -69,3 +69,15 @@ test "saved visits that overlap aren't read" {
   expect json.try_decode<Plan>(saved) == three_visits()
   expect json.try_decode<Plan>(saved.replace(`"end":30`, `"end":41`)) is none
 }
+
+test "a visit's errand to the trucks can be set and cleared, and stays through every edit" {
+  var plan = three_visits()
+  plan.set_then_to_trucks(2, true)
+  plan.slide(2, 0, 200)
+  plan.trim_start(2, 190)
+  plan.trim_end(2, 230)
+  plan.slide_onward(3, 5)
+  expect plan.visits.map(visit => visit.then_to_trucks) == [false, false, true]
+  plan.set_then_to_trucks(2, false)
+  expect not plan.visits.any(visit => visit.then_to_trucks)
+}
