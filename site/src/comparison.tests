@@ -23,3 +23,21 @@ test "a trial changes just one thing, and replanning never makes it worse" {
 test "no seventh truck is tried" {
   expect not changes_for(Farm { trucks: 6 }).has(:extra_truck) and changes_for(Farm {}).size == 6
 }
+
+test "the manager's own visits are kept where they beat the suggestion" {
+  // At the northwest gate, the suggestion for the west gate does better than its own.
+  farm = Farm { gate: :west }
+  project = Project { farm, plan: planner.suggest(farm, Plan()) }
+  trial = Trial(project, :park(:northwest), true)
+  suggested = planner.suggest(trial.project.farm, Plan())
+  expect Preview(trial.project.farm, suggested).cut_at == 656 and trial.cut_at == 631
+  expect trial.project.plan == project.plan and not trial.project.is_stale
+}
+
+test "a trial that isn't cut or delivered within the day ranks after one that is" {
+  trial = Trial(example(), :nothing, false)
+  delivered = Trial { ..trial, cut_at: last_tick, delivered_at: last_tick }
+  only_cut = Trial { ..delivered, delivered_at: none }
+  expect trial.rank() < delivered.rank() < only_cut.rank()
+  expect only_cut.rank() < Trial { ..only_cut, cut_at: none }.rank()
+}

@@ -47,7 +47,7 @@ test "he stays on a call until that tank is empty, though another combine has st
     harvest.step(order)
   }
 
-  // The fourth fills in tick 39, and the first in tick 44.
+  // The fourth fills in tick 40, and the first in tick 44.
   expect callers == [3] and harvest.combines[0].activity == :full
 }
 

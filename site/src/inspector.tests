@@ -2,7 +2,7 @@ import test_tabs { css, wait }
 import ./farm
 import ./pages { open_smooth_day, open_with, saved_project, saved_visits }
 import ./planner
-import ./samples { plain_farm, plan_of }
+import ./samples { mixed_farm, plain_farm, plan_of }
 
 with test_tabs
 
@@ -29,6 +29,14 @@ test "a visit can be added at the playhead, twice over" {
   }
 
   expect saved_visits(tab) == [(1, 198, 216), (1, 216, 234)]
+}
+
+test "a new visit is long enough for its own combine's tank" {
+  // The 308 bushels go at 20 a tick.
+  tab = open_with(mixed_farm, plan_of([(400, 420)]))
+  tab.click("Add a visit")
+  tab.click("Combine 2, at the playhead")
+  expect saved_visits(tab)[0] == (1, 216, 232)
 }
 
 test "suggesting replaces the visits, and can be undone" {

@@ -1,4 +1,5 @@
-import ./samples { RandomVisit, small_project }
+import ./farm { CombineSetup }
+import ./samples { RandomVisit, plain_farm, plan_of, small_project }
 import ./units
 
 test "each line of the order is what the machines do between its times" (
@@ -39,4 +40,18 @@ test "each line of the order is what the machines do between its times" (
       expect line.place == farm.gate.label
     }
   }
+}
+
+test "a visit that runs on through a turn, into corn, is partly on the move" {
+  lines = lines_for(plain_farm, Preview(plain_farm, plan_of([(28, 45)])))
+  expect lines[0].task == "Partly on the move, partly stopped"
+}
+
+test "a load that fills two trucks names both, and a combine that's done is just emptied" {
+  // The first visit comes when the tank is full, and the second when the field is cut.
+  combines: farm.CombineSetups = [CombineSetup { tank: 600 }]
+  farm = Farm { ..plain_farm, combines, cart_capacity: 1000, trucks: 2 }
+  lines = lines_for(farm, Preview(farm, plan_of([(150, 200), (400, 450)])))
+  expect lines[1].task == "It's done cutting: empty it"
+  expect (lines[2].go_to, lines[2].bushels) == ("Truck 1, Truck 2", -990)
 }

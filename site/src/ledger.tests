@@ -1,6 +1,6 @@
 import test_tabs { css, open_tab }
 import ./pages { open_smooth_day, open_with, summary }
-import ./samples { plain_farm, plan_of }
+import ./samples { mixed_farm, plain_farm, plan_of }
 
 with test_tabs
 
@@ -15,6 +15,20 @@ test "the ledger accounts for every bushel" {
   expect tab.texts(css(".ledger dd")) == ["407", "583"]
   gauges = tab.bounding_boxes(css(".gauge span"))
   expect (gauges[1].width / gauges[0].width * 600.0).round() == 132.0
+}
+
+test "each combine's gauge is of its own tank" {
+  // The cart is waiting for a late visit, so all four are full.
+  tab = open_with(mixed_farm, plan_of([(400, 420)]))
+  expect tab.texts(css(".ledger .held"))[..4] == ["220", "308", "176", "264"]
+  for number in 1..=4 {
+    style = tab.attribute(css(".ledger li:nth-of-type({number}) .gauge span"), "style")
+    expect style?.contains(" 100%") == true
+  }
+}
+
+test "each truck says what it's doing itself" {
+  expect open_tab("/").texts(css(".ledger .doing"))[3..5] == ["To the elevator", "Parked"]
 }
 
 test "the summary gives the finish, the wait for a truck and the last delivery" {

@@ -1,6 +1,6 @@
 import test_tabs { BrowserTab, css, open_tab, wait }
 import ./farm { CombineSetup, Farm }
-import ./pages { open_with, saved_project }
+import ./pages { open_smooth_day, open_with, saved_project }
 import ./preview { Preview }
 import ./project { Project }
 import ./samples { plain_farm, plan_of }
@@ -33,6 +33,14 @@ test "the order says when, where and how much, and leaves out a missed visit" {
   expect row(tab, 3)[2..] == ["Truck 1", "Northwest gate", "Unload", "−429", "0"]
   expect row(tab, 4)[3..5] == ["Pass 5, eastbound", "When it calls. On the move, north side"]
   expect tab.is_visible("Left out, since no grain would move: 1 visit.")
+}
+
+test "the briefing says where and when to start, and when the field should be cut" {
+  tab = open_smooth_day()
+  tab.click("Driver's order")
+  expect tab.texts(css(".briefing"))[0].starts_with(
+    "Test plot. Start at 9:00 am from the northwest gate. The field should be cut by 9:16 am. "
+  )
 }
 
 test "beside standing corn, the order says that the combine will stop" {

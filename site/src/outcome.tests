@@ -44,3 +44,9 @@ test "a visit after the field is finished" {
   expect plan.book(Visit { id: 99, combine: 0, start: 5000, end: 5010 })
   expect last_outcome(plan).0 == :unneeded
 }
+
+test "a visit that's broken by a haul has stopped the combine if either part did" {
+  moving = Errand { job: :visit(1, 0), start: 0, end: 5, moving_ticks: 5 }
+  standing = Errand { job: :visit(1, 0), start: 50, end: 55, stopped_ticks: 5 }
+  expect manner_of([moving, standing]) == :stopped and manner_of([standing, moving]) == :stopped
+}

@@ -1,4 +1,5 @@
-import ./samples { RandomVisit, plain_farm, plan_of, small_project }
+import ./farm { CombineSetup }
+import ./samples { RandomVisit, mixed_farm, plain_farm, plan_of, small_project }
 
 fn stops(preview: Preview) -> List<(Str, Int, Int)> {
   spans = preview.combines[0].spans.filter(span => span.what.is_stop)
@@ -42,6 +43,15 @@ test "a visit that the cart can't get to in time moves nothing" {
 test "the spout faces corn on every second pass, but for the last, which is by the outside round" {
   blocked = Preview(plain_farm, plan_of([(18, 30)])).spouts_blocked[0].filter(span => span.what)
   expect blocked.size == 2 and (blocked[0].start, blocked[0].end) == (34, 64)
+}
+
+test "a combine that's done isn't shown with its spout toward corn" {
+  // The second ends its two passes heading west, beside the third's uncut corn.
+  var farm = mixed_farm
+  farm.combines[1] = CombineSetup { tank: 400, pattern: :back_and_forth }
+  farm.combines[2] = CombineSetup { tank: 100, pattern: :middle_out }
+  blocked = Preview(farm, plan_of([(400, 420)])).spouts_blocked[1].filter(span => span.what)
+  expect blocked.last()?.end == 30 + 4 + 30
 }
 
 test "a field that takes more than a day isn't called finished" {

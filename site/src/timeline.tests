@@ -1,6 +1,6 @@
 import test_tabs { BrowserTab, css }
 import ./pages { clock, open_smooth_day, open_with }
-import ./samples { plain_farm, plan_of }
+import ./samples { mixed_farm, plain_farm, plan_of }
 
 with test_tabs
 
@@ -27,6 +27,15 @@ test "the tank's line rises to full, holds through the stop, and falls" {
   tab = open_with(plain_farm, plan_of([(70, 90)]))
   points = tab.attribute(css(".combine-track polygon"), "points") else ""
   expect points.starts_with("0,100.0 30,40.0 34,40.0 54,0.0 70,0.0 83,94.5 84,100.0 ")
+}
+
+test "each combine's line reaches the top when its own tank is full" {
+  // They cut for 40, 56, 48 and 37 ticks, with a turn of 4, 4, 6 and 3.
+  tab = open_with(mixed_farm, plan_of([(400, 420)]))
+  (number, tick) = each((1, 44), (2, 60), (3, 54), (4, 40))
+  points =
+    tab.attribute(css(".combine-track:nth-child({number} of .combine-track) polygon"), "points")
+  expect points?.contains(" {tick},0.0 ") == true
 }
 
 test "calls are drawn only once the visits have run out" {
