@@ -26,12 +26,20 @@ pub view OrderSheet(on.close) {
     </DialogHeader>
     <Briefing/>
     <data_table.Table table={@table} label="Steps">
-      view cell(line, field) {
-        match field {
-          "go_to" => <b class.haul={line.bushels < 0}>{line.go_to}</b>
-          "bushels" => "{if line.bushels < 0 { "−" } else { "+" }}{line.bushels.abs().with_commas()}"
-          "in_cart" => "{line.in_cart.with_commas()}"
-          else => "{@table.cell_text(line, field)}"
+      // The table's own body draws just the rows in view, and printing it when it had been scrolled
+      // sometimes left those out.
+      view body() {
+        for index, row in @table.page key row.id {
+          <data_table.TableRow table={@table} index={index} row={row}>
+            view cell(line, field) {
+              match field {
+                "go_to" => <b class.haul={line.bushels < 0}>{line.go_to}</b>
+                "bushels" => "{if line.bushels < 0 { "−" } else { "+" }}{line.bushels.abs().with_commas()}"
+                "in_cart" => "{line.in_cart.with_commas()}"
+                else => "{@table.cell_text(line, field)}"
+              }
+            }
+          </data_table.TableRow>
         }
       }
     </data_table.Table>

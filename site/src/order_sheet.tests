@@ -64,8 +64,8 @@ test "the example's order takes the whole crop to the trucks" {
 fn expect_whole_print(tab: BrowserTab, project: Project) {
   lines = lines_for(project.farm, Preview(project.farm, project.plan))
 
-  // The screen has only the rows that are in view.
-  expect tab.count(css(".order tbody tr")) < lines.size
+  // They're all drawn beforehand, so the print doesn't depend on which were in view.
+  expect tab.count(css(".order tbody tr")) == lines.size
   tab.set_printing(true)
   expect tab.texts(css(".order td:nth-child(1)")) == List.filled_by(lines.size, n => "{n + 1}")
   expect tab.texts(css(".order td:nth-child(2)")) == lines.map(line => line.time)
