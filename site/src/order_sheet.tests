@@ -113,6 +113,19 @@ test "an order that fills the day with the smallest loads prints whole" {
   expect tab.count(css(".order tbody tr")) > 600
 }
 
+test "a load for six trucks names them all, and leaves every column on the paper" {
+  tab = open_with(Farm { cart_capacity: 2500, truck_capacity: 300, trucks: 6 }, plan_of([]))
+  tab.click("Driver's order")
+  trucks = css(".order td", text: "Truck 1, Truck 2, Truck 3, Truck 4, Truck 5, Truck 6")
+  expect not tab.overflows_horizontally(trucks)
+
+  // A sheet of letter paper has seven and a half inches between its margins.
+  tab.resize(720, 900)
+  tab.set_printing(true)
+  expect not tab.overflows_horizontally(trucks)
+  expect tab.bounding_boxes(css(".order td")).all(cell => cell.x + cell.width <= 720.0)
+}
+
 test "an order for more than a day says that it's cut short" {
   tab = open_with(Farm { ..plain_farm, rows: 1056, round_trip: 180 }, plan_of([]))
   tab.click("Driver's order")
