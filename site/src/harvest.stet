@@ -169,6 +169,8 @@ pub fn Harvest.step(edit self, order: Order) {
   } else {
     @move_combines(except: none)
     @move_cart(order)
+
+    // No combine could be unloaded, so each has only worked.
     proof step_lemmas.all_worked(old self, self, order)
   }
 }

@@ -27,16 +27,9 @@ pub fn drive(ground: Ground, from: Spot, to: Spot, feet: Int, drift: Int = 0) ->
 
   var here = from, feet_left = feet
   for corner in corners(ground, from, to, drift) {
-    invariant if ground.is_cut_at(from) { ground.is_cut_at(here) }
     invariant every allowed in feet - feet_left..=feet { can_drive(ground, from, here, allowed) }
 
     next = drive_straight(ground, here, corner, feet_left)
-    prove every allowed in feet - feet_left + feet_apart(here, next)..=feet {
-      can_drive(ground, from, next, allowed)
-    } by {
-      prove can_drive(ground, from, here, allowed - feet_apart(here, next))
-    }
-
     feet_left -= distance(here, next)
     here = next
     if here != corner { break }

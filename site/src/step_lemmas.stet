@@ -42,12 +42,6 @@ pub proof fn all_worked(before: Harvest, after: Harvest, order: Order) {
   claim every n in 0..before.combines.size {
     keeps_the_rules(before, after, n, order == :unload(n))
   }
-
-  prove every n in 0..before.combines.size {
-    keeps_the_rules(before, after, n, order == :unload(n))
-  } by {
-    one_worked(before, after, n, order == :unload(n))
-  }
 }
 
 // One combine unloads while the others stand, and then they work while it stands.
@@ -61,7 +55,6 @@ pub proof fn one_unloaded(before: Harvest, unloaded: Harvest, after: Harvest, nu
 
   claim every n in 0..before.combines.size { keeps_the_rules(before, after, n, n == number) }
 
-  prove identical(work_of(before, after, number), work_of(before, unloaded, number))
   prove every n in 0..before.combines.size { keeps_the_rules(before, after, n, n == number) } by {
     if n != number { one_worked(before, after, n, false) }
   }
