@@ -26,26 +26,59 @@ The ? button lists the keys.
 
 ## The rules, and what's proved
 
-These are proved for every farm and whatever the driver does, for each step that doesn't panic.
+The preview and the planner both move the harvest on by `Harvest.step`, five seconds at a time.
+These are proved of it for every farm and whatever the driver does, for each step that doesn't
+panic. The claims are in harvest.stet, and rules.stet spells them out from the tanks and the ground,
+without the code's own helpers.
 
 - **Every harvested bushel is in exactly one tank, cart or truck, or has been delivered.** What's
   harvested is measured from the ground that's been cut. No tank, cart or truck is ever over its
-  capacity or below empty. (harvest.stet, combine.stet, truck.stet)
-- **A full combine stops harvesting** until it's unloaded. One that has room, and isn't turning,
-  unloading or done, keeps cutting. (`Combine.work`)
-- **A combine unloads on the move only into a cart that's under its spout,** and that keeps pace
-  with it over ground that was already cut. (`Combine.unload`) That the spout is on the left is only
-  tested.
-- **The cart has to get there.** It gains grain only from a combine that it has reached, never goes
-  faster than its speed and never stands in corn. (harvest.stet) Each straight stretch is checked
-  for corn as it's driven, and that check is proved. (route.stet) Finding a route is only tested.
-- **The cart is never booked for two visits at once.** (plan.stet)
-- **Amounts that are rounded together add up to their rounded total,** and each is less than a
-  bushel out. (tally.stet) The ledger and the driver's order are rounded that way.
+  capacity or below empty.
+- **The field and the machines are the ones that the manager set,** from start to finish: the rows,
+  the yield and the gate, and each machine's own capacity, speed, auger or trip. No two combines
+  share a pass. That every pass has a combine, and the order and direction in which they're cut,
+  are only tested.
+- **A full combine stops harvesting** until grain leaves it. Full means that its tank has no room
+  for another foot of corn. One with room cuts at its own speed, unless it's turning, done, or
+  unloading beside standing corn. It drives the whole of each turn. It's marked as stopped just when
+  it stands with corn to cut.
+- **A combine unloads on the move only into a cart that's under its spout,** on its left, and that
+  keeps pace with it over ground that was already cut.
+- **The cart has to get there.** Grain leaves a combine just when the cart has been sent for it and
+  has reached it, outside a turn, and goes at the auger's rate while there's grain and room. The
+  cart never stands in corn, and wherever it moves in a step, there's a way there over cut ground
+  that its speed allows. That it finds a way, and a short one, is only tested.
+- **Grain leaves the cart only at the gate,** at its auger's rate, into one truck that's there and
+  has room. A truck leaves just when it's full or has the last of the field, gives up its load
+  halfway, and is away for its whole trip.
 
-The rest is only tested: that the driver follows the plan, that any plan delivers the whole crop
-given time, where a dragged visit lands, the times and totals, the suggestions, the comparison, the
-driver's order, and all that the page draws and does.
+These are proved of the code around it, also for calls that don't panic.
+
+- **The cart is never booked for two visits at once.** A visit that's slid keeps its length, and no
+  other visit changes. Where it lands is only tested. (plan.stet)
+- **On a visit, the driver takes grain only from its combine and within its times.** With a full
+  cart he goes to the trucks. (`Driver.decide_by_plan`) Of the combines that have stopped, he picks
+  one that's full before one that's done. (`first_stopped`) That he makes every visit that he can,
+  when he pulls away, and when he hauls or answers a call are only tested.
+- **The ledger's figures add up to the bushels harvested,** and each is less than a bushel from what
+  its holder has. (tally.stet) The driver's order uses the same proved rounding, but the amounts
+  that it rounds are only tested.
+
+The rest is only tested:
+
+- the constants that the claims share with the code, such as the feet of row in an acre and the
+  headland's width;
+- that no step panics, and that any plan delivers the whole crop given time;
+- that the preview's tracks, times and totals are those of the steps, and that the driver's order
+  says what the machines do, both on generated farms and plans;
+- the suggestions and the comparison;
+- all that the page draws and does, including what a refused entry says.
+
+Printing is tested with the print styles on, for orders of up to some 750 steps. No test splits it
+into sheets, or can see the Print button open the browser's dialog.
+
+Two things are checked at run time: that a setting is within its limits, and that a saved project
+has no overlapping visits, repeated ids or visits to a combine that it lacks.
 
 ## What the brief left open
 
@@ -59,7 +92,10 @@ driver's order, and all that the page draws and does.
 - He goes to the trucks when a visit says to, or when the cart is full. If none is there or due
   within three minutes, and he has room for a tankful, he goes back to the field.
 - When the visits run out he goes to each combine as it stops, so a short plan still finishes.
+  One that's full comes before one that's done, and he first makes room for the largest tank.
 - A truck leaves when it's full, or with the last of the field, and delivers halfway through its trip.
+- An entry that's outside a setting's limits, or isn't a number, changes nothing, and the page says
+  what the limits are.
 - Changing a setting keeps the visits, apart from those to a combine that's removed.
 - Time goes in steps of five seconds, speeds are rounded to whole feet per step, and the preview
   gives up after 24 hours. Machines don't get in each other's way.
@@ -73,8 +109,9 @@ All of it is in site/src.
 | Part | Files |
 |-|-|
 | The harvest's rules | units, farm, ground, route, combine, truck, harvest |
+| What's claimed of them | rules, step_lemmas |
 | Plans, and what comes of them | plan, driver, preview, track, planner, project, outcome, comparison, instructions, tally |
-| Layout and wording | scene, axis, words |
+| Layout and wording | scene, axis, words, entries |
 | The page's state | desk, editing, playback, suggesting, commands |
 | Views | app, and the files that have a style sheet beside them |
 
@@ -85,4 +122,7 @@ table. It leaves these parts:
 - widgets/range_slider has one range to a track, and can't slide it whole.
 - extra/zoomable scales both ways and takes drags for panning. The timeline zooms in time alone, and
   the field's close-up follows the cart.
+- The data table's own body draws only the rows in view, which sometimes went missing with the
+  print styles on. So the driver's order draws all of its rows.
+- Stet's number fields don't give a type's limits outside a form, so entries.stet reads the settings.
 - extra/panes isn't needed, since the timeline's height is set by the number of machines.
