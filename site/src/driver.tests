@@ -94,17 +94,26 @@ fn jobs_of(farm: Farm, plan: Plan) -> List<Job> {
   jobs
 }
 
+fn first_haul(farm: Farm) -> Int {
+  Preview(farm, plan_of([])).errands.first_where(it => it.job == :haul)?.grain
+    else panic("the crop is hauled")
+}
+
 test "on call, he makes room for a tankful before he goes to a combine" {
   // A tankful leaves the cart with room for less than another.
   var farm = Farm { ..plain_farm, cart_capacity: 500, trucks: 3 }
   expect jobs_of(farm, plan_of([]))[..4] == [:call(0), :haul, :call(0), :haul]
+  expect first_haul(farm) < units.grain(500)
   farm.cart_capacity = 2000
   expect jobs_of(farm, plan_of([]))[..2] == [:call(0), :haul]
+  expect first_haul(farm) == units.grain(990)
 }
 
 test "he skips the visits to a combine that's done and empty, and waits at the gate with the last" {
   farm = Farm { ..plain_farm, combines: [CombineSetup { tank: 600 }], cart_capacity: 2000 }
   plan = plan_of([(100, 200), (400, 500), (9000, 9010)])
   expect jobs_of(farm, plan) == [:visit(1, 0), :visit(2, 0), :haul]
-  expect Preview(farm, plan).cart.spans.count(span => span.what == :no_truck) == 1
+
+  // The only truck takes 500 of the 990 bushels, and is back in the 120th tick after that.
+  expect Preview(farm, plan).truck_wait_ticks() == 119
 }
