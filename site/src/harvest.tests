@@ -56,6 +56,18 @@ test "a full truck leaves, delivers halfway through its trip, and comes back" {
   expect harvest.cart.load == units.grain(50)
 }
 
+test "a truck takes no grain for the whole of its round trip" {
+  minutes = each(4, 10, 180)
+  var harvest = Harvest(Farm { ..plain_farm, round_trip: minutes })
+  while harvest.cart_room() > 0 { harvest.step(:unload(0)) }
+  while harvest.trucks[0].load < units.grain(500) { harvest.step(:fill_truck) }
+
+  repeat(edit harvest, :fill_truck, minutes * 12)
+  expect harvest.cart.load == units.grain(100)
+  harvest.step(:fill_truck)
+  expect harvest.cart.load == units.grain(50)
+}
+
 test "whatever the driver does, grain leaves a moving combine only into a cart on cut ground" (
   farm: Farm,
   orders: [(u8, u8); 8],
