@@ -159,6 +159,11 @@ pub fn Harvest.step(edit self, order: Order) {
     rules.keeps_to_its_trip(old @trucks[n], truck, rules.is_last_load(old self))
   }
 
+  // No grain goes into a truck that spends any of the tick on the road.
+  claim every n, truck in @trucks {
+    truck.load <= old @trucks[n].load or (old @trucks[n].ticks_away == 0 and truck.ticks_away == 0)
+  }
+
   @tick += 1
   @move_trucks()
   if order is :unload(number) and @can_unload(number) {
