@@ -30,7 +30,7 @@ test "the manager's own visits are kept where they beat the suggestion" {
   project = Project { farm, plan: planner.suggest(farm, Plan()) }
   trial = Trial(project, :park(:northwest), true)
   suggested = planner.suggest(trial.project.farm, Plan())
-  expect Preview(trial.project.farm, suggested).cut_at == 656 and trial.cut_at == 631
+  expect Preview(trial.project.farm, suggested).cut_at == 657 and trial.cut_at == 632
   expect trial.project.plan == project.plan and not trial.project.is_stale
 }
 

@@ -114,6 +114,6 @@ test "he skips the visits to a combine that's done and empty, and waits at the g
   plan = plan_of([(100, 200), (400, 500), (9000, 9010)])
   expect jobs_of(farm, plan) == [:visit(1, 0), :visit(2, 0), :haul]
 
-  // The only truck takes 500 of the 990 bushels, and is back in the 120th tick after that.
-  expect Preview(farm, plan).truck_wait_ticks() == 119
+  // The only truck takes 500 of the 990 bushels, and is then away for 120 ticks.
+  expect Preview(farm, plan).truck_wait_ticks() == 120
 }

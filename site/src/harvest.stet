@@ -165,7 +165,7 @@ pub fn Harvest.step(edit self, order: Order) {
   }
 
   @tick += 1
-  @move_trucks()
+  @send_trucks_off()
   if order is :unload(number) and @can_unload(number) {
     @unload(number)
     spec unloaded = self
@@ -178,6 +178,9 @@ pub fn Harvest.step(edit self, order: Order) {
     // No combine could be unloaded, so each has only worked.
     proof step_lemmas.all_worked(old self, self, order)
   }
+
+  // This comes last, so that a truck that gets back isn't filled in the same tick.
+  @move_trucks()
 }
 
 fn Harvest.can_unload(self, number: Int) -> Bool {
@@ -218,16 +221,31 @@ fn Harvest.move_combines(edit self, except: Int? = none) {
   }
 }
 
-fn Harvest.move_trucks(edit self) {
-  claim identical(self, Harvest { ..old self, trucks: @trucks, delivered: @delivered })
+fn Harvest.send_trucks_off(edit self) {
+  claim identical(self, Harvest { ..old self, trucks: @trucks })
   claim every n, truck in @trucks {
-    rules.keeps_to_its_trip(old @trucks[n], truck, rules.is_last_load(old self))
-      and truck.load <= old @trucks[n].load
+    truck.ticks_away == rules.ticks_to_go(old @trucks[n], rules.is_last_load(old self))
+      and truck.load == old @trucks[n].load
   }
 
   is_last_load = @cart.load == 0 and @is_all_emptied()
   prove is_last_load == rules.is_last_load(self)
-  for number in 0..@trucks.size { @delivered += @trucks[number].work(is_last_load) }
+  for number in 0..@trucks.size { @trucks[number].set_off_if_due(is_last_load) }
+}
+
+fn Harvest.move_trucks(edit self) {
+  claim identical(self, Harvest { ..old self, trucks: @trucks, delivered: @delivered })
+  claim every n, truck in @trucks {
+    truck.ticks_away == max(0, old @trucks[n].ticks_away - 1)
+      and truck.load
+        == if 0 < old @trucks[n].ticks_away <= truck.trip_ticks / 2 + 1 {
+          0
+        } else {
+          old @trucks[n].load
+        }
+  }
+
+  for number in 0..@trucks.size { @delivered += @trucks[number].drive() }
 }
 
 fn Harvest.move_cart(edit self, order: Order) {

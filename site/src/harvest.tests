@@ -50,7 +50,7 @@ test "a full truck leaves, delivers halfway through its trip, and comes back" {
   expect harvest.cart_activity == :no_truck and harvest.delivered == 0
   harvest.step(:fill_truck)
   expect harvest.delivered == units.grain(500)
-  repeat(edit harvest, :fill_truck, 59)
+  repeat(edit harvest, :fill_truck, 60)
   expect harvest.cart.load == units.grain(100)
   harvest.step(:fill_truck)
   expect harvest.cart.load == units.grain(50)

@@ -32,15 +32,15 @@ test "each truck says what it's doing itself" {
 }
 
 test "the summary gives the finish, the wait for a truck and the last delivery" {
-  // Six passes and five turns take 200 ticks. The cart tops up the truck in tick 226, waits 119 for
+  // Six passes and five turns take 200 ticks. The cart tops up the truck in tick 226, waits 120 for
   // it to come back and fills it in 10, and that load arrives 60 later.
-  expect summary(open_smooth_day()) == ["9:16 am", "0 min", "9 min 55 s", "9:34 am"]
+  expect summary(open_smooth_day()) == ["9:16 am", "0 min", "10 min", "9:34 am"]
 }
 
 test "the summary adds up the stops of all the combines" {
   tab = open_tab("/")
-  expect tab.texts(css(".combine-name small")) == ["Stops 7 min 10 s", "Stops 7 min 20 s"]
-  expect summary(tab)[1] == "14 min 30 s"
+  expect tab.texts(css(".combine-name small")) == ["Stops 7 min 15 s", "Stops 7 min 25 s"]
+  expect summary(tab)[1] == "14 min 40 s"
 }
 
 test "at the end, the whole crop has been delivered" {

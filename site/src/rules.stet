@@ -208,14 +208,19 @@ pub spec fn is_last_load(harvest: Harvest) -> Bool {
 // A truck leaves just when it's full or has the last of the field, and is away for its whole trip.
 // It gives up its load halfway through, and at no other time.
 pub spec fn keeps_to_its_trip(before: Truck, after: Truck, is_last: Bool) -> Bool {
-  leaves = before.load == before.capacity or (is_last and before.load > 0)
-  to_go = if before.ticks_away == 0 and leaves { before.trip_ticks } else { before.ticks_away }
+  to_go = ticks_to_go(before, is_last)
   after.ticks_away == max(0, to_go - 1)
-    and if after.ticks_away == 0 {
+    and if to_go == 0 {
       after.load >= before.load
     } else {
       after.load == if after.ticks_away <= before.trip_ticks / 2 { 0 } else { before.load }
     }
+}
+
+// How long it's away for, counting the tick that's about to begin.
+pub spec fn ticks_to_go(truck: Truck, is_last: Bool) -> Int {
+  leaves = truck.load == truck.capacity or (is_last and truck.load > 0)
+  if truck.ticks_away == 0 and leaves { truck.trip_ticks } else { truck.ticks_away }
 }
 
 // A cart that's standing at the gate to unload fills one truck that's there and has room, if
@@ -241,9 +246,11 @@ pub spec fn fills_only(before: Harvest, after: Harvest, number: Int) -> Bool {
     and every n in 0..before.trucks.size { n == number or gain_of(before, after, n) <= 0 }
 }
 
-// Whether a truck is at the gate by the end of a tick, and had room.
+// Whether a truck is at the gate from the start of a tick to its end, and had room.
 pub spec fn is_waiting(before: Harvest, after: Harvest, n: Int) -> Bool {
-  after.trucks[n].ticks_away == 0 and before.trucks[n].load < before.trucks[n].capacity
+  before.trucks[n].ticks_away == 0
+    and after.trucks[n].ticks_away == 0
+    and before.trucks[n].load < before.trucks[n].capacity
 }
 
 pub spec fn gain_of(before: Harvest, after: Harvest, n: Int) -> Int {

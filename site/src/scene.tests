@@ -23,7 +23,8 @@ test "parked trucks line up, and one that's far away isn't drawn" {
   gate = Pose { x: 400.0, y: 0.0 }
   var trucks = List.filled(3, Truck(plain_farm))
   _ = trucks[0].fill(trucks[0].capacity)
-  for _ in 0..30 { _ = trucks[0].work(false) }
+  trucks[0].set_off_if_due(false)
+  for _ in 0..30 { _ = trucks[0].drive() }
   _ = trucks[2].fill(1)
   expect [0, 1, 2].map(number => truck_pose(gate, trucks, number, 0.0)?.x)
     == [none, some(342.0), some(400.0)]

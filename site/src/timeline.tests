@@ -75,8 +75,8 @@ test "zooming in keeps the playhead in view" {
 
 test "the cart's wait, the truck's trip and the finish are drawn at their times" {
   tab = open_smooth_day()
-  expect ticks_of(tab, css(".cart-track .stop"), 60.0) == (227.0, 346.0)
-  expect ticks_of(tab, css(".trip.back"), 60.0) == (287.0, 346.0)
+  expect ticks_of(tab, css(".cart-track .stop"), 60.0) == (227.0, 347.0)
+  expect ticks_of(tab, css(".trip.back"), 60.0) == (287.0, 347.0)
   expect ticks_of(tab, css("#lanes .finish"), 60.0).0 == 200.0
   expect tab.attribute(css(".truck-track polygon"), "points")?.contains(" 227,0.0 ") == true
 

@@ -1,6 +1,5 @@
 // A truck, which is filled at the gate, delivers halfway through its trip and comes back.
 import ./farm { Farm }
-import ./rules
 import ./units
 
 pub table Activity | label: Str {
@@ -19,7 +18,7 @@ pub type Truck {
   pub readonly activity: Activity = :parked,
 }
   claim 0 <= @load <= @capacity
-  claim 0 <= @ticks_away < @trip_ticks and @trip_ticks >= 4
+  claim 0 <= @ticks_away <= @trip_ticks and @trip_ticks >= 4
   // It comes back empty.
   claim if 0 < @ticks_away <= @trip_ticks / 2 { @load == 0 }
 
@@ -42,21 +41,19 @@ pub fn Truck.fill(edit self, offered: Int) -> Int {
   amount
 }
 
-// Lets a tick pass, and returns the grain that it delivered meanwhile. It sets off when it's full,
-// or with part of a load if there's no more grain to come.
-pub fn Truck.work(edit self, is_last_load: Bool) -> Int {
+// Begins a tick. It sets off when it's full, or with part of a load if there's no more grain to
+// come.
+pub fn Truck.set_off_if_due(edit self, is_last_load: Bool) {
+  if @ticks_away > 0 { return }
+  @activity = :parked
+  if @load == @capacity or (is_last_load and @load > 0) { @ticks_away = @trip_ticks }
+}
+
+// Spends the tick on the road, if it's away, and returns the grain that it delivered meanwhile.
+pub fn Truck.drive(edit self) -> Int {
   claim result >= 0 and @load + result == old @load
-  claim rules.keeps_to_its_trip(old self, self, is_last_load) and @load <= old @load
 
-  if @ticks_away == 0 {
-    if @load == @capacity or (is_last_load and @load > 0) {
-      @ticks_away = @trip_ticks
-    } else {
-      @activity = :parked
-      return 0
-    }
-  }
-
+  if @ticks_away == 0 { return 0 }
   @ticks_away -= 1
   @activity = if @load > 0 { :hauling } else { :returning }
   if @ticks_away > @trip_ticks / 2 { return 0 }
