@@ -36,6 +36,17 @@ test "a pass that's cut from the far end is reached by the outside round" {
   expect feet_between(ground, in_lane(0, 100), in_lane(1, 800)) == 145 + 30 + 1090 + 60 + 245
 }
 
+test "from behind a combine, the cart steps across to a cut pass, and doesn't go back round" {
+  // The second pass has corn in its western 200 feet, and the gate is at the southwest corner.
+  ground = ground_with([1000, 800])
+  expect feet_between(ground, in_lane(1, 260), ground.spot_of(:southwest)) == 30 + 305 + 180
+}
+
+test "the cart crosses a pass just behind its combine" {
+  ground = ground_with([1000, 1000, 450, 1000])
+  expect feet_between(ground, in_lane(1, 500), in_lane(3, 500)) == 51 + 60 + 51
+}
+
 test "the cart stays put if it's sent into standing corn" {
   expect drive(ground_with([200]), in_lane(0, 100), in_lane(3, 500), 5000) == in_lane(0, 100)
 }
