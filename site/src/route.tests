@@ -75,3 +75,49 @@ fn nearest_cut(ground: Ground, lane: Int, along: Int) -> Spot {
   (west, east) = ground.standing(lane)
   in_lane(lane, if along - west < east - along { west - 1 } else { east })
 }
+
+const no_way = 1_000_000
+
+// The feet from one spot to another, when the cart may change lanes at any foot of the rows, on
+// either headland, or level with either spot.
+fn plain_feet(ground: Ground, from: Spot, to: Spot) -> Int {
+  alongs = (List.filled_by(1000, n => n) + [-45, 1045, from.along, to.along]).sorted()
+  place = spot_in(alongs, from)
+  var feet = List.filled(8, List.filled(alongs.size, no_way)), reached = Deque<(Int, Int)>()
+  feet[place.0][place.1] = 0
+  reached.push_back(place)
+  while reached.pop_front() is some((row, n)) {
+    for (next_row, next) in [(row, n - 1), (row, n + 1), (row - 1, n), (row + 1, n)] {
+      along = alongs.get(next) else continue
+      if not 0 <= next_row < 8 or not ground.is_cut(next_row - 1, along) { continue }
+      further = feet[row][n] + (along - alongs[n]).abs() + 30 * (next_row - row).abs()
+      if further < feet[next_row][next] {
+        feet[next_row][next] = further
+        reached.push_back((next_row, next))
+      }
+    }
+  }
+
+  (row, n) = spot_in(alongs, to)
+  feet[row][n]
+}
+
+fn spot_in(alongs: [Int], spot: Spot) -> (Int, Int) {
+  (spot.across.floor_div(30) + 1, alongs.find(spot.along) else panic("both spots are listed"))
+}
+
+test "the cart takes a shortest way over cut ground, and gets there as soon as that allows" (
+  cuts: [Feet; 6],
+  lanes: (Lane, Lane),
+  alongs: (Feet, Feet),
+) {
+  set_time_limit(120s)
+
+  ground = ground_with(cuts)
+  var here = nearest_cut(ground, lanes.0, alongs.0)
+  goal = nearest_cut(ground, lanes.1, alongs.1)
+  shortest = plain_feet(ground, here, goal)
+  expect feet_between(ground, here, goal) == shortest
+  for _ in 0..shortest.ceil_div(88) { here = drive(ground, here, goal, 88) }
+  expect here == goal
+}
