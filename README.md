@@ -47,7 +47,8 @@ without the code's own helpers.
 - **The cart has to get there.** Grain leaves a combine just when the cart has been sent for it and
   has reached it, outside a turn, and goes at the auger's rate while there's grain and room. The
   cart never stands in corn, and wherever it moves in a step, there's a way there over cut ground
-  that its speed allows. That it finds a way, and a short one, is only tested.
+  that its speed allows. That it finds a way, and a shortest one to a goal that's standing still, is
+  only tested.
 - **Grain leaves the cart only at the gate,** at its auger's rate, into one truck that's there and
   has room. A truck leaves just when it's full or has the last of the field, gives up its load
   halfway, and is away for its whole trip.
@@ -108,7 +109,7 @@ All of it is in site/src.
 
 | Part | Files |
 |-|-|
-| The harvest's rules | units, farm, ground, route, combine, truck, harvest |
+| The harvest's rules | units, farm, ground, route, shortest, combine, truck, harvest |
 | What's claimed of them | rules, step_lemmas |
 | Plans, and what comes of them | plan, driver, preview, track, planner, project, outcome, comparison, instructions, tally |
 | Layout and wording | scene, axis, words, entries |

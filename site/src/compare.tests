@@ -34,15 +34,15 @@ test "a card promises just what the timeline shows once it's chosen" {
 test "the example's best gate is offered first, and another can be picked" {
   set_time_limit(120s)
 
-  // The field is cut at tick 664 as it is, 583 with a third truck, and 629 and 657 at these gates.
+  // The field is cut at tick 658 as it is, 585 with a third truck, and 629 and 637 at these gates.
   tab = open_tab("/")
   compare(tab)
   expect tab.texts(css(".verdict"))
-    == ["An extra truck beats parking at the west gate by 3 min 50 s."]
-  expect tab.texts(css(".option .badge")) == ["6 min 45 s sooner", "2 min 55 s sooner"]
-  tab.type("Parking spot", "Northwest gate, 9:54 am")
+    == ["An extra truck beats parking at the west gate by 3 min 40 s."]
+  expect tab.texts(css(".option .badge")) == ["6 min 5 s sooner", "2 min 25 s sooner"]
+  tab.type("Parking spot", "Northwest gate, 9:53 am")
   expect tab.texts(css(".verdict"))
-    == ["An extra truck beats parking at the northwest gate by 6 min 10 s."]
+    == ["An extra truck beats parking at the northwest gate by 4 min 20 s."]
   tab.click("Park there")
   expect saved_project(tab).farm.gate == :northwest
 }

@@ -25,12 +25,12 @@ test "no seventh truck is tried" {
 }
 
 test "the manager's own visits are kept where they beat the suggestion" {
-  // At the northwest gate, the suggestion for the west gate does better than its own.
-  farm = Farm { gate: :west }
+  // At the southeast gate, the suggestion for the south gate does better than its own.
+  farm = Farm { gate: :south }
   project = Project { farm, plan: planner.suggest(farm, Plan()) }
-  trial = Trial(project, :park(:northwest), true)
+  trial = Trial(project, :park(:southeast), true)
   suggested = planner.suggest(trial.project.farm, Plan())
-  expect Preview(trial.project.farm, suggested).cut_at == 657 and trial.cut_at == 632
+  expect Preview(trial.project.farm, suggested).cut_at == 672 and trial.cut_at == 655
   expect trial.project.plan == project.plan and not trial.project.is_stale
 }
 

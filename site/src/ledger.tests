@@ -39,8 +39,8 @@ test "the summary gives the finish, the wait for a truck and the last delivery" 
 
 test "the summary adds up the stops of all the combines" {
   tab = open_tab("/")
-  expect tab.texts(css(".combine-name small")) == ["Stops 7 min 15 s", "Stops 7 min 25 s"]
-  expect summary(tab)[1] == "14 min 40 s"
+  expect tab.texts(css(".combine-name small")) == ["Stops 5 min 35 s", "Stops 10 min 55 s"]
+  expect summary(tab)[1] == "16 min 30 s"
 }
 
 test "at the end, the whole crop has been delivered" {

@@ -18,8 +18,8 @@ fn is_plan_for(farm: Farm, plan: Plan) -> Bool {
 const example_visits = [
   (1, 37, 54, false), (0, 61, 87, true), (1, 124, 137, false), (0, 145, 171, true),
   (1, 210, 241, false), (0, 250, 270, true), (1, 321, 341, false), (0, 356, 372, false),
-  (1, 410, 428, true), (1, 493, 519, false), (0, 530, 561, true), (1, 592, 623, false),
-  (1, 623, 632, false), (0, 644, 673, true),
+  (1, 383, 401, true), (0, 496, 527, false), (1, 535, 561, true), (1, 603, 614, false),
+  (0, 631, 660, false), (1, 664, 685, true),
 ]
 
 pub fn example() -> Project {

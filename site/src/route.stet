@@ -1,5 +1,6 @@
 // How the cart gets from one spot to another without driving through standing corn.
 import ./ground { Ground, Spot, distance, headland }
+import ./shortest
 
 // Whether a machine can drive from one spot to the other in a straight line, on cut ground.
 pub fn is_clear(ground: Ground, from: Spot, to: Spot) -> Bool {
@@ -81,36 +82,20 @@ pub spec fn can_drive(ground: Ground, from: Spot, to: Spot, feet: Int) -> Bool {
 // The corners of a route, which end with `to`. There are none if there's no way there.
 fn corners(ground: Ground, from: Spot, to: Spot, drift: Int = 0) -> List<Spot> {
   if from == to { return [] }
-  quickest(ground, from, drift, routes_crossing_once(ground, from, to))
-    else quickest(ground, from, drift, routes_from_end_to_end(ground, from, to))
-    else []
+  var routes = routes_crossing_once(ground, from, to)
+
+  // There's no need to search if one of those goes straight there.
+  is_straight = routes.any(
+    route => length_of(from, route) == distance(from, to) and is_drivable(ground, from, route)
+  )
+  if not is_straight and shortest.route(ground, from, to) is some(found) { routes.push(found) }
+  quickest(ground, from, drift, routes) else []
 }
 
 // These follow the rows, cross them once, and follow them again.
 fn routes_crossing_once(ground: Ground, from: Spot, to: Spot) -> List<List<Spot>> {
   crossings = [from.along, to.along, -headland, ground.length + headland]
   crossings.map(along => [Spot { ..from, along }, Spot { ..to, along }, to])
-}
-
-// These leave by one headland and come in by the other, with a lane between them.
-fn routes_from_end_to_end(ground: Ground, from: Spot, to: Spot) -> List<List<Spot>> {
-  (west, east) = (-headland, ground.length + headland)
-  var routes = List<List<Spot>>()
-  for lane in -1..=ground.passes.size {
-    if not ground.is_cut_between(lane, west, east) { continue }
-    across = ground.middle_of(lane)
-    for (out, back) in [(west, east), (east, west)] {
-      routes.push([
-        Spot { ..from, along: out },
-        Spot { along: out, across },
-        Spot { along: back, across },
-        Spot { ..to, along: back },
-        to,
-      ])
-    }
-  }
-
-  routes
 }
 
 fn quickest(ground: Ground, from: Spot, drift: Int, take routes: List<List<Spot>>) -> List<Spot>? {

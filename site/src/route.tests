@@ -33,7 +33,7 @@ test "the cart takes the longer way, if that meets a moving combine head-on" {
 
 test "a pass that's cut from the far end is reached by the outside round" {
   ground = ground_with([200, 300])
-  expect feet_between(ground, in_lane(0, 100), in_lane(1, 800)) == 145 + 30 + 1090 + 60 + 245
+  expect feet_between(ground, in_lane(0, 100), in_lane(1, 800)) == 30 + 945 + 60 + 245
 }
 
 test "from behind a combine, the cart steps across to a cut pass, and doesn't go back round" {
@@ -116,8 +116,8 @@ test "the cart takes a shortest way over cut ground, and gets there as soon as t
   ground = ground_with(cuts)
   var here = nearest_cut(ground, lanes.0, alongs.0)
   goal = nearest_cut(ground, lanes.1, alongs.1)
-  shortest = plain_feet(ground, here, goal)
-  expect feet_between(ground, here, goal) == shortest
-  for _ in 0..shortest.ceil_div(88) { here = drive(ground, here, goal, 88) }
+  least = plain_feet(ground, here, goal)
+  expect feet_between(ground, here, goal) == least
+  for _ in 0..least.ceil_div(88) { here = drive(ground, here, goal, 88) }
   expect here == goal
 }
