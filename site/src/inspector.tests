@@ -70,3 +70,14 @@ test "a suggestion doesn't overwrite a change that was made while it was worked 
   expect saved_visits(tab)[0] == (0, 17, 29)
   expect tab.is_visible("The plan changed meanwhile, so the suggestion was dropped.")
 }
+
+test "with only the keys, a visit in the middle of the plan can send the cart to the trucks" {
+  tab = open_with(plain_farm, plan_of([(5, 15), (20, 25), (70, 90)]))
+  tab.press_in("Visit 2", "enter")
+  for _ in 0..10 {
+    if not tab.is_focused("Then to the trucks") { tab.press("tab") }
+  }
+
+  tab.press("space")
+  expect saved_project(tab).plan.visits.map(it => it.then_to_trucks) == [false, true, false]
+}
