@@ -81,3 +81,24 @@ test "with only the keys, a visit in the middle of the plan can send the cart to
   tab.press("space")
   expect saved_project(tab).plan.visits.map(it => it.then_to_trucks) == [false, true, false]
 }
+
+test "the keys lead from any visit to every control that a click on it brings up, and back" {
+  visit = "Visit {each(1..=3)}"
+  tab = open_with(plain_farm, plan_of([(5, 15), (20, 25), (70, 90)]))
+  tab.click(visit)
+  (story, controls) = (tab.texts(css(".story")), tab.count(css(".inspector :is(button, input)")))
+  expect controls > 0
+
+  tab.reload()
+  tab.press_in(visit, "enter")
+  for _ in 0..controls {
+    tab.press("tab")
+    expect tab.count(css(".inspector :is(button, input):focus")) == 1
+    expect tab.texts(css(".story")) == story
+  }
+
+  tab.press("escape")
+  expect tab.is_focused(visit) and tab.texts(css(".story")) == story
+  tab.press("escape")
+  expect tab.attribute(visit, "aria-pressed") == "false"
+}
