@@ -35,6 +35,7 @@ pub view Help(on.close) {
         <ul>
           <li>"← and → slide it by 5 seconds. With Shift, they trim its end."</li>
           <li>"↑ and ↓ give it to another combine, and so does dragging it there."</li>
+          <li>"Enter goes to its controls, under the timeline, and Escape comes back."</li>
           <li>"Backspace deletes it, and Space plays or pauses."</li>
           <li>"Drag it with Shift held to take all the later visits along."</li>
         </ul>

@@ -31,15 +31,22 @@ pub view PlanButtons() {
 }
 
 pub view Inspector() {
-  <div class="inspector">
+  <div class="inspector" on.keydown.escape={return_to_visit(event)}>
     if editing.selected is some(visit) { <VisitDetails visit={visit}/> } else { <Legend/> }
   </div>
+}
+
+// Enter on a visit brings the focus here, and Escape takes it back with the visit still selected.
+fn return_to_visit(key: KeyEvent) {
+  visit = editing.selected else return
+  Window.focus("visit-{visit.id}")
+  key.stop_propagation()
 }
 
 view VisitDetails(visit: Visit) {
   live number = (desk.plan.position(visit.id) else 0) + 1
 
-  <p class="story" role="status">
+  <p id="visit-story" class="story" role="status" tabindex="-1">
     <b>"Visit {@number}, {words.combine(visit.combine)}. "</b>
     {Outcome(desk.preview, visit).story}
   </p>

@@ -97,7 +97,8 @@ test "the keys lead from any visit to every control that a click on it brings up
     expect tab.texts(css(".story")) == story
   }
 
-  tab.press("escape")
+  // The last control shows a tooltip, which takes the first Escape.
+  for _ in 0..2 { tab.press("escape") }
   expect tab.is_focused(visit) and tab.texts(css(".story")) == story
   tab.press("escape")
   expect tab.attribute(visit, "aria-pressed") == "false"

@@ -73,6 +73,8 @@ fn use_key(key: KeyEvent, visit: Visit) {
     "ArrowDown" => editing.move_to_combine(visit.combine + 1)
     " " => playback.toggle()
     "Backspace" => editing.remove()
+    // Tab would select each of the later visits on its way to this one's controls.
+    "Enter" => Window.focus("visit-story")
     else => return
   }
 
