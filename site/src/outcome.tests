@@ -39,6 +39,11 @@ test "a visit too far from the last" {
     == "No grain moves: the cart can't get there in time."
 }
 
+test "a visit to a tank that the last one has just emptied" {
+  (_, story) = last_outcome(plan_of([(70, 84), (84, 90)]))
+  expect story.ends_with(" It starts 5 s late: the tank is empty.")
+}
+
 test "a visit after the field is finished" {
   var plan = planner.suggest(plain_farm, Plan())
   expect plan.book(Visit { id: 99, combine: 0, start: 5000, end: 5010 })
