@@ -1,7 +1,7 @@
 import ./farm
 import ./plan { Plan }
 import ./planner
-import ./samples { plain_farm, plan_of }
+import ./samples { RandomVisit, plain_farm, plan_of, small_project }
 
 fn last_outcome(plan: Plan) -> (Manner, Text) {
   outcome = Outcome(Preview(plain_farm, plan), plan.visits[plan.visits.size - 1])
@@ -54,4 +54,29 @@ test "a visit that's broken by a haul has stopped the combine if either part did
   moving = Errand { job: :visit(1, 0), start: 0, end: 5, moving_ticks: 5 }
   standing = Errand { job: :visit(1, 0), start: 50, end: 55, stopped_ticks: 5 }
   expect manner_of([moving, standing]) == :stopped and manner_of([standing, moving]) == :stopped
+}
+
+test "the reason that's given for a late or missed visit is true when it's due" (
+  any_farm: farm.Farm,
+  visits: List<RandomVisit>,
+) {
+  set_time_limit(120s)
+
+  (drawn_farm, plan) = small_project(any_farm, visits)
+  preview = Preview(drawn_farm, plan)
+  for visit in plan.visits {
+    reason = Outcome(preview, visit).story.cut(':').1 else continue
+    (due, after) = (preview.at(visit.start), preview.at(visit.start + 1))
+    combine = due.combines[visit.combine]
+    expect match reason.trim() {
+      "the cart is waiting for a truck." =>
+        due.cart.spot == due.gate and due.truck_to_fill() is none
+      "the cart has gone to the trucks." => after.cart_activity is :to_trucks | :filling_truck
+      "the combine is turning." => combine.turn_left > 0
+      "nothing has been cut yet." => due.ground.passes.all(pass => pass.feet_cut == 0)
+      "the tank is empty." => combine.tank == 0
+      "the cart can't get there in time." => not due.is_meeting(visit.combine)
+      else => false
+    }
+  }
 }
