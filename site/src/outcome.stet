@@ -48,11 +48,14 @@ fn holdup(preview: Preview, visit: Visit) -> Str {
   cart = at(preview.cart.spans, visit.start)
   if cart == :no_truck { return "the cart is waiting for a truck" }
   if cart == :to_trucks or cart == :filling_truck { return "the cart has gone to the trucks" }
-  if at(preview.combines[visit.combine].spans, visit.start) == :turning {
-    return "the combine is turning"
+  combine = preview.combines[visit.combine]
+  if at(combine.spans, visit.start) == :turning { return "the combine is turning" }
+  if visit.start == 0 { return "nothing has been cut yet" }
+  if combine.is_empty_at(visit.start) {
+    "the tank is empty"
+  } else {
+    "the cart can't get there in time"
   }
-
-  if visit.start == 0 { "nothing has been cut yet" } else { "the cart can't get there in time" }
 }
 
 fn at<T: Copy + Owned>(spans: [Span<T>], tick: Int) -> T? {

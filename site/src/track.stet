@@ -30,6 +30,12 @@ pub fn Track.record(edit self, what: T, grain: Int) {
   @levels.push(next)
 }
 
+// No load is negative, so between two corners the line is at zero only if both of them are.
+pub fn Track.is_empty_at(self, tick: Int) -> Bool {
+  @levels.last_where(level => level.tick <= tick)?.grain == 0
+    and @levels.first_where(level => level.tick >= tick)?.grain == 0
+}
+
 fn is_straight(a: Level, b: Level, c: Level) -> Bool {
   (b.grain - a.grain) * (c.tick - b.tick) == (c.grain - b.grain) * (b.tick - a.tick)
 }
@@ -40,4 +46,5 @@ test "a track keeps only the moments when something changes" {
   expect track.spans.map(span => (span.what, span.start, span.end))
     == [(false, 0, 2), (true, 2, 5), (false, 5, 6)]
   expect track.levels.map(level => (level.tick, level.grain)) == [(0, 0), (3, 15), (5, 15), (6, 0)]
+  expect [0, 1, 5, 6].map(tick => track.is_empty_at(tick)) == [true, false, false, true]
 }
