@@ -47,6 +47,14 @@ test "a visit that runs on through a turn, into corn, is partly on the move" {
   expect lines[0].task == "Partly on the move, partly stopped"
 }
 
+test "a visit that stays on the move through a turn says that the side changes" {
+  // The second pass is cut westward until tick 64, and the third eastward.
+  farm = Farm { ..plain_farm, combines: [CombineSetup { tank: 600, pattern: :middle_out }] }
+  line = lines_for(farm, Preview(farm, plan_of([(60, 90)])))[0]
+  expect line.place == "Pass 3, westbound"
+  expect line.task == "On the move, south side. After the turn, keep on its left"
+}
+
 test "a load that fills two trucks names both, and a combine that's done is just emptied" {
   // The first visit comes when the tank is full, and the second when the field is cut.
   combines: farm.CombineSetups = [CombineSetup { tank: 600 }]
