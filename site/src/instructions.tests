@@ -1,6 +1,19 @@
 import ./farm { CombineSetup }
+import ./harvest { Harvest }
 import ./samples { RandomVisit, plain_farm, plan_of, small_project }
 import ./units
+
+// Whenever grain moves, the cart has to be on the side of the combine that the step's words give.
+fn expect_side(task: Str, harvest: Harvest, number: Int, first_pass: Int) {
+  if not task.contains(" side") { return }
+  combine = harvest.combines[number]
+  is_north = harvest.cart.spot.across < harvest.ground.middle_of(combine.pass())
+  if combine.pass() != first_pass and task.ends_with("keep on its left") {
+    expect is_north == (combine.passes_behind % 2 == 0)
+  } else {
+    expect task.contains(if is_north { "north side" } else { "south side" })
+  }
+}
 
 test "each line of the order is what the machines do between its times" (
   any_farm: Farm,
@@ -30,9 +43,9 @@ test "each line of the order is what the machines do between its times" (
       pass = before.combines[number].pass()
       heading = if before.combines[number].passes_behind % 2 == 0 { "east" } else { "west" }
       expect line.place == "Pass {pass + 1}, {heading}bound"
-      if line.task.ends_with(" side") {
-        is_north = before.cart.spot.across < before.ground.middle_of(pass)
-        expect line.task.ends_with(if is_north { "north side" } else { "south side" })
+      for tick in errand.start..errand.end {
+        (now, next) = (preview.at(tick), preview.at(tick + 1))
+        if next.cart.load > now.cart.load { expect_side(line.task, now, number, pass) }
       }
     } else {
       number = first.trucks.find_where(it => it.activity == :filling) else panic("a truck has it")
