@@ -18,6 +18,8 @@ pub data Errand {
   start: Int,
   end: Int,
   pass: Int? = none,
+  // Whether grain also moved on a later pass.
+  spans_a_turn: Bool = false,
   grain: Int = 0,
   moving_ticks: Int = 0,
   stopped_ticks: Int = 0,
@@ -67,7 +69,8 @@ pub fn Preview.new(farm: Farm, plan: Plan) -> Preview {
       errand_job = job
     }
 
-    preview.errands[preview.errands.size - 1].add_tick(harvest, (harvest.cart.load - load).abs())
+    edit errand = preview.errands[preview.errands.size - 1]
+    errand.add_tick(harvest, pass, (harvest.cart.load - load).abs())
   }
 }
 
@@ -98,9 +101,10 @@ fn Preview.record(edit self, order: Order, harvest: Harvest) {
   for number, machine in harvest.trucks { @trucks[number].record(machine.activity, machine.load) }
 }
 
-fn Errand.add_tick(edit self, harvest: Harvest, grain: Int) {
+fn Errand.add_tick(edit self, harvest: Harvest, pass: Int?, grain: Int) {
   @end = harvest.tick
   @grain += grain
+  if pass != @pass { @spans_a_turn = true }
   if @job.combine() is some(number) {
     activity = harvest.combines[number].activity
 
