@@ -63,6 +63,16 @@ test "with six trucks, only the parking is compared" {
   expect tab.texts(css(".option h3")) == ["No change", "Another parking spot"]
 }
 
+test "where nothing finishes within the day, the verdict doesn't say that a truck is no help" {
+  set_time_limit(120s)
+
+  // A second truck would all but halve this harvest, which would still take days.
+  tab = open_with(farm.Farm { ..plain_farm, rows: 1056, row_feet: 2640, round_trip: 180 }, Plan())
+  compare(tab)
+  expect tab.texts(css(".option .finish b")) == ["Not in 24 h", "Not in 24 h", "Not in 24 h"]
+  expect tab.texts(css(".verdict")) == ["Neither change gets the field cut within 24 hours."]
+}
+
 test "a card's bar is red where its combine stops" {
   tab = open_with(plain_farm, plan_of([(70, 90)]))
   tab.click("Compare")
