@@ -8,6 +8,21 @@ test "the verdict names the winner, and its margin" {
   expect verdict(none, 9000, none, :west) == "An extra truck beats parking at the west gate."
 }
 
+test "a verdict is true however long the harvests that ran past the day would have taken" {
+  // The preview sees only the first two of these.
+  finishes = [500, last_tick, last_tick + 100, last_tick + 200]
+  (before, truck, parked) = (finishes[each(0..4)], finishes[each(0..4)], finishes[each(0..4)])
+  seen = [before, truck, parked].map(tick => if tick <= last_tick { some(tick) } else { none })
+  text = verdict(seen[0], seen[1], seen[2], :west)
+  expect match text {
+    "Neither change gets the field cut any sooner." => min(truck, parked) >= before
+    "Neither change gets the field cut within 24 hours." => min(truck, parked) > last_tick
+    "Parking at the west gate does as much as an extra truck." => truck == parked < before
+    _ if text.starts_with("An extra truck beats") => truck < min(parked, before)
+    else => text.starts_with("Parking at the west gate beats") and parked < min(truck, before)
+  }
+}
+
 expect [difference(576, 600), difference(600, 600), difference(601, 600), difference(5, none)]
   == ["2 min sooner", "No sooner", "5 s later", ""]
 
