@@ -81,6 +81,10 @@ pub fn verdict(as_it_is: Int?, with_truck: Int?, at_gate: Int?, gate: Gate) -> T
   (before, truck, parked) =
     (as_it_is else never_cut, with_truck else never_cut, at_gate else never_cut)
   place = "the {gate.label.lower_ascii()}"
+  if min(before, min(truck, parked)) == never_cut {
+    return "Neither change gets the field cut within 24 hours."
+  }
+
   if min(truck, parked) >= before { return "Neither change gets the field cut any sooner." }
   if truck == parked { return "Parking at {place} does as much as an extra truck." }
   margin = if max(truck, parked) == never_cut {
