@@ -120,6 +120,19 @@ test "a smaller tank adds stops to the same visits, until new ones are suggested
   expect not tab.is_visible(notice)
 }
 
+test "the notice of new settings stays true when the visits change by hand, or go with a combine" {
+  tab = open_tab("/")
+  tab.click("Combines")
+  enter(tab, "Combine 1 tank", "200")
+  before = saved_visits(tab)
+  key = each("left", "shift+left", "up", "delete", "")
+  if key.is_empty() { tab.click("Remove last") } else { tab.press_in("Visit 1", key) }
+  tab.press("escape")
+  expect saved_visits(tab) != before
+  expect tab.texts(css(".story b"))
+    == ["The settings have changed since visits were last suggested."]
+}
+
 test "removing a combine removes its visits, and Undo brings both back" {
   tab = open_tab("/")
   tab.click("Combines")
