@@ -97,7 +97,7 @@ view Edge(name: Str, grip: Grip, tick: Int) {
 view Legend() {
   <p class="story">
     if desk.project.is_stale {
-      <b>"The settings have changed, and the visits haven't. "</b>
+      <b>"The settings have changed since visits were last suggested. "</b>
       "Slide them, or press Suggest visits."
     } else {
       <b>"Drag a visit to slide it, or its edges to trim it. "</b>

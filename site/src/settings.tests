@@ -111,7 +111,7 @@ test "the start moves every time, and doesn't call for new visits" {
 
 test "a smaller tank adds stops to the same visits, until new ones are suggested" {
   tab = open_smooth_day()
-  notice = "The settings have changed, and the visits haven't."
+  notice = "The settings have changed since visits were last suggested."
   tab.click("Combines")
   enter(tab, "Combine 1 tank", "200")
   expect summary(tab)[1] != "0 min" and saved_visits(tab).size == 4 and tab.is_visible(notice)
