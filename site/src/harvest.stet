@@ -65,6 +65,8 @@ pub fn Harvest.new(farm: Farm) -> Harvest {
   claim rules.has_machines_of(result, farm)
   claim rules.has_gate_of(result, farm)
   claim result.tick == 0 and result.ground.harvested() == 0 and result.cart.spot == result.gate
+  claim every combine in result.combines { combine.passes_behind == 0 and combine.turn_left == 0 }
+  claim every truck in result.trucks { truck.ticks_away == 0 }
 
   ground = Ground(farm)
   gate = ground.spot_of(farm.gate)
@@ -97,6 +99,9 @@ pub fn Harvest.is_all_emptied(self) -> Bool {
 }
 
 pub fn Harvest.is_delivered(self) -> Bool {
+  // The last load isn't called delivered while any grain is still in a machine.
+  claim if result { @delivered == @ground.harvested() }
+
   @is_all_emptied() and @cart.load == 0 and @trucks.all(truck => truck.load == 0)
 }
 
@@ -124,6 +129,9 @@ pub fn Harvest.truck_to_fill(self) -> Int? {
 }
 
 pub fn Harvest.step(edit self, order: Order) {
+  // All the speeds and rates below are for one tick on the clock.
+  claim @tick == old @tick + 1
+
   // The cart is never faster than its top speed, so it can't turn up where it couldn't get to.
   claim distance(old @cart.spot, @cart.spot) <= @cart.feet_per_tick
 
