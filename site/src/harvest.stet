@@ -244,13 +244,10 @@ fn Harvest.send_trucks_off(edit self) {
 fn Harvest.move_trucks(edit self) {
   claim identical(self, Harvest { ..old self, trucks: @trucks, delivered: @delivered })
   claim every n, truck in @trucks {
-    truck.ticks_away == max(0, old @trucks[n].ticks_away - 1)
-      and truck.load
-        == if 0 < old @trucks[n].ticks_away <= truck.trip_ticks / 2 + 1 {
-          0
-        } else {
-          old @trucks[n].load
-        }
+    was = old @trucks[n]
+    is_past_halfway = was.ticks_away > 0 and truck.ticks_away <= truck.trip_ticks / 2
+    truck.ticks_away == max(0, was.ticks_away - 1)
+      and truck.load == if is_past_halfway { 0 } else { was.load }
   }
 
   for number in 0..@trucks.size { @delivered += @trucks[number].drive() }
