@@ -11,6 +11,19 @@ It's written in Stet, whose pages are experimental. It has only been tried in Ch
     stet prove
     stet release        # writes the site to site/dist
 
+## Open questions for the owner
+
+- **Should picking an Example ask first?** Only one project is saved, and an Example replaces it at
+  once. Undo brings it back, but not after a reload, a change in another tab, or 200 later steps,
+  and each repeat of a held arrow key is a step. The alternatives are to ask, or to keep several
+  projects.
+- **Should Suggest visits keep the manager's visits when they're better?** It always replaces them,
+  while Compare keeps the better of the two. Now and then a suggestion is even slower than having no
+  visits.
+- **Can a cart take grain from behind a combine?** Where the spout faces standing corn, the combine
+  stands, and unloads at its full rate into a cart 60 feet behind. Allowing time to back out or
+  swing round would make those stops longer.
+
 ## Using it
 
 1. **Set up** the field, combines, cart and trucks in the settings, or pick one of the Examples.
@@ -22,7 +35,7 @@ It's written in Stet, whose pages are experimental. It has only been tried in Ch
 4. **Compare** an extra truck with parking at each of the other gates, and take the one you like.
 5. Print the **Driver's order**.
 
-The ? button lists the keys.
+The ? button lists the keys. On a visit, Enter goes to its controls and Escape comes back.
 
 ## The rules, and what's proved
 
@@ -49,18 +62,21 @@ without the code's own helpers.
   cart never stands in corn, and wherever it moves in a step, there's a way there over cut ground
   that its speed allows. That it finds a way, and a shortest one to a goal that's standing still, is
   only tested.
-- **Grain leaves the cart only at the gate,** at its auger's rate, into one truck that's there and
-  has room. A truck leaves just when it's full or has the last of the field, gives up its load
-  halfway, and is away for its whole trip.
+- **Grain leaves the cart only at the gate,** at its auger's rate, into one truck that has room and
+  is there for the whole step. A truck leaves just when it's full or has the last of the field,
+  gives up its load halfway, and is away for its whole trip.
 
 These are proved of the code around it, also for calls that don't panic.
 
 - **The cart is never booked for two visits at once.** A visit that's slid keeps its length, and no
-  other visit changes. Where it lands is only tested. (plan.stet)
+  other visit changes. Where it lands is only tested, and so are trimming and a drag with Shift.
+  (plan.stet)
 - **On a visit, the driver takes grain only from its combine and within its times.** With a full
   cart he goes to the trucks. (`Driver.decide_by_plan`) Of the combines that have stopped, he picks
   one that's full before one that's done. (`first_stopped`) That he makes every visit that he can,
   when he pulls away, and when he hauls or answers a call are only tested.
+- **The harvest isn't called delivered while grain is in a machine.** (`Harvest.is_delivered`) That
+  no corn is standing by then is only tested.
 - **The ledger's figures add up to the bushels harvested,** and each is less than a bushel from what
   its holder has. (tally.stet) The driver's order uses the same proved rounding, but the amounts
   that it rounds are only tested.
@@ -69,9 +85,10 @@ The rest is only tested:
 
 - the constants that the claims share with the code, such as the feet of row in an acre and the
   headland's width;
+- what the cart and the trucks are shown to be doing, which also gives the wait for a truck;
 - that no step panics, and that any plan delivers the whole crop given time;
 - that the preview's tracks, times and totals are those of the steps, and that the driver's order
-  says what the machines do, both on generated farms and plans;
+  and the reasons for late visits say what the machines do, all on generated farms and plans;
 - the suggestions and the comparison;
 - all that the page draws and does, including what a refused entry says.
 
@@ -88,6 +105,7 @@ has no overlapping visits, repeated ids or visits to a combine that it lacks.
 - The combines get equal blocks of passes, which each cuts back and forth or from the middle out.
 - Where the spout faces standing corn, the cart pulls in behind and the combine stops to unload.
   Nothing is unloaded during a turn.
+- The cart takes a shortest way over cut ground, or a longer one to meet a combine head-on.
 - The driver heads for the next visit as soon as he's free, and follows the combine until it's time.
   A visit ends early if the tank empties or the cart fills. One that he can't reach is missed.
 - He goes to the trucks when a visit says to, or when the cart is full. If none is there or due
