@@ -68,6 +68,23 @@ test "a visit that stays on the move through a turn says that the side changes" 
   expect line.task == "On the move, south side. After the turn, keep on its left"
 }
 
+test "a combine that ends its last pass beside standing corn is finished from behind" {
+  // The first combine has stopped 2 feet short of its pass's end, on the second's left.
+  farm = Farm {
+    rows: 64,
+    row_feet: 400,
+    yield: 284,
+    header: :sixteen_row,
+    combines: [104, 100, 100].map(tank => CombineSetup { tank, speed: 2.0 }),
+    combine_auger: 120,
+    cart_speed: 8,
+    gate: :west,
+  }
+
+  line = lines_for(farm, Preview(farm, plan_of([])))[0]
+  expect line.task == "When it calls. On the move, then behind it when it's done"
+}
+
 test "a load that fills two trucks names both, and a combine that's done is just emptied" {
   // The first visit comes when the tank is full, and the second when the field is cut.
   combines: farm.CombineSetups = [CombineSetup { tank: 600 }]
