@@ -56,6 +56,7 @@ fn task_words(ground: Ground, errand: Errand) -> Text {
   pass = errand.pass else return "Unload"
   side = if ground.passes[pass].heads_east { "north" } else { "south" }
   task = match manner_of([errand]) {
+    :on_the_move if errand.was_behind => "On the move, then behind it when it's done"
     :on_the_move if errand.spans_a_turn =>
       "On the move, {side} side. After the turn, keep on its left"
     :on_the_move => "On the move, {side} side"

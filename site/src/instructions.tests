@@ -85,6 +85,30 @@ test "a combine that ends its last pass beside standing corn is finished from be
   expect line.task == "When it calls. On the move, then behind it when it's done"
 }
 
+test "that's said even if the corn is then cut, and the cart comes alongside again" {
+  farm = Farm {
+    rows: 64,
+    row_feet: 400,
+    yield: 336,
+    header: :sixteen_row,
+    combines: [
+      CombineSetup { tank: 100, speed: 2.0, pattern: :back_and_forth },
+      CombineSetup { tank: 100, speed: 5.2, pattern: :back_and_forth },
+      CombineSetup { tank: 100, speed: 2.0 },
+    ],
+    combine_auger: 281,
+  }
+
+  preview = Preview(farm, plan_of([(22, 23)]))
+  n = preview.errands.find_where(
+    it => it.was_behind and it.stopped_ticks == 0 and it.moving_ticks > 0
+  ) else panic("the cart pulls in behind")
+  (errand, line) = (preview.errands[n], lines_for(farm, preview)[n])
+  last = preview.at(errand.end)
+  expect last.ground.lane_at(last.cart.spot.across) != errand.pass
+  expect line.task == "When it calls. On the move, then behind it when it's done"
+}
+
 test "a load that fills two trucks names both, and a combine that's done is just emptied" {
   // The first visit comes when the tank is full, and the second when the field is cut.
   combines: farm.CombineSetups = [CombineSetup { tank: 600 }]

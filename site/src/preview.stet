@@ -20,6 +20,8 @@ pub data Errand {
   pass: Int? = none,
   // Whether grain also moved on a later pass.
   spans_a_turn: Bool = false,
+  // Whether the cart took any of it from behind the combine.
+  was_behind: Bool = false,
   grain: Int = 0,
   moving_ticks: Int = 0,
   stopped_ticks: Int = 0,
@@ -111,6 +113,7 @@ fn Errand.add_tick(edit self, harvest: Harvest, pass: Int?, grain: Int) {
     // A combine that's still full has the cart alongside, so the visit isn't what stopped it.
     if activity is :unloading_on_the_move | :full { @moving_ticks += 1 }
     if activity == :stopped_to_unload { @stopped_ticks += 1 }
+    if pass == harvest.ground.lane_at(harvest.cart.spot.across) { @was_behind = true }
   }
 
   for number, machine in harvest.trucks {

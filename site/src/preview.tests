@@ -15,6 +15,7 @@ test "a combine stops when its tank fills, until the visit comes" {
     start: 70,
     end: 84,
     pass: 1,
+    was_behind: true,
     grain: units.grain(275),
     stopped_ticks: 14,
   }
