@@ -2,7 +2,7 @@ import test_tabs { BrowserTab, css, open_tab, wait }
 import ./farm
 import ./pages { open_smooth_day, open_with, saved_project, summary }
 import ./plan { Plan }
-import ./samples { plain_farm, plan_of }
+import ./samples { plain_farm, plan_of, roomy_farm }
 
 with test_tabs
 
@@ -80,4 +80,13 @@ test "a card's bar is red where its combine stops" {
   wait(1s)
   first_stop = css(`[aria-label="No change"] .cutting + .stop`)
   expect tab.attribute(first_stop, "x") == "54" and tab.attribute(first_stop, "width") == "16"
+}
+
+test "a card has no visits, where that beats both the manager's and the suggestion" {
+  tab = open_with(roomy_farm, plan_of([(80, 100)]))
+  compare(tab)
+  expect figures(tab, "No change")[..2] == ["9:20 am", "0 min"]
+  expect tab.texts(css(".option dd:last-child"))[0] == "None"
+  tab.click("Use these visits")
+  expect saved_project(tab).plan == Plan()
 }

@@ -13,6 +13,11 @@ pub fn open_with(farm: Farm, plan: Plan) -> BrowserTab {
   tab
 }
 
+pub fn enter(tab: BrowserTab, field: Str, text: Str) {
+  tab.type(field, text)
+  tab.press("enter")
+}
+
 pub fn clock(tab: BrowserTab) -> Text { tab.texts(css(".clock")).join("") }
 
 // When the field is cut, how long the combines stop, how long the cart waits, and the last

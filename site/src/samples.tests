@@ -30,6 +30,23 @@ pub const mixed_farm = Farm {
   ],
 }
 
+// No tank here fills before its combine is done, and the planner's visits only stop the combines.
+pub const roomy_farm = Farm {
+  rows: 96,
+  row_feet: 800,
+  yield: 333,
+  header: :eight_row,
+  combines: List.filled(3, CombineSetup { tank: 600, speed: 2.0, pattern: :back_and_forth }),
+  combine_auger: 120,
+  cart_capacity: 1900,
+  cart_speed: 20,
+  cart_auger: 180,
+  trucks: 1,
+  truck_capacity: 1600,
+  round_trip: 23,
+  gate: :southwest,
+}
+
 // A visit's combine, start and length, and whether the cart then goes to the trucks.
 pub type RandomVisit = (u8, u8, u8, Bool)
 

@@ -1,13 +1,8 @@
 import test_tabs { BrowserTab, css, open_tab, wait }
 import ./farm { Farm }
-import ./pages { clock, open_smooth_day, saved_project, saved_visits, summary }
+import ./pages { clock, enter, open_smooth_day, saved_project, saved_visits, summary }
 
 with test_tabs
-
-fn enter(tab: BrowserTab, field: Str, text: Str) {
-  tab.type(field, text)
-  tab.press("enter")
-}
 
 test "each field sets its own part of the farm" {
   tab = open_tab("/")
