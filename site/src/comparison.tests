@@ -1,4 +1,5 @@
 import ./project { example }
+import ./samples { RandomVisit, small_project, soonest_of }
 
 test "the verdict names the winner, and its margin" {
   expect verdict(600, 560, 584, :west) == "An extra truck beats parking at the west gate by 2 min."
@@ -55,4 +56,20 @@ test "a trial that isn't cut or delivered within the day ranks after one that is
   only_cut = Trial { ..delivered, delivered_at: none }
   expect trial.rank() < delivered.rank() < only_cut.rank()
   expect only_cut.rank() < Trial { ..only_cut, cut_at: none }.rank()
+}
+
+test "a replanned option has the best of the manager's visits, the suggestion and no visits" (
+  any_farm: Farm,
+  visits: List<RandomVisit>,
+  pick: u8,
+) {
+  set_time_limit(120s)
+
+  (farm, plan) = small_project(any_farm, visits)
+  changes = changes_for(farm)
+  change = changes[Int(pick) % changes.size]
+  changed = change.applied_to(farm)
+  best = soonest_of(changed, [plan, planner.suggest(changed, Plan()), Plan()])
+  trial = Trial(Project { farm, plan, is_stale: true }, change, true)
+  expect trial == trial_of(change, Project { farm: changed, plan: best })
 }

@@ -1,6 +1,7 @@
 // A farm whose numbers are easy to work out by hand, for the tests to share.
 import ./farm { CombineSetup, Farm }
 import ./plan { Plan, Visit }
+import ./preview { Preview }
 
 // Each of the six passes takes 30 ticks and gives 165 bushels, which is 5.5 a tick. A turn takes 4.
 // The cart drives 88 feet in a tick, takes 20 bushels from a combine, and gives 50 to a truck.
@@ -75,4 +76,14 @@ pub fn plan_of(times: [(Int, Int)]) -> Plan {
   }
 
   plan
+}
+
+// The plan that gets the field cut soonest, then the last load delivered soonest, then comes first.
+pub fn soonest_of(farm: Farm, plans: [Plan]) -> Plan {
+  ranked = plans.sorted_by(plan => {
+    preview = Preview(farm, plan)
+    (preview.cut_at else Int.max_value(), preview.delivered_at else Int.max_value())
+  })
+
+  ranked[0]
 }

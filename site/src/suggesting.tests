@@ -1,8 +1,10 @@
 import test_tabs { BrowserTab, css, open_tab, wait }
-import ./farm
+import ./farm { Farm }
 import ./pages { enter, open_with, saved_project, saved_visits, summary }
+import ./plan { Plan }
+import ./planner
 import ./project { example }
-import ./samples { plan_of, roomy_farm }
+import ./samples { RandomVisit, plan_of, roomy_farm, small_project, soonest_of }
 
 with test_tabs
 
@@ -63,4 +65,25 @@ test "Replan after this leaves just the kept visits, where that's best" {
   ask(tab, "Replan after this")
   expect saved_visits(tab) == [(0, 20, 25)] and summary(tab)[..2] == ["9:20 am", "0 min"]
   expect tab.has_text(css(".toast"), "Found nothing better than ending with the visits you kept")
+}
+
+test "either button leaves the best of the three, and says why if that isn't its suggestion" (
+  any_farm: Farm,
+  visits: List<RandomVisit>,
+  keep: u8,
+) {
+  set_time_limit(180s)
+
+  (farm, plan) = small_project(any_farm, visits)
+  count = Int(keep) % (plan.visits.size + 1)
+  kept = if count == 0 { Plan() } else { plan.up_to(plan.visits[count - 1].id) }
+  suggested = planner.suggest(farm, kept)
+  best = soonest_of(farm, [plan, suggested, kept])
+
+  tab = open_with(farm, plan)
+  if count > 0 { tab.focus("Visit {count}") }
+  ask(tab, if count == 0 { "Suggest visits" } else { "Replan after this" })
+  expect saved_project(tab).plan == best
+  expect tab.count(css(".toast"), showing: "Found nothing better")
+    == if best == suggested { 0 } else { 1 }
 }
