@@ -17,9 +17,6 @@ It's written in Stet, whose pages are experimental. It has only been tried in Ch
   once. Undo brings it back, but not after a reload, a change in another tab, or 200 later steps,
   and each repeat of a held arrow key is a step. The alternatives are to ask, or to keep several
   projects.
-- **Should Suggest visits keep the manager's visits when they're better?** It always replaces them,
-  while Compare keeps the better of the two. Now and then a suggestion is even slower than having no
-  visits.
 - **Can a cart take grain from behind a combine?** Where the spout faces standing corn, the combine
   stands, and unloads at its full rate into a cart 60 feet behind. Allowing time to back out or
   swing round would make those stops longer.
@@ -27,7 +24,7 @@ It's written in Stet, whose pages are experimental. It has only been tried in Ch
 ## Using it
 
 1. **Set up** the field, combines, cart and trucks in the settings, or pick one of the Examples.
-   Suggest visits makes a plan for them.
+   Suggest visits looks for a better plan for them.
 2. **Drag a visit** to slide it or give it to another combine, and drag its edges to trim it.
    Double-click a track to add one. Red bars are stops, and hatching is where the spout faces
    standing corn. One stop can throw off all the later visits, which Replan after this mends.
@@ -75,6 +72,12 @@ These are proved of the code around it, also for calls that don't panic.
   cart he goes to the trucks. (`Driver.decide_by_plan`) Of the combines that have stopped, he picks
   one that's full before one that's done. (`first_stopped`) That he makes every visit that he can,
   when he pulls away, and when he hauls or answers a call are only tested.
+- **Asking for a suggestion never gets the field cut later** than it was, or than with no suggested
+  visits, going by the preview. The best of three is chosen: the visits as they stand, the
+  suggestion, and no visits, or for Replan after this the kept visits alone. Best means the field
+  cut soonest, then the last load delivered soonest, and a tie goes to the one named first.
+  (choice.stet) That both buttons and Compare use that choice, and the reason that the buttons give
+  for not taking a suggestion, are only tested.
 - **The harvest isn't called delivered while grain is in a machine.** (`Harvest.is_delivered`) That
   no corn is standing by then is only tested.
 - **The ledger's figures add up to the bushels harvested,** and each is less than a bushel from what
@@ -89,7 +92,7 @@ The rest is only tested:
 - that no step panics, and that any plan delivers the whole crop given time;
 - that the preview's tracks, times and totals are those of the steps, and that the driver's order
   and the reasons for late visits say what the machines do, all on generated farms and plans;
-- the suggestions and the comparison;
+- the search for a suggestion, and the comparison;
 - all that the page draws and does, including what a refused entry says.
 
 Printing is tested with the print styles on, for orders of up to some 750 steps. No test splits it
@@ -119,7 +122,10 @@ has no overlapping visits, repeated ids or visits to a combine that it lacks.
 - Time goes in steps of five seconds, speeds are rounded to whole feet per step, and the preview
   gives up after 24 hours. Machines don't get in each other's way.
 - Suggestions come from a search that finds a good plan, and not always the best. So a gap of a few
-  percent between two replanned options may be the search's doing.
+  percent between two replanned options may be the search's doing. Plans that
+  don't get the field cut within 24 hours tie with each other.
+- The notice that the settings have changed goes away once a suggestion has been weighed, whichever
+  plan wins.
 
 ## The code
 
@@ -129,7 +135,7 @@ All of it is in site/src.
 |-|-|
 | The harvest's rules | units, farm, ground, route, shortest, combine, truck, harvest |
 | What's claimed of them | rules, step_lemmas |
-| Plans, and what comes of them | plan, driver, preview, track, planner, project, outcome, comparison, instructions, tally |
+| Plans, and what comes of them | plan, driver, preview, track, planner, choice, project, outcome, comparison, instructions, tally |
 | Layout and wording | scene, axis, words, entries |
 | The page's state | desk, editing, playback, suggesting, commands |
 | Views | app, and the files that have a style sheet beside them |

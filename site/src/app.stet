@@ -13,7 +13,6 @@ import ./help { Help }
 import ./inspector { Inspector, PlanButtons }
 import ./ledger { Ledger }
 import ./order_sheet { OrderSheet }
-import ./plan { Plan }
 import ./project { example_farms }
 import ./settings { Settings }
 import ./suggesting
@@ -79,7 +78,7 @@ view TopBar() {
     <menus.Menu popup_label="Examples">
       view label() { "Examples" <Icon name={icons.chevron_down}/> }
       for farm in example_farms key farm.field_name {
-        <menus.MenuItem on.click={suggesting.replan(farm, Plan())}>
+        <menus.MenuItem on.click={suggesting.open_example(farm)}>
           "{farm.field_name}: {farm.acres().to_fixed(0)} acres, {farm.combines.size} combines"
         </menus.MenuItem>
       }

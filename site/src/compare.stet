@@ -147,7 +147,13 @@ view Card(
       <dt>"Last load delivered"</dt><dd>{words.finish(desk.farm, trial.delivered_at)}</dd>
       <dt>"Visits"</dt>
       <dd>
-        if is_own { "As they are" } else { "Replanned" }
+        if is_own {
+          "As they are"
+        } else if trial.project.plan.visits.is_empty() {
+          "None"
+        } else {
+          "Replanned"
+        }
       </dd>
     </dl>
     if trial.change != :nothing or not is_own { <button on.click={on.adopt()}>{action}</button> }

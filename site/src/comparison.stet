@@ -1,7 +1,7 @@
 // What an extra truck or another parking spot would do for a project.
+import ./choice { Choice, rank_of }
 import ./farm { Farm, Gate, most_trucks }
 import ./plan { Plan }
-import ./planner
 import ./preview { Preview }
 import ./project { Project }
 import ./track { Span }
@@ -36,18 +36,16 @@ pub data Trial {
   stops: List<List<Span<Bool>>>,
 }
 
-// With `replans`, it has new visits if those cut the field sooner than the manager's own.
+// With `replans`, it has the visits that Suggest visits would leave.
 pub fn Trial.new(project: Project, change: Change, replans: Bool) -> Trial {
   farm = change.applied_to(project.farm)
-  own = trial_of(change, project.with_farm(farm))
-  if not replans { return own }
-  suggested = trial_of(change, Project { farm, plan: planner.suggest(farm, Plan()) })
-  if suggested.rank() < own.rank() { return suggested }
-  Trial { ..own, project: Project { ..own.project, is_stale: false } }
+  own = project.with_farm(farm)
+  if not replans { return trial_of(change, own, Preview(farm, own.plan)) }
+  best = Choice(farm, own.plan, Plan()).best
+  trial_of(change, Project { farm, plan: best.plan }, best.preview)
 }
 
-fn trial_of(change: Change, project: Project) -> Trial {
-  preview = Preview(project.farm, project.plan)
+fn trial_of(change: Change, project: Project, preview: Preview) -> Trial {
   Trial {
     change,
     project,
@@ -63,10 +61,7 @@ fn trial_of(change: Change, project: Project) -> Trial {
   }
 }
 
-// Lower is better.
-pub fn Trial.rank(self) -> (Int, Int) {
-  (@cut_at else last_tick + 1, @delivered_at else last_tick + 1)
-}
+pub fn Trial.rank(self) -> (Int, Int) { rank_of(@cut_at, @delivered_at) }
 
 // How a trial's finish differs from another's, such as "2 min sooner".
 pub fn difference(cut_at: Int?, before: Int?) -> Text {

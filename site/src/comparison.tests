@@ -1,3 +1,4 @@
+import ./planner
 import ./project { example }
 import ./samples { RandomVisit, small_project, soonest_of }
 
@@ -71,5 +72,5 @@ test "a replanned option has the best of the manager's visits, the suggestion an
   changed = change.applied_to(farm)
   best = soonest_of(changed, [plan, planner.suggest(changed, Plan()), Plan()])
   trial = Trial(Project { farm, plan, is_stale: true }, change, true)
-  expect trial == trial_of(change, Project { farm: changed, plan: best })
+  expect trial == trial_of(change, Project { farm: changed, plan: best }, Preview(changed, best))
 }

@@ -21,9 +21,9 @@ pub view PlanButtons() {
     </menus.Menu>
     <button
       class.due={desk.project.is_stale}
-      aria-busy={suggesting.replan.running}
-      data-tip="Replaces all the visits. You can undo it."
-      on.click={suggesting.replan(desk.farm, Plan())}
+      aria-busy={suggesting.is_busy}
+      data-tip="Replaces all the visits, if it finds better. You can undo it."
+      on.click={suggesting.replan(Plan())}
     >
       <Icon name={icons.wand_sparkles}/>"Suggest visits"
     </button>
@@ -62,8 +62,8 @@ view VisitDetails(visit: Visit) {
   </label>
   <button
     class="small"
-    data-tip="Keeps this visit and those before it, and suggests the rest."
-    on.click={suggesting.replan(desk.farm, desk.plan.up_to(visit.id))}
+    data-tip="Keeps this visit and those before it, and looks for better ones after it."
+    on.click={suggesting.replan(desk.plan.up_to(visit.id))}
   >
     "Replan after this"
   </button>

@@ -1,27 +1,48 @@
 // Asks the planner for visits, off the page's own thread.
 import worker
 import widgets/toasts
+import ./choice { Choice }
 import ./desk
 import ./farm { Farm }
 import ./plan { Plan }
 import ./planner
 import ./project { Project }
 
-// Replaces the project with a farm, the visits in `kept`, and suggested visits after those.
-pub action replan(farm: Farm, kept: Plan) {
+// Suggests visits to follow those in `kept`, and takes them only if nothing else is better.
+pub action replan(kept: Plan) {
   restart if running
 
   before = desk.project
-  found = await worker.run(() => planner.suggest(farm, kept))
-  plan = found else planner.suggest(farm, kept)
+  found = await worker.run(() => best_with_remark(before, kept))
+  (plan, remark) = found else best_with_remark(before, kept)
   if desk.project != before {
     toasts.show("The plan changed meanwhile, so the suggestion was dropped.", kind: :warning)
     return
   }
 
-  if (farm, plan) == (before.farm, before.plan) {
-    toasts.show("These are already the suggested visits.")
+  if remark is some(text) { toasts.show(text, duration: 10s) }
+  desk.commit(Project { farm: before.farm, plan })
+}
+
+// A whole Choice has two previews, which needn't be copied back from the worker.
+fn best_with_remark(project: Project, kept: Plan) -> (Plan, Text?) {
+  choice = Choice(project.farm, project.plan, kept)
+  (choice.best.plan, choice.remark(project.plan))
+}
+
+// Replaces the project with an example's farm, and suggested visits for it.
+pub action open_example(farm: Farm) {
+  restart if running
+
+  before = desk.project
+  found = await worker.run(() => planner.suggest(farm, Plan()))
+  plan = found else planner.suggest(farm, Plan())
+  if desk.project != before {
+    toasts.show("The plan changed meanwhile, so the example wasn't opened.", kind: :warning)
+    return
   }
 
   desk.commit(Project { farm, plan })
 }
+
+pub live is_busy = replan.running or open_example.running

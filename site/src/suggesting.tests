@@ -1,10 +1,9 @@
 import test_tabs { BrowserTab, css, open_tab, wait }
-import ./farm { Farm }
 import ./pages { enter, open_with, saved_project, saved_visits, summary }
 import ./plan { Plan }
 import ./planner
 import ./project { example }
-import ./samples { RandomVisit, plan_of, roomy_farm, small_project, soonest_of }
+import ./samples { mixed_farm, plain_farm, plan_of, roomy_farm, soonest_of }
 
 with test_tabs
 
@@ -67,15 +66,17 @@ test "Replan after this leaves just the kept visits, where that's best" {
   expect tab.has_text(css(".toast"), "Found nothing better than ending with the visits you kept")
 }
 
-test "either button leaves the best of the three, and says why if that isn't its suggestion" (
-  any_farm: Farm,
-  visits: List<RandomVisit>,
-  keep: u8,
-) {
-  set_time_limit(180s)
+test "either button leaves the best of the three, and says why if that isn't its suggestion" {
+  set_time_limit(120s)
 
-  (farm, plan) = small_project(any_farm, visits)
-  count = Int(keep) % (plan.visits.size + 1)
+  farm = each(plain_farm, mixed_farm, roomy_farm)
+  plan = if each(false, true) {
+    plan_of([(20, 25), (80, 100)])
+  } else {
+    planner.suggest(farm, plan_of([(20, 25)]))
+  }
+
+  count = each(0..3)
   kept = if count == 0 { Plan() } else { plan.up_to(plan.visits[count - 1].id) }
   suggested = planner.suggest(farm, kept)
   best = soonest_of(farm, [plan, suggested, kept])
