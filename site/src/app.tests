@@ -1,5 +1,5 @@
 import test_tabs { css, open_tab, wait }
-import ./pages { clock, open_with }
+import ./pages { clock, enter, open_with, pick_example, summary }
 import ./samples { plain_farm, plan_of }
 
 with test_tabs
@@ -89,4 +89,24 @@ test "random use doesn't break the page" {
   tab = open_with(plain_farm, plan_of([(20, 25), (70, 90)]))
   tab.set_frame_rate(2)
   tab.run_random_steps(80)
+}
+
+test "an example asks first, and names the field that it would replace" {
+  set_time_limit(120s)
+
+  tab = open_tab("/")
+  enter(tab, "Name", "Miller place")
+  pick_example(tab, "North eighty")
+  expect tab.texts(css("dialog h2")) == ["Replace Miller place with the North eighty example?"]
+  tab.click("Cancel")
+  tab.reload()
+  expect tab.value("Name") == "Miller place" and tab.count(css(".visit")) == 14
+
+  pick_example(tab, "North eighty")
+  tab.click("Replace")
+  wait(1s)
+  expect tab.value("Name") == "North eighty" and summary(tab)[0] == "1:29 pm"
+  tab.click("Undo")
+  expect tab.value("Name") == "Miller place" and tab.count(css(".visit")) == 14
+  expect tab.is_disabled("Undo")
 }

@@ -1,6 +1,6 @@
 // Ways for the page tests to open the page on a project whose numbers are known.
 import json
-import test_tabs { BrowserTab, css, open_tab }
+import test_tabs { BrowserTab, css, open_tab, wait }
 import ./farm { CombineSetup, Farm }
 import ./plan { Plan }
 import ./project { Project }
@@ -16,6 +16,12 @@ pub fn open_with(farm: Farm, plan: Plan) -> BrowserTab {
 pub fn enter(tab: BrowserTab, field: Str, text: Str) {
   tab.type(field, text)
   tab.press("enter")
+}
+
+pub fn pick_example(tab: BrowserTab, name: Str) {
+  tab.click("Examples")
+  tab.click(css("[role=menuitem]", showing: name))
+  wait(1s)
 }
 
 pub fn clock(tab: BrowserTab) -> Text { tab.texts(css(".clock")).join("") }
