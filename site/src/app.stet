@@ -1,6 +1,7 @@
 // The page's frame, which holds the panels and opens the dialogs.
 import icons { Drawing, Icon }
 import site
+import widgets/dialog
 import widgets/menus
 import widgets/shortcuts
 import widgets/toasts
@@ -8,6 +9,7 @@ import widgets/tooltips
 import ./commands
 import ./compare { Compare }
 import ./desk
+import ./editing
 import ./field_map { FieldMap }
 import ./help { Help }
 import ./inspector { Inspector, PlanButtons }
@@ -21,6 +23,19 @@ import ./timeline { Timeline }
 import ./transport { Transport }
 
 const config = site.Config { base: "./" }
+
+// The project is never replaced unless the manager has just said yes.
+claim before desk.replace_project(_) { dialog.confirm returned true }
+
+// All else that saves it starts from the project that's open.
+claim never uses desk.commit except [
+  desk.replace_project,
+  desk.change_plan,
+  desk.change_farm,
+  editing.drop,
+  suggesting.replan,
+  compare.Compare,
+]
 
 type Sheet = compare | order | help
 

@@ -1,5 +1,6 @@
 import test_tabs { css, open_tab, wait }
-import ./pages { clock, enter, open_with, pick_example, summary }
+import ./farm { Farm }
+import ./pages { clock, enter, open_with, pick_example, saved_project, summary }
 import ./samples { plain_farm, plan_of }
 
 with test_tabs
@@ -109,4 +110,45 @@ test "an example asks first, and names the field that it would replace" {
   tab.click("Undo")
   expect tab.value("Name") == "Miller place" and tab.count(css(".visit")) == 14
   expect tab.is_disabled("Undo")
+}
+
+test "no example changes any project until the manager agrees" {
+  set_time_limit(120s)
+
+  (name, farm) = each(
+    ("Creek field", Farm {}),
+    ("North eighty", Farm { field_name: "" }),
+    ("Home quarter", plain_farm),
+  )
+  tab = open_with(farm, plan_of([(20, 25)]))
+  before = saved_project(tab)
+  for answer in ["Cancel", "escape", "enter", "reload"] {
+    pick_example(tab, name)
+    expect saved_project(tab) == before
+    expect tab.has_text(
+      css("dialog h2"),
+      "Replace {if farm.field_name.is_empty() { "your unnamed field" } else { farm.field_name }} with",
+    )
+    match answer {
+      "Cancel" => tab.click(answer)
+      "reload" => tab.reload()
+      else => tab.press(answer)
+    }
+
+    wait(1s)
+    expect saved_project(tab) == before
+      and tab.is_disabled("Undo")
+      and tab.count(css("dialog")) == 0
+  }
+}
+
+test "a yes doesn't cover what another tab saved after the question was asked" {
+  tab = open_with(plain_farm, plan_of([(20, 25)]))
+  other = open_tab("/")
+  pick_example(tab, "Creek field")
+  enter(other, "Name", "Miller place")
+  tab.click("Replace")
+  wait(1s)
+  expect saved_project(tab).farm == Farm { ..plain_farm, field_name: "Miller place" }
+  expect tab.is_visible("The plan changed meanwhile, so the example wasn't opened.")
 }

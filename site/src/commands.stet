@@ -7,7 +7,8 @@ import ./timeline
 
 pub type Action = play | remove | cancel | zoom_in | zoom_out | undo | redo
 
-pub const all: List<Command<Action>> = [
+// As a constant, its keys' spelling would have to be proved for the claims in app.stet.
+pub live all: List<Command<Action>> = [
   Command { id: :play, label: "Play or pause", keys: "p" },
   Command { id: :remove, label: "Delete the selected visit", keys: "delete" },
   Command { id: :cancel, label: "Cancel a drag, or clear the selection", keys: "escape" },

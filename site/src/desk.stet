@@ -38,6 +38,9 @@ pub fn commit(changed: Project) {
   @saved.set(changed)
 }
 
+// Puts another project in place of this one, which is the only one that's saved.
+pub fn replace_project(other: Project) { commit(other) }
+
 pub fn change_plan(change: fn(edit Plan)) {
   var changed = copy @project.plan
   change(edit changed)

@@ -42,7 +42,7 @@ pub action open_example(farm: Farm) {
     return
   }
 
-  desk.commit(Project { farm, plan })
+  desk.replace_project(Project { farm, plan })
 }
 
 pub live is_busy = replan.running or open_example.running
