@@ -13,10 +13,6 @@ It's written in Stet, whose pages are experimental. It has only been tried in Ch
 
 ## Open questions for the owner
 
-- **Should picking an Example ask first?** Only one project is saved, and an Example replaces it at
-  once. Undo brings it back, but not after a reload, a change in another tab, or 200 later steps,
-  and each repeat of a held arrow key is a step. The alternatives are to ask, or to keep several
-  projects.
 - **Can a cart take grain from behind a combine?** Where the spout faces standing corn, the combine
   stands, and unloads at its full rate into a cart 60 feet behind. Allowing time to back out or
   swing round would make those stops longer.
@@ -24,7 +20,7 @@ It's written in Stet, whose pages are experimental. It has only been tried in Ch
 ## Using it
 
 1. **Set up** the field, combines, cart and trucks in the settings, or pick one of the Examples.
-   Suggest visits looks for a better plan for them.
+   Only one project is saved, so an Example asks first. Suggest visits looks for a better plan.
 2. **Drag a visit** to slide it or give it to another combine, and drag its edges to trim it.
    Double-click a track to add one. Red bars are stops, and hatching is where the spout faces
    standing corn. One stop can throw off all the later visits, which Replan after this mends.
@@ -78,6 +74,9 @@ These are proved of the code around it, also for calls that don't panic.
   cut soonest, then the last load delivered soonest, and a tie goes to the one named first.
   (choice.stet) That both buttons and Compare use that choice, and the reason that the buttons give
   for not taking a suggestion, are only tested.
+- **An Example replaces the project only after a yes** to a question. (app.stet) That the question
+  names the field, that going ahead is one step to undo, and that the Example is dropped if the
+  project changed after the question was asked, are only tested.
 - **The harvest isn't called delivered while grain is in a machine.** (`Harvest.is_delivered`) That
   no corn is standing by then is only tested.
 - **The ledger's figures add up to the bushels harvested,** and each is less than a bushel from what

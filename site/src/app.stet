@@ -69,6 +69,7 @@ view Page() {
         :order => <OrderSheet on.close={@open_sheet = none}/>
       }
     }
+    <dialog.ConfirmDialog/>
     <tooltips.Tooltips/>
     <toasts.ToastList/>
   </div>
@@ -93,7 +94,7 @@ view TopBar() {
     <menus.Menu popup_label="Examples">
       view label() { "Examples" <Icon name={icons.chevron_down}/> }
       for farm in example_farms key farm.field_name {
-        <menus.MenuItem on.click={suggesting.open_example(farm)}>
+        <menus.MenuItem on.click={suggesting.offer_example(farm)}>
           "{farm.field_name}: {farm.acres().to_fixed(0)} acres, {farm.combines.size} combines"
         </menus.MenuItem>
       }

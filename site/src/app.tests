@@ -47,8 +47,8 @@ test "an example replaces the project, and Undo brings that back" {
   set_time_limit(120s)
 
   tab = open_with(plain_farm, plan_of([(20, 25)]))
-  tab.click("Examples")
-  tab.click("Home quarter: 160 acres, 3 combines")
+  pick_example(tab, "Home quarter: 160 acres, 3 combines")
+  tab.click("Replace")
   wait(1s)
   expect tab.texts(css(".note b")) == ["160.0 acres, 35,200 bu, 88 passes."]
   expect tab.count(css(".visit")) > 50 and tab.count(css(".call")) == 0

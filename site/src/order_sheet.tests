@@ -1,6 +1,6 @@
 import test_tabs { BrowserTab, css, open_tab, wait }
 import ./farm { CombineSetup, Farm }
-import ./pages { open_smooth_day, open_with, saved_project }
+import ./pages { open_smooth_day, open_with, pick_example, saved_project }
 import ./preview { Preview }
 import ./project { Project }
 import ./samples { plain_farm, plan_of }
@@ -81,8 +81,8 @@ test "Home quarter's order prints whole, even after it's been scrolled" {
   set_time_limit(120s)
 
   tab = open_tab("/")
-  tab.click("Examples")
-  tab.click("Home quarter: 160 acres, 3 combines")
+  pick_example(tab, "Home quarter")
+  tab.click("Replace")
   wait(1s)
   tab.click("Driver's order")
   tab.scroll_by(css(".order tbody"), 0.0, each(0.0, 1500.0))

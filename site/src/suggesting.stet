@@ -1,5 +1,6 @@
 // Asks the planner for visits, off the page's own thread.
 import worker
+import widgets/dialog
 import widgets/toasts
 import ./choice { Choice }
 import ./desk
@@ -30,14 +31,27 @@ fn best_with_remark(project: Project, kept: Plan) -> (Plan, Text?) {
   (choice.best.plan, choice.remark(project.plan))
 }
 
-// Replaces the project with an example's farm, and suggested visits for it.
-pub action open_example(farm: Farm) {
+pub action offer_example(farm: Farm) {
   restart if running
 
   before = desk.project
+  name = before.farm.field_name
+  has_agreed = await dialog.confirm(
+    "Replace {if name.is_empty() { "your unnamed field" } else { name }} with the {farm.field_name} example?",
+    detail: "Only one project is saved. Undo can bring yours back, but not after a reload.",
+    accept: "Replace",
+    is_destructive: true,
+  )
+  if has_agreed { open_example(farm, before) }
+}
+
+// Puts an example's farm and suggested visits in place of the project that the manager gave up.
+action open_example(farm: Farm, given_up: Project) {
+  restart if running
+
   found = await worker.run(() => planner.suggest(farm, Plan()))
   plan = found else planner.suggest(farm, Plan())
-  if desk.project != before {
+  if desk.project != given_up {
     toasts.show("The plan changed meanwhile, so the example wasn't opened.", kind: :warning)
     return
   }
