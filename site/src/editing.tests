@@ -1,6 +1,7 @@
 import test_tabs { BrowserTab, css, open_tab }
 import ./farm
-import ./pages { clock, open_smooth_day, open_with, saved_visits, summary }
+import ./pages { clock, open_smooth_day, open_with, saved_project, saved_visits, summary }
+import ./project { example }
 import ./samples { plain_farm, plan_of }
 
 with test_tabs
@@ -142,4 +143,27 @@ test "Undo in the middle of a drag ends it" {
   point(tab, 120.0)
   tab.pointer_up()
   expect saved_visits(tab) == smooth_visits and not tab.is_disabled("Redo")
+}
+
+fn hold_key(tab: BrowserTab, key: Str, repeats: Int) {
+  tab.key_down(key)
+  for _ in 0..repeats { tab.key_repeat(key) }
+  tab.key_up(key)
+}
+
+test "a long hold of an arrow key is one step to undo, and three presses are three" {
+  set_time_limit(120s)
+
+  tab = open_tab("/")
+  tab.focus("Visit 14")
+  hold_key(tab, "right", 250)
+  expect saved_visits(tab)[13] == (1, 664 + 251, 685 + 251)
+  tab.click("Undo")
+  expect saved_project(tab) == example() and tab.is_disabled("Undo")
+
+  for _ in 0..3 { tab.press_in("Visit 14", "right") }
+  for start in [666, 665, 664] {
+    tab.click("Undo")
+    expect saved_visits(tab)[13].1 == start
+  }
 }
