@@ -1,8 +1,8 @@
 import test_tabs { BrowserTab, css, open_tab }
 import ./farm
 import ./pages { clock, open_smooth_day, open_with, saved_project, saved_visits, summary }
-import ./project { example }
-import ./samples { plain_farm, plan_of }
+import ./project { Project, example }
+import ./samples { mixed_farm, plain_farm, plan_of }
 
 with test_tabs
 
@@ -166,4 +166,57 @@ test "a long hold of an arrow key is one step to undo, and three presses are thr
     tab.click("Undo")
     expect saved_visits(tab)[13].1 == start
   }
+}
+
+// Each has a control, and a key that changes the project again whenever it repeats there.
+const holds = [
+  ("Visit 1", "left"), ("Visit 1", "shift+right"), ("Visit 1", "down"), ("Visit 1", "up"),
+  ("End later", "enter"), ("Start", "up"), ("Visit 1", "right"),
+]
+
+test "whatever a held key changes, each hold is one step to undo and to redo" {
+  set_time_limit(120s)
+
+  tab = open_with(mixed_farm, plan_of([(100, 130)]))
+  tab.focus("Visit 1")
+  var versions: List<Project> = [saved_project(tab)]
+  for (control, keys) in holds {
+    tab.focus(control)
+    if keys.starts_with("shift+") { tab.key_down("shift") }
+    hold_key(tab, keys.strip_prefix("shift+") else keys, 4)
+    if keys.starts_with("shift+") { tab.key_up("shift") }
+    expect versions.last() != saved_project(tab)
+    versions.push(saved_project(tab))
+  }
+
+  for version in reverse versions[..holds.size] {
+    tab.click("Undo")
+    expect saved_project(tab) == version
+  }
+
+  expect tab.is_disabled("Undo")
+  for version in versions[1..] {
+    tab.click("Redo")
+    expect saved_project(tab) == version
+  }
+}
+
+test "a hold isn't merged with a change that's made in the middle of it" {
+  tab = open_smooth_day()
+  other = open_tab("/")
+  tab.focus("Visit 1")
+  tab.key_down("right")
+  match each("click", "undo", "other tab") {
+    "click" => tab.click("Park at the west gate")
+    "undo" => tab.click("Undo")
+    else => other.press_in("Visit 4", "delete")
+  }
+
+  between = saved_project(tab)
+  tab.focus("Visit 1")
+  for _ in 0..3 { tab.key_repeat("right") }
+  tab.key_up("right")
+  expect saved_project(tab) != between
+  tab.click("Undo")
+  expect saved_project(tab) == between
 }
