@@ -29,6 +29,8 @@ It's written in Stet, whose pages are experimental. It has only been tried in Ch
 5. Print the **Driver's order**.
 
 The ? button lists the keys. On a visit, Enter goes to its controls and Escape comes back.
+Undo keeps 200 steps, until a reload or a change in another tab. A drag is one step, and so is all
+that one hold of a key does.
 
 ## The rules, and what's proved
 

@@ -44,9 +44,16 @@ var open_sheet: Sheet? = none
 view Page() {
   var listener = shortcuts.Listener()
 
+  fn use_key(key: KeyEvent) {
+    desk.note_key(key.repeat)
+    if @listener.press(key, commands.all) is some(id) { commands.run(id) }
+  }
+
   <div
     class="app"
-    on.keydown={if @listener.press(event, commands.all) is some(id) { commands.run(id) }}
+    on.keydown={use_key(event)}
+    on.keyup={desk.end_hold()}
+    on.pointerdown={desk.end_hold()}
   >
     <TopBar/>
     if desk.is_unreadable {

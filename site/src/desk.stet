@@ -6,7 +6,12 @@ import ./plan { Plan }
 import ./preview { Preview }
 import ./project { Project, example }
 
+// All that one hold of a key changes is one step to undo, which its first change records.
+type Hold = released | unrecorded | recorded
+
 var history = undo.History<Project>.new(max_steps: 200)
+
+var hold = Hold.released
 
 // During a drag, this is the plan as it would be if the visit were dropped now.
 var trial: Plan? = none
@@ -25,16 +30,25 @@ pub live can_redo = @history.can_redo()
 // Undoing past another tab's change would erase it.
 fn forget_changes() {
   @history.clear()
+  end_hold()
   @trial = none
 }
 
 pub fn show_trial(plan: Plan?) { @trial = plan }
 
-// Saves a change, as one step to undo.
+// This has to hear of a key before the key changes anything.
+pub fn note_key(is_repeat: Bool) {
+  if not is_repeat or @hold == :released { @hold = :unrecorded }
+}
+
+pub fn end_hold() { @hold = :released }
+
+// Saves a change, as a step to undo.
 pub fn commit(changed: Project) {
   @trial = none
   if changed == @project { return }
-  @history.record(@project)
+  if @hold != :recorded { @history.record(@project) }
+  if @hold == :unrecorded { @hold = :recorded }
   @saved.set(changed)
 }
 
@@ -64,6 +78,7 @@ pub fn step_forward() {
 }
 
 fn restore(restored: Project) {
+  end_hold()
   @trial = none
   @saved.set(restored)
 }

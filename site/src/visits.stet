@@ -66,6 +66,7 @@ fn use_key(key: KeyEvent, visit: Visit) {
   if key.alt or key.ctrl or key.meta { return }
   grip: Grip = if key.shift { :end } else { :middle }
   editing.select(visit.id)
+  desk.note_key(key.repeat)
   match key.key {
     "ArrowLeft" => editing.nudge(grip, -1)
     "ArrowRight" => editing.nudge(grip, 1)
@@ -79,4 +80,7 @@ fn use_key(key: KeyEvent, visit: Visit) {
   }
 
   key.prevent_default()
+
+  // The page's frame would take it for the start of another hold.
+  key.stop_propagation()
 }
