@@ -104,6 +104,20 @@ test "the start moves every time, and doesn't call for new visits" {
   expect not saved_project(tab).is_stale
 }
 
+const time_needed = "Start: A time is needed."
+
+// Tab goes through the parts of a time before it leaves the field.
+fn tab_out_of_start(tab: BrowserTab) {
+  while tab.is_focused("Start") { tab.press("tab") }
+}
+
+test "a Start that's left without its hour shows the time in use again" {
+  tab = open_tab("/")
+  tab.press_in("Start", "backspace")
+  tab_out_of_start(tab)
+  expect tab.value("Start") == "09:00" and tab.is_visible(time_needed) and tab.is_disabled("Undo")
+}
+
 test "a smaller tank adds stops to the same visits, until new ones are suggested" {
   tab = open_smooth_day()
   notice = "The settings have changed since visits were last suggested."
