@@ -1,6 +1,7 @@
 import test_tabs { BrowserTab, css, open_tab, wait }
 import ./farm { Farm }
-import ./pages { clock, enter, open_smooth_day, saved_project, saved_visits, summary }
+import ./pages { clock, enter, open_smooth_day, open_with, saved_project, saved_visits, summary }
+import ./samples { plain_farm, plan_of }
 
 with test_tabs
 
@@ -116,6 +117,38 @@ test "a Start that's left without its hour shows the time in use again" {
   tab.press_in("Start", "backspace")
   tab_out_of_start(tab)
   expect tab.value("Start") == "09:00" and tab.is_visible(time_needed) and tab.is_disabled("Undo")
+}
+
+test "whichever parts of Start are cleared, and however it's left, it shows the time in use" {
+  set_time_limit(120s)
+
+  tab = open_with(Farm { ..plain_farm, starts_at: 13 * 60 + 30 }, plan_of([]))
+  is_by_click = each(false, true)
+
+  // The bits are for the hour, the minutes and the half of the day.
+  for cleared in 1..8 {
+    tab.focus("Yield")
+    for part in 0..3 {
+      tab.press("tab")
+      if (cleared >> part) & 1 == 1 { tab.press("backspace") }
+    }
+
+    expect tab.value("Start") == "" and not tab.is_visible(time_needed)
+    if is_by_click { tab.click("Rows") } else { tab_out_of_start(tab) }
+    expect tab.value("Start") == "13:30" and tab.is_disabled("Undo")
+
+    // The browser's own words for it would stay until they were dismissed.
+    expect tab.is_visible(time_needed) and not tab.screen().contains("Please enter a valid value")
+    wait(10s)
+  }
+}
+
+test "a part of Start can be cleared and typed again" {
+  tab = open_smooth_day()
+  tab.press_in("Start", "backspace")
+  for key in ["0", "7", "4", "5"] { tab.press(key) }
+  tab_out_of_start(tab)
+  expect saved_project(tab).farm.starts_at == 7 * 60 + 45 and not tab.is_visible(time_needed)
 }
 
 test "a smaller tank adds stops to the same visits, until new ones are suggested" {
