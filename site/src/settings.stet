@@ -67,20 +67,37 @@ view FieldSettings() {
     number={desk.farm.yield}
     on.change={change_farm(it => it.yield = value)}
   />
-  <label>
-    "Start"
-    <input
-      type="time"
-      value={TimeOfDay.from_ms_since_midnight(desk.farm.starts_at * 60_000)}
-      on.change={change_farm(it => it.starts_at = value.ms_since_midnight() / 60_000)}
-    />
-  </label>
+  <StartEntry/>
   <p class="note">
     <b>
       "{desk.farm.acres().to_fixed(1)} acres, {words.bushels(desk.farm.crop())}, {desk.farm.pass_count()} passes. "
     </b>
     "The headlands and one outside round are already cut."
   </p>
+}
+
+// A time is blank while a part of it is typed again, so it's refused only when the field is left.
+// The field's value is text, since Stet doesn't put a TimeOfDay back in place of a blank.
+view StartEntry() {
+  fn enter(text: Str) {
+    entered = TimeOfDay.parse(text) else return
+    change_farm(it => it.starts_at = entered.ms_since_midnight() / 60_000)
+  }
+
+  minutes = desk.farm.starts_at
+
+  // Outside a form, Stet would add a notice of its own, which stays after the time is back.
+  <form on.submit={}>
+    <label>
+      "Start"
+      <input
+        type="time"
+        value="{(minutes / 60).zero_pad(2)}:{(minutes % 60).zero_pad(2)}"
+        on.change={enter(value)}
+        on.blur={if value.is_empty() { toasts.show("Start: A time is needed.", kind: :error) }}
+      />
+    </label>
+  </form>
 }
 
 view CombineSettings() {
