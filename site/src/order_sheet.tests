@@ -60,6 +60,23 @@ test "the example's order takes the whole crop to the trucks" {
   expect not tab.is_visible("Print") and not tab.is_visible("Play")
 }
 
+test "each truck has its own line, which says how long the driver first waits for it" {
+  tab = open_tab("/")
+  tab.click("Driver's order")
+  expect tab.count(css(".order tbody tr")) == 22
+  for (step, time, truck, task, bushels, in_cart) in [
+    (6, "9:15:15–9:16:00", "Truck 1", "Unload", "−420", "188"),
+    (7, "9:16:00–9:16:20", "Truck 2", "Unload", "−188", "0"),
+    (14, "9:38:00–9:39:35", "Truck 1", "Wait 4 min 15 s for it first, then unload", "−950", "50"),
+    (21, "9:57:05–9:57:15", "Truck 2", "Unload", "−95", "782"),
+    (22, "10:01:35–10:02:55", "Truck 1", "Wait 4 min 20 s for it first, then unload", "−782", "0"),
+  ] {
+    expect row(tab, step) == ["{step}", time, truck, "South gate", task, bushels, in_cart]
+  }
+
+  expect tab.count(css(".order tbody tr"), showing: "Wait") == 2
+}
+
 // Prints the order, and expects every one of its steps on the paper, from the first to the last.
 fn expect_whole_print(tab: BrowserTab, project: Project) {
   lines = lines_for(project.farm, Preview(project.farm, project.plan))
