@@ -1,5 +1,6 @@
 import ./farm { CombineSetup }
 import ./harvest { Harvest }
+import ./plan { Plan }
 import ./samples { RandomVisit, plain_farm, plan_of, small_project }
 import ./units
 
@@ -53,6 +54,76 @@ test "each line of the order is what the machines do between its times" (
       expect line.place == farm.gate.label
     }
   }
+}
+
+// A stretch in which one truck's load rises, and how long the cart stood at the gate just before.
+data Filling { truck: Int, start: Int, end: Int, grain: Int, waited: Int }
+
+// These are read from the trucks' loads at each tick, and not from the preview's errands.
+fn fillings_in(preview: Preview) -> List<Filling> {
+  var fillings = List<Filling>(), waited = 0, now = preview.at(0)
+  for tick in 0..preview.end() {
+    next = preview.at(tick + 1)
+    for truck in 0..now.trucks.size {
+      grain = next.trucks[truck].load - now.trucks[truck].load
+      if grain <= 0 { continue }
+      if edit fillings.last() is some(last) and (last.truck, last.end) == (truck, tick) {
+        last.end += 1
+        last.grain += grain
+      } else {
+        fillings.push(Filling { truck, start: tick, end: tick + 1, grain, waited })
+      }
+    }
+
+    waited = if next.cart_activity == :no_truck { waited + 1 } else { 0 }
+    now = next
+  }
+
+  fillings
+}
+
+fn expect_a_line_for_each_filling(farm: Farm, plan: Plan) {
+  preview = Preview(farm, plan)
+  lines = lines_for(farm, preview).filter(line => line.go_to.starts_with("Truck"))
+  fillings = fillings_in(preview)
+  expect lines.size == fillings.size
+  for n, filling in fillings {
+    line = lines[n]
+    expect line.go_to == "Truck {filling.truck + 1}"
+    expect line.time
+      == "{words.exact_time(farm, filling.start)}–{words.exact_time(farm, filling.end)}"
+    expect (units.grain(-line.bushels) - filling.grain).abs() < units.grain(1)
+    expect line.task
+      == if filling.waited == 0 {
+        "Unload"
+      } else {
+        "Wait {words.duration(filling.waited)} for it first, then unload"
+      }
+  }
+
+  // So no wait is left off the order.
+  expect fillings.sum(filling => filling.waited) == preview.truck_wait_ticks()
+}
+
+test "each time that a truck is filled has a line, with its own times, bushels and wait" (
+  any_farm: Farm,
+  visits: List<RandomVisit>,
+) {
+  set_time_limit(120s)
+
+  (farm, plan) = small_project(any_farm, visits)
+  expect_a_line_for_each_filling(farm, plan)
+}
+
+test "that's so when one load goes to many trucks, or to the same truck again and again" {
+  farm = Farm {
+    cart_capacity: 2500,
+    truck_capacity: 300,
+    trucks: each(1, 2, 6),
+    round_trip: each(4, 22),
+  }
+
+  expect_a_line_for_each_filling(farm, plan_of([]))
 }
 
 test "a visit that runs on through a turn, into corn, is partly on the move" {
