@@ -26,7 +26,8 @@ It's written in Stet, whose pages are experimental. It has only been tried in Ch
    standing corn. One stop can throw off all the later visits, which Replan after this mends.
 3. **Play** the preview, or drag along the ruler, to watch the machines and their loads.
 4. **Compare** an extra truck with parking at each of the other gates, and take the one you like.
-5. Print the **Driver's order**.
+5. Print the **Driver's order**. Each filling of a truck has its own line, which says how long he
+   first waits for that truck, if he does.
 
 The ? button lists the keys. On a visit, Enter goes to its controls and Escape comes back.
 Undo keeps 200 steps, until a reload or a change in another tab. A drag is one step, and so is all
@@ -82,8 +83,10 @@ These are proved of the code around it, also for calls that don't panic.
 - **The harvest isn't called delivered while grain is in a machine.** (`Harvest.is_delivered`) That
   no corn is standing by then is only tested.
 - **The ledger's figures add up to the bushels harvested,** and each is less than a bushel from what
-  its holder has. (tally.stet) The driver's order uses the same proved rounding, but the amounts
-  that it rounds are only tested.
+  its holder has. (tally.stet)
+- **Each line of the driver's order is less than a bushel from the amount that the preview recorded
+  for it,** and the amounts add up down the page to the figure for the cart. (instructions.stet)
+  That the preview records what each truck really gets, and when, is only tested.
 
 The rest is only tested:
 

@@ -1,10 +1,10 @@
-// The cart driver's order: a line for each time that grain goes into the cart or out of it.
+// The cart driver's order: a line for each time that grain goes into the cart, or into a truck.
 import fields
 import ./farm { Farm }
 import ./ground { Ground }
 import ./outcome { manner_of }
 import ./preview { Errand, Preview }
-import ./tally { round_together }
+import ./tally { is_near, round_together }
 import ./words
 
 pub data Line {
@@ -13,7 +13,8 @@ pub data Line {
   go_to: Text,
   place: Text,
   task: Text,
-  // These are negative when the cart unloads.
+  is_haul: Bool,
+  // These are negative when the cart unloads, unless they round to nothing.
   bushels: Int,
   in_cart: Int,
 }
@@ -21,9 +22,20 @@ pub data Line {
 pub Line is fields.Fields
 
 pub fn lines_for(farm: Farm, preview: Preview) -> List<Line> {
+  // Each line is less than a bushel from what the preview moves then.
+  claim result.size == preview.errands.size
+  claim every n, errand in preview.errands {
+    is_near(result[n].bushels, if errand.job == :haul { -errand.grain } else { errand.grain })
+  }
+
+  // The amounts add up down the page to what's shown in the cart.
+  claim every n, line in result {
+    line.in_cart == line.bushels + if n == 0 { 0 } else { result[n - 1].in_cart }
+  }
+
   ground = Ground(farm)
 
-  // Rounded together, the amounts add up down the page to what's in the cart.
+  // Rounded together, the amounts never drift from what's in the cart.
   amounts =
     round_together(preview.errands.map(it => if it.job == :haul { -it.grain } else { it.grain }))
   var lines = List<Line>(), in_cart = 0
@@ -35,6 +47,7 @@ pub fn lines_for(farm: Farm, preview: Preview) -> List<Line> {
       go_to: destination(errand),
       place: errand.pass.map(pass => pass_words(ground, pass)) else farm.gate.label,
       task: task_words(ground, errand),
+      is_haul: errand.job == :haul,
       bushels: amounts[n],
       in_cart,
     })
@@ -44,8 +57,8 @@ pub fn lines_for(farm: Farm, preview: Preview) -> List<Line> {
 }
 
 fn destination(errand: Errand) -> Text {
-  errand.job.combine().map(number => words.combine(number))
-    else errand.trucks.map(words.truck).join(", ")
+  if errand.job.combine() is some(number) { return words.combine(number) }
+  words.truck(errand.truck else panic("a haul's grain goes into a truck"))
 }
 
 fn pass_words(ground: Ground, pass: Int) -> Text {
@@ -53,6 +66,10 @@ fn pass_words(ground: Ground, pass: Int) -> Text {
 }
 
 fn task_words(ground: Ground, errand: Errand) -> Text {
+  if errand.waited_ticks > 0 {
+    return "Wait {words.duration(errand.waited_ticks)} for it first, then unload"
+  }
+
   pass = errand.pass else return "Unload"
   side = if ground.passes[pass].heads_east { "north" } else { "south" }
   task = match manner_of([errand]) {

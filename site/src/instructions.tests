@@ -50,7 +50,7 @@ test "each line of the order is what the machines do between its times" (
       }
     } else {
       number = first.trucks.find_where(it => it.activity == :filling) else panic("a truck has it")
-      expect line.go_to.starts_with("Truck {number + 1}") and line.task == "Unload"
+      expect line.go_to == "Truck {number + 1}" and line.task.lower_ascii().ends_with("unload")
       expect line.place == farm.gate.label
     }
   }
@@ -180,11 +180,12 @@ test "that's said even if the corn is then cut, and the cart comes alongside aga
   expect line.task == "When it calls. On the move, then behind it when it's done"
 }
 
-test "a load that fills two trucks names both, and a combine that's done is just emptied" {
+test "a load that fills two trucks has a line for each, and a combine that's done is just emptied" {
   // The first visit comes when the tank is full, and the second when the field is cut.
   combines: farm.CombineSetups = [CombineSetup { tank: 600 }]
   farm = Farm { ..plain_farm, combines, cart_capacity: 1000, trucks: 2 }
   lines = lines_for(farm, Preview(farm, plan_of([(150, 200), (400, 450)])))
   expect lines[1].task == "It's done cutting: empty it"
-  expect (lines[2].go_to, lines[2].bushels) == ("Truck 1, Truck 2", -990)
+  expect lines[2..].map(line => (line.go_to, line.bushels))
+    == [("Truck 1", -500), ("Truck 2", -490)]
 }

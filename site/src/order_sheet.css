@@ -1,6 +1,7 @@
 .order { width: 60rem; max-width: calc(100vw - 20px); }
 .briefing, .alert { margin: 0 0 12px; }
-.haul { color: var(--cart); white-space: normal; }
+.haul { color: var(--cart); }
+.task { white-space: normal; }
 .order :global(:is(td, th)) { padding-block: 2px; font-variant-numeric: tabular-nums; }
 .order :global(tr:has(.haul)) { --row-background: var(--muted); }
 

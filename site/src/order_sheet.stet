@@ -11,7 +11,7 @@ pub view OrderSheet(on.close) {
   live columns = [
     column("step", "Step", sortable: false, width: 56),
     column("time", "Time", sortable: false, width: 160),
-    column("go_to", "Go to", sortable: false, width: 140),
+    column("go_to", "Go to", sortable: false, width: 104),
     column("place", "Where", sortable: false, width: 160),
     column("task", "What to do", sortable: false),
     column("bushels", "Bushels", sortable: false, width: 84, numeric: true),
@@ -33,8 +33,9 @@ pub view OrderSheet(on.close) {
           <data_table.TableRow table={@table} index={index} row={row}>
             view cell(line, field) {
               match field {
-                "go_to" => <b class.haul={line.bushels < 0}>{line.go_to}</b>
-                "bushels" => "{if line.bushels < 0 { "−" } else { "+" }}{line.bushels.abs().with_commas()}"
+                "go_to" => <b class.haul={line.is_haul}>{line.go_to}</b>
+                "task" => <span class="task">{line.task}</span>
+                "bushels" => "{if line.is_haul { "−" } else { "+" }}{line.bushels.abs().with_commas()}"
                 "in_cart" => "{line.in_cart.with_commas()}"
                 else => "{@table.cell_text(line, field)}"
               }

@@ -130,17 +130,23 @@ test "an order that fills the day with the smallest loads prints whole" {
   expect tab.count(css(".order tbody tr")) > 600
 }
 
-test "a load for six trucks names them all, and leaves every column on the paper" {
+test "a load for six trucks has a line for each, and leaves every column on the paper" {
   tab = open_with(Farm { cart_capacity: 2500, truck_capacity: 300, trucks: 6 }, plan_of([]))
   tab.click("Driver's order")
-  trucks = css(".order td", text: "Truck 1, Truck 2, Truck 3, Truck 4, Truck 5, Truck 6")
-  expect not tab.overflows_horizontally(trucks)
+  expect tab.texts(css(".order .haul"))[..6] == List.filled_by(6, n => "Truck {n + 1}")
+  expect not tab.overflows_horizontally(css(".order td"))
 
   // A sheet of letter paper has seven and a half inches between its margins.
   tab.resize(720, 900)
   tab.set_printing(true)
-  expect not tab.overflows_horizontally(trucks)
+  expect not tab.overflows_horizontally(css(".order td"))
   expect tab.bounding_boxes(css(".order td")).all(cell => cell.x + cell.width <= 720.0)
+}
+
+test "a truck that gets next to nothing still has a truck's line" {
+  tab = open_with(Farm { truck_capacity: 358 }, plan_of([]))
+  tab.click("Driver's order")
+  expect tab.texts(css(".order tr:has(.haul) td:nth-child(6)")).has("−0")
 }
 
 test "an order for more than a day says that it's cut short" {

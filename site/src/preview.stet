@@ -11,8 +11,8 @@ import ./units { last_tick }
 // A moment is found by replaying the orders since the snapshot before it.
 const ticks_per_snapshot = 60
 
-// An unbroken stretch of one job in which grain moved. Its times are those of the first and last
-// grain, and its pass is where the combine was at the first.
+// An unbroken stretch of one job in which grain moved, or of a haul, one filling of one truck. Its
+// times are those of the first and last grain, and its pass is where the combine was at the first.
 pub data Errand {
   job: Job,
   start: Int,
@@ -25,7 +25,9 @@ pub data Errand {
   grain: Int = 0,
   moving_ticks: Int = 0,
   stopped_ticks: Int = 0,
-  trucks: List<Int> = [],
+  truck: Int? = none,
+  // How long the cart waited at the gate for that truck.
+  waited_ticks: Int = 0,
 }
 
 pub type Preview {
@@ -46,7 +48,7 @@ pub type Preview {
 pub fn Preview.new(farm: Farm, plan: Plan) -> Preview {
   claim (result.cut_at else 0) <= last_tick and (result.delivered_at else 0) <= last_tick
 
-  var harvest = Harvest(farm), driver = Driver(), errand_job: Job? = none
+  var harvest = Harvest(farm), driver = Driver(), under_way: (Job, Int?)? = none
   var preview = Preview {
     combines: List.filled(farm.combines.size, Track {}),
     spouts_blocked: List.filled(farm.combines.size, []),
@@ -64,16 +66,27 @@ pub fn Preview.new(farm: Farm, plan: Plan) -> Preview {
     if preview.delivered_at is not none or harvest.tick == last_tick { return preview }
 
     (job, order) = driver.decide(plan, harvest)
-    if errand_job != job { errand_job = none }
     (load, pass) = (harvest.cart.load, pass_of(job, harvest))
+    waited_ticks = preview.ticks_without_a_truck()
     preview.record_spouts(harvest)
     harvest.step(order)
     preview.record(order, harvest)
+
+    truck = harvest.trucks.find_where(it => it.activity == :filling)
+    if under_way != (job, truck) { under_way = none }
     if harvest.cart.load == load { continue }
 
-    if errand_job is none {
-      preview.errands.push(Errand { job, start: harvest.tick - 1, end: harvest.tick, pass })
-      errand_job = job
+    if under_way is none {
+      preview.errands.push(Errand {
+        job,
+        start: harvest.tick - 1,
+        end: harvest.tick,
+        pass,
+        truck,
+        waited_ticks,
+      })
+
+      under_way = (job, truck)
     }
 
     edit errand = preview.errands[preview.errands.size - 1]
@@ -83,6 +96,11 @@ pub fn Preview.new(farm: Farm, plan: Plan) -> Preview {
 
 fn pass_of(job: Job, harvest: Harvest) -> Int? {
   job.combine().map(it => harvest.combines[it].pass())
+}
+
+// How long the cart has been waiting for a truck, as of the latest tick.
+fn Preview.ticks_without_a_truck(self) -> Int {
+  if @cart.spans.last() is some(span) and span.what == :no_truck { span.ticks() } else { 0 }
 }
 
 fn Preview.record_spouts(edit self, harvest: Harvest) {
@@ -119,10 +137,6 @@ fn Errand.add_tick(edit self, harvest: Harvest, pass: Int?, grain: Int) {
     if activity is :unloading_on_the_move | :full { @moving_ticks += 1 }
     if activity == :stopped_to_unload { @stopped_ticks += 1 }
     if pass == harvest.ground.lane_at(harvest.cart.spot.across) { @was_behind = true }
-  }
-
-  for number, machine in harvest.trucks {
-    if machine.activity == :filling and not @trucks.has(number) { @trucks.push(number) }
   }
 }
 

@@ -47,7 +47,7 @@ pub fn round_together(amounts: [Int]) -> List<Int> {
   rounded
 }
 
-spec fn is_near(bushels: Int, grain: Int) -> Bool {
+pub spec fn is_near(bushels: Int, grain: Int) -> Bool {
   (bushels * grain_per_bushel - grain).abs() < grain_per_bushel
 }
 
