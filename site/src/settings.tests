@@ -191,3 +191,16 @@ test "a sign on the road moves the trucks" {
   tab.click("Park at the west gate")
   expect saved_project(tab).farm.gate == :west and tab.is_visible("Park at the south gate")
 }
+
+// A select cuts its text short without overflowing. So this allows 7 pixels for each letter, which
+// is a little over the average, and 44 for the padding and the arrow.
+fn has_room_for(tab: BrowserTab, select: Str, choice: Str) -> Bool {
+  tab.bounding_box(select).width >= F64(7 * choice.size + 44)
+}
+
+test "a combine's pattern has room for Back and forth at 1440 by 900" {
+  tab = open_tab("/")
+  tab.resize(1440, 900)
+  tab.click("Combines")
+  expect has_room_for(tab, "Combine 2 pattern", "Back and forth")
+}
