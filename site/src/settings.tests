@@ -1,5 +1,5 @@
 import test_tabs { BrowserTab, css, open_tab, wait }
-import ./farm { Farm }
+import ./farm { Farm, Gate, Header, Pattern }
 import ./pages { clock, enter, open_smooth_day, open_with, saved_project, saved_visits, summary }
 import ./samples { plain_farm, plan_of }
 
@@ -203,4 +203,25 @@ test "a combine's pattern has room for Back and forth at 1440 by 900" {
   tab.resize(1440, 900)
   tab.click("Combines")
   expect has_room_for(tab, "Combine 2 pattern", "Back and forth")
+}
+
+test "every select in the settings has room for each of its choices, at any size of window" {
+  set_time_limit(120s)
+
+  tab = open_tab("/")
+  (width, height) = each((1920, 1080), (1100, 700), (700, 900), (360, 740))
+  tab.resize(width, height)
+  for (part, select, choices) in [
+    ("Combines", "Header", Header.all.map(it => "{it.rows} rows")),
+    ("Combines", "Combine 1 pattern", Pattern.all.map(it => "{it.label}")),
+    ("Trucks", "Parked at", Gate.all.map(it => "{it.label}")),
+  ] {
+    tab.click(css("[role=tab]", text: part))
+    for choice in choices {
+      tab.type(select, choice)
+      box = tab.bounding_box(select)
+      expect has_room_for(tab, select, choice)
+      expect not tab.bounding_boxes(css(".settings :is(b, .note)")).any(text => text.overlaps(box))
+    }
+  }
 }
