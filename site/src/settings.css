@@ -26,4 +26,7 @@ input, select { width: 100%; min-width: 0; }
   padding-top: 10px;
   border-top: 1px solid var(--border);
 }
-.one-combine select { justify-self: end; width: 10.8rem; }
+
+/* Its column is too narrow for "Back and forth", so it reaches into the name's. */
+.one-combine select { justify-self: end; width: 10rem; max-width: none; }
+.one-combine b { justify-self: start; }
