@@ -103,3 +103,10 @@ test "the keys lead from any visit to every control that a click on it brings up
   tab.press("escape")
   expect tab.attribute(visit, "aria-pressed") == "false"
 }
+
+test "the legend explains the dashed calls, the gray visits and the missed ones" {
+  labels = open_smooth_day().texts(css(".legend li"))
+  for label in ["Unplanned call", "Combine is done", "Visit not needed", "Missed visit"] {
+    expect labels.has(label)
+  }
+}
