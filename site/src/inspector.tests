@@ -1,5 +1,6 @@
 import test_tabs { css, wait }
 import ./farm
+import ./outcome { Manner }
 import ./pages { open_smooth_day, open_with, saved_project, saved_visits }
 import ./planner
 import ./samples { mixed_farm, plain_farm, plan_of }
@@ -109,4 +110,19 @@ test "the legend explains the dashed calls, the gray visits and the missed ones"
   for label in ["Unplanned call", "Combine is done", "Visit not needed", "Missed visit"] {
     expect labels.has(label)
   }
+}
+
+test "the legend has a key for every way that a visit can be drawn" {
+  tab = open_smooth_day()
+  for manner in Manner.all {
+    expect tab.texts(css(".legend li:has([data-manner={manner.name}])")).size == 1
+  }
+}
+
+test "the tracks don't move under the pointer when a visit's controls replace the legend" {
+  tab = open_smooth_day()
+  tab.resize(each(1100, 1280, 1440), 900)
+  before = tab.bounding_box(css("#lanes"))
+  tab.click("Visit 2")
+  expect tab.bounding_box(css("#lanes")) == before
 }
