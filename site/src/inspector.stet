@@ -3,7 +3,7 @@ import icons { Icon }
 import widgets/menus
 import ./desk
 import ./editing { Grip }
-import ./outcome { Outcome }
+import ./outcome { Manner, Outcome }
 import ./plan { Plan, Visit }
 import ./playback
 import ./suggesting
@@ -105,8 +105,8 @@ view Legend() {
     }
   </p>
   <ul class="legend">
-    <li><i class="moving"></i>"Unloads on the move"</li>
-    <li><i class="standing"></i>"Stops to unload"</li>
+    for manner in Manner.all { <li><i data-manner={manner.name}></i>{manner.label}</li> }
+    <li><i class="unplanned"></i>"Unplanned call"</li>
     <li><i class="stopped"></i>"Held up"</li>
     <li><i class="blocked"></i>"Spout faces corn"</li>
     <li><i class="driving"></i>"Cart drives"</li>

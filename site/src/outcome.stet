@@ -4,7 +4,13 @@ import ./preview { Errand, Preview }
 import ./track { Span }
 import ./words
 
-pub type Manner = on_the_move | stopped | after_cutting | missed | unneeded
+pub table Manner | label: Str {
+  on_the_move | "Unloads on the move"
+  stopped | "Stops to unload"
+  after_cutting | "Combine is done"
+  missed | "Missed visit"
+  unneeded | "Visit not needed"
+}
 
 pub fn manner_of(errands: [Errand]) -> Manner {
   if errands.is_empty() { return :missed }
