@@ -64,6 +64,14 @@ test "an entry that's out of range, or isn't a number, changes nothing" {
   }
 }
 
+test "after many refused entries, the newest refusal isn't among stale ones" {
+  tab = open_smooth_day()
+  for _ in 0..20 { enter(tab, "Rows", "0") }
+  enter(tab, "Yield", "0")
+  expect tab.is_visible("Yield: Enter 50 to 350 bushels an acre.")
+  expect not tab.is_visible("Rows: Enter 64 to 1,056 rows.")
+}
+
 // Each has a tab, a field, an entry that's just too low, its limits, one that's just too high, and
 // what the manager is told.
 const limits = [
