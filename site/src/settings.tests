@@ -233,3 +233,23 @@ test "every select in the settings has room for each of its choices, at any size
     }
   }
 }
+
+test "whichever fields refuse in a row, just the newest refusal shows, at once and for its full time" {
+  set_time_limit(120s)
+
+  tab = open_smooth_day()
+  for (part, field, too_low, _, _, _, sentence) in limits {
+    tab.click(css("[role=tab]", text: part))
+    enter(tab, field, too_low)
+    expect tab.is_visible("{field}: {sentence}") and tab.count(css(".toast")) == 1
+    wait(3s)
+    expect tab.is_visible("{field}: {sentence}")
+  }
+
+  tab.click(css("[role=tab]", text: "Field"))
+  tab.press_in("Start", "backspace")
+  tab_out_of_start(tab)
+  expect tab.is_visible(time_needed) and tab.count(css(".toast")) == 1
+  enter(tab, "Rows", "0")
+  expect not tab.is_visible(time_needed) and tab.count(css(".toast")) == 1
+}
