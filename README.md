@@ -122,7 +122,7 @@ has no overlapping visits, repeated ids or visits to a combine that it lacks.
 - A truck leaves when it's full, or with the last of the field, and delivers halfway through its trip.
 - An entry that's outside a setting's limits, or isn't a number, changes nothing, and the page says
   what the limits are. A Start that's left blank or half filled goes back to the time in use, and
-  the page says that a time is needed.
+  the page says that a time is needed. Each refusal takes the place of the one before.
 - Changing a setting keeps the visits, apart from those to a combine that's removed.
 - Time goes in steps of five seconds, speeds are rounded to whole feet per step, and the preview
   gives up after 24 hours. Machines don't get in each other's way.

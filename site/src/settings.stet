@@ -16,6 +16,14 @@ table Part | label: Str {
   trucks   | "Trucks"
 }
 
+// Says why an entry was refused, in place of any earlier refusal. A plain error toast would stay,
+// but one with a button goes when its action is stopped.
+action refuse(reason: Text) {
+  restart if running
+
+  _ = await toasts.show_with_button(reason, "OK", kind: :error, duration: 5s)
+}
+
 pub view Settings() {
   var part = Part.field
 
@@ -94,7 +102,7 @@ view StartEntry() {
         type="time"
         value="{(minutes / 60).zero_pad(2)}:{(minutes % 60).zero_pad(2)}"
         on.change={enter(value)}
-        on.blur={if value.is_empty() { toasts.show("Start: A time is needed.", kind: :error) }}
+        on.blur={if value.is_empty() { refuse("Start: A time is needed.") }}
       />
     </label>
   </form>
@@ -231,7 +239,7 @@ view Entry<T: Json + Shown + Copy + Owned>(
     if entries.read<T>(text) is some(entered) {
       on.change(entered)
     } else {
-      toasts.show("{@full_name}: {entries.limits<T>()}", kind: :error)
+      refuse("{@full_name}: {entries.limits<T>()}")
     }
   }
 
