@@ -44,9 +44,9 @@ without the code's own helpers.
   harvested is measured from the ground that's been cut. No tank, cart or truck is ever over its
   capacity or below empty.
 - **The field and the machines are the ones that the manager set,** from start to finish: the rows,
-  the yield and the gate, and each machine's own capacity, speed, auger or trip. No two combines
-  share a pass. That every pass has a combine, and the order and direction in which they're cut,
-  are only tested.
+  the yield and the gate, and each machine's own capacity, speed, auger or trip. A header cuts the
+  8, 12 or 16 rows that its name says, and no two combines share a pass. That every pass has a
+  combine, and the order and direction in which they're cut, are only tested.
 - **A full combine stops harvesting** until grain leaves it. Full means that its tank has no room
   for another foot of corn. One with room cuts at its own speed, unless it's turning, done, or
   unloading beside standing corn. It drives the whole of each turn. It's marked as stopped just when

@@ -24,6 +24,15 @@ pub table Header | rows: Int {
   sixteen_row    | 16
 }
 
+// A header cuts the number of rows that its name says. A saved project has just the name.
+claim every header: Header {
+  header.rows == match header {
+    :eight_row => 8
+    :twelve_row => 12
+    :sixteen_row => 16
+  }
+}
+
 // The order in which a combine cuts its share of the field.
 pub table Pattern | label: Str {
   back_and_forth  | "Back and forth"

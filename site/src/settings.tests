@@ -52,6 +52,22 @@ test "each field sets its own part of the farm" {
   }
 }
 
+test "each header cuts as many rows as its name says" {
+  tab = open_tab("/")
+  for (choice, name, passes) in [
+    ("8 rows", "eight_row", 36), ("12 rows", "twelve_row", 24), ("16 rows", "sixteen_row", 18),
+  ] {
+    tab.click("Combines")
+    tab.type("Header", choice)
+    expect saved_project(tab).farm.header.name == name
+    tab.click("Field")
+    expect tab.texts(css(".note b")) == ["21.8 acres, 4,582 bu, {passes} passes."]
+    expect tab.count(css(".map .standing")) == passes
+  }
+
+  expect Header.all.size == 3
+}
+
 test "an entry that's out of range, or isn't a number, changes nothing" {
   tab = open_smooth_day()
   for text in ["0", "9999", "lots", ""] {
