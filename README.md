@@ -11,12 +11,6 @@ It's written in Stet, whose pages are experimental. It has only been tried in Ch
     stet prove
     stet release        # writes the site to site/dist
 
-## Open questions for the owner
-
-- **Can a cart take grain from behind a combine?** Where the spout faces standing corn, the combine
-  stands, and unloads at its full rate into a cart 60 feet behind. Allowing time to back out or
-  swing round would make those stops longer.
-
 ## Using it
 
 1. **Set up** the field, combines, cart and trucks in the settings, or pick one of the Examples.
@@ -111,7 +105,8 @@ has no overlapping visits, repeated ids or visits to a combine that it lacks.
   cut. Roads run along the west end and the south side, with five gates.
 - The combines get equal blocks of passes, which each cuts back and forth or from the middle out.
 - Where the spout faces standing corn, the cart pulls in behind and the combine stops to unload.
-  Nothing is unloaded during a turn.
+  No time is allowed for backing out or swinging round, so real stops there run longer. Nothing is
+  unloaded during a turn.
 - The cart takes a shortest way over cut ground, or a longer one to meet a combine head-on.
 - The driver heads for the next visit as soon as he's free, and follows the combine until it's time.
   A visit ends early if the tank empties or the cart fills. One that he can't reach is missed.
