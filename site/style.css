@@ -26,6 +26,9 @@ body { background: var(--desk); }
 .top > button:not(.ghost) { border: 1px solid var(--border); background: var(--card); }
 .app > .alert { margin: 0; }
 
+/* In the very corner, a toast would cover Replan after this as soon as it was pressed. */
+.toasts { --toasts-inset: auto 1rem 4.5rem auto; }
+
 .panel {
   min-width: 0;
   border: 1px solid var(--border);

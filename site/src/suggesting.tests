@@ -58,6 +58,14 @@ test "Replan after this keeps later visits that beat its suggestion" {
   expect tab.has_text(css(".toast"), "Found nothing better than your visits, so they stay.")
 }
 
+test "the reason doesn't cover the visit's controls" {
+  tab = open_with_bigger_cart()
+  tab.resize(1440, 900)
+  tab.focus("Visit 1")
+  ask(tab, "Replan after this")
+  expect not tab.bounding_box(css(".toast")).overlaps(tab.bounding_box(css(".inspector")))
+}
+
 test "Replan after this leaves just the kept visits, where that's best" {
   tab = open_with(roomy_farm, plan_of([(20, 25), (80, 100)]))
   tab.focus("Visit 1")
