@@ -20,8 +20,8 @@ It's written in Stet, whose pages are experimental. It has only been tried in Ch
    standing corn. One stop can throw off all the later visits, which Replan after this mends.
 3. **Play** the preview, or drag along the ruler, to watch the machines and their loads.
 4. **Compare** an extra truck with parking at each of the other gates, and take the one you like.
-5. Print the **Driver's order**. Each filling of a truck has its own line, which says how long he
-   first waits for that truck, if he does.
+5. Print the **Driver's order**. Each filling of a truck has its own line, which says how long
+   the driver first waits for that truck, if he does.
 
 The ? button lists the keys. On a visit, Enter goes to its controls and Escape comes back.
 Undo keeps 200 steps, until a reload or a change in another tab. A drag is one step, and so is all
@@ -71,9 +71,10 @@ These are proved of the code around it, also for calls that don't panic.
   cut soonest, then the last load delivered soonest, and a tie goes to the one named first.
   (choice.stet) That both buttons and Compare use that choice, and the reason that the buttons give
   for not taking a suggestion, are only tested.
-- **An Example replaces the project only after a yes** to a question. (app.stet) That the question
-  names the field, that going ahead is one step to undo, and that the Example is dropped if the
-  project changed after the question was asked, are only tested.
+- **The step that puts an Example in place of the project comes only after a yes** to a question.
+  (app.stet) That every Example goes by that step is only tested. So is that the question names the
+  field, that going ahead is one step to undo, and that the Example is dropped if the project
+  changed after the question was asked.
 - **The harvest isn't called delivered while grain is in a machine.** (`Harvest.is_delivered`) That
   no corn is standing by then is only tested.
 - **The ledger's figures add up to the bushels harvested,** and each is less than a bushel from what
@@ -93,7 +94,7 @@ The rest is only tested:
 - the search for a suggestion, and the comparison;
 - all that the page draws and does, including what a refused entry says.
 
-Printing is tested with the print styles on, for orders of up to some 750 steps. No test splits it
+Printing is tested with the print styles on, for orders of up to some 800 steps. No test splits it
 into sheets, or can see the Print button open the browser's dialog.
 
 Two things are checked at run time: that a setting is within its limits, and that a saved project
@@ -122,8 +123,8 @@ has no overlapping visits, repeated ids or visits to a combine that it lacks.
 - Time goes in steps of five seconds, speeds are rounded to whole feet per step, and the preview
   gives up after 24 hours. Machines don't get in each other's way.
 - Suggestions come from a search that finds a good plan, and not always the best. So a gap of a few
-  percent between two replanned options may be the search's doing. Plans that
-  don't get the field cut within 24 hours tie with each other.
+  percent between two replanned options may be the search's doing. Plans that don't get the field
+  cut within 24 hours tie with each other.
 - The notice that the settings have changed goes away once a suggestion has been weighed, whichever
   plan wins.
 

@@ -5,11 +5,11 @@ import ./track { Span }
 import ./words
 
 pub table Manner | label: Str {
-  on_the_move | "Unloads on the move"
-  stopped | "Stops to unload"
-  after_cutting | "Combine is done"
-  missed | "Missed visit"
-  unneeded | "Visit not needed"
+  on_the_move    | "Unloads on the move"
+  stopped        | "Stops to unload"
+  after_cutting  | "Combine is done"
+  missed         | "Missed visit"
+  unneeded       | "Visit not needed"
 }
 
 pub fn manner_of(errands: [Errand]) -> Manner {

@@ -11,8 +11,8 @@ import ./units { last_tick }
 // A moment is found by replaying the orders since the snapshot before it.
 const ticks_per_snapshot = 60
 
-// An unbroken stretch of one job in which grain moved, or of a haul, one filling of one truck. Its
-// times are those of the first and last grain, and its pass is where the combine was at the first.
+// An unbroken stretch of one job in which grain moved. A haul has one for each filling of a truck.
+// Its times are those of the first and last grain, and its pass is where the combine was at first.
 pub data Errand {
   job: Job,
   start: Int,
