@@ -94,9 +94,12 @@ fn jobs_of(farm: Farm, plan: Plan) -> List<Job> {
   jobs
 }
 
+// The grain that goes into all the trucks that the first haul fills.
 fn first_haul(farm: Farm) -> Int {
-  Preview(farm, plan_of([])).errands.first_where(it => it.job == :haul)?.grain
-    else panic("the crop is hauled")
+  errands = Preview(farm, plan_of([])).errands
+  from = errands.find_where(it => it.job == :haul) else panic("the crop is hauled")
+  rest = errands[from..]
+  rest[..(rest.find_where(it => it.job != :haul) else rest.size)].sum(it => it.grain)
 }
 
 test "on call, he makes room for a tankful before he goes to a combine" {
