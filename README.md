@@ -20,12 +20,39 @@ It's written in Stet, whose pages are experimental. It has only been tried in Ch
    standing corn. One stop can throw off all the later visits, which Replan after this mends.
 3. **Play** the preview, or drag along the ruler, to watch the machines and their loads.
 4. **Compare** an extra truck with parking at each of the other gates, and take the one you like.
-5. Print the **Driver's order**. Each filling of a truck has its own line, which says how long
-   the driver first waits for that truck, if he does.
+5. Open the **Yield check** to see what a wrong yield would cost, and which rule for a late driver
+   stands up to it better.
+6. Print the **Driver's order**. Each filling of a truck has its own line, which says how long
+   the driver first waits for that truck, if he does. Its heading says what to do when he's late,
+   and gives the earliest and latest finish over the yield check's yields, if there's more than one.
 
 The ? button lists the keys. On a visit, Enter goes to its controls and Escape comes back.
 Undo keeps 200 steps, until a reload or a change in another tab. A drag is one step, and so is all
 that one hold of a key does.
+
+### When the driver is late
+
+The Cart settings choose his rule. The first project, the Examples and older saved projects keep to
+the clock. Suggest visits, Replan after this and Compare judge plans by the rule in use.
+
+- **Keep to the clock:** a visit is over at its booked end, and one that he can't reach is missed.
+- **Keep the order:** he makes the visits in their booked order, and starts none early. A visit
+  starts with its first grain, and has its whole booked length from then, turns included. He skips
+  it only if its combine is done and empty when its turn comes, and its "Then to the trucks" still
+  counts. It's missed only if the 24 hours run out. A late visit's box stays where it was booked,
+  and a second mark shows when it really runs.
+
+If every visit starts on time, both rules give the same harvest.
+
+### The yield check
+
+It tries the visits as they stand at the set yield, and at that plus and minus the Give or take and
+half of it, rounded down. A yield beyond 50 or 350 becomes that limit, and none is listed twice.
+Each figure is what you'd get by setting that yield and rule yourself.
+
+The verdict names the rule whose latest finish is sooner, and a tie goes to the rule in use. Not
+being cut within 24 hours is later than any time. It also says if having no visits would beat both.
+Changing the Give or take doesn't raise the notice that the settings have changed.
 
 ## The rules, and what's proved
 
@@ -110,7 +137,7 @@ has no overlapping visits, repeated ids or visits to a combine that it lacks.
   unloaded during a turn.
 - The cart takes a shortest way over cut ground, or a longer one to meet a combine head-on.
 - The driver heads for the next visit as soon as he's free, and follows the combine until it's time.
-  A visit ends early if the tank empties or the cart fills. One that he can't reach is missed.
+  Under either rule, a visit ends early if the tank empties or the cart fills.
 - He goes to the trucks when a visit says to, or when the cart is full. If none is there or due
   within three minutes, and he has room for a tankful, he goes back to the field.
 - When the visits run out he goes to each combine as it stops, so a short plan still finishes.
