@@ -3,6 +3,9 @@
 // He heads for the next visit as soon as he's free, and follows that combine until it's time. He
 // goes to the trucks when a visit says to, or when the cart is full. Once the visits have run out,
 // he goes to whichever combine has stopped, so that any plan finishes the field.
+//
+// His rule for being late settles just one thing, which is when a visit is over.
+import ./farm { LateRule }
 import ./harvest { Harvest, Order }
 import ./plan { Plan, Visit }
 import ./rules { Place, place_of }
@@ -21,9 +24,16 @@ pub fn Job.combine(self) -> Int? {
   }
 }
 
-pub type Driver { visits_behind: Int = 0, is_hauling: Bool = false, caller: Int? = none }
+pub type Driver {
+  rule: LateRule,
+  visits_behind: Int = 0,
+  // The tick of the first grain in the visit that he's on.
+  started_at: Int? = none,
+  is_hauling: Bool = false,
+  caller: Int? = none,
+}
 
-pub fn Driver.new() -> Driver { Driver {} }
+pub fn Driver.new(rule: LateRule) -> Driver { Driver { rule } }
 
 pub fn Driver.decide(edit self, plan: Plan, harvest: Harvest) -> (Job, Order) {
   @decide_by_plan(plan, harvest) else @decide_on_call(harvest)
@@ -36,7 +46,7 @@ pub fn Driver.decide_by_plan(edit self, plan: Plan, harvest: Harvest) -> (Job, O
     any visit in plan.visits {
       visit.id == id
         and visit.combine == number
-        and harvest.tick < visit.end
+        and (@rule == :in_order or harvest.tick < visit.end)
         and order == if harvest.tick < visit.start { :follow(number) } else { :unload(number) }
     }
   }
@@ -54,6 +64,10 @@ pub fn Driver.decide_by_plan(edit self, plan: Plan, harvest: Harvest) -> (Job, O
 
   next = try plan.visits.get(@visits_behind)
   is_due = harvest.tick >= next.start
+  if is_due and @started_at is none and harvest.can_unload(next.combine) {
+    @started_at = harvest.tick
+  }
+
   (
     :visit(next.id, next.combine),
     if is_due { :unload(next.combine) } else { :follow(next.combine) },
@@ -93,18 +107,22 @@ spec fn need_of(harvest: Harvest, number: Int) -> Int {
 }
 
 fn Driver.close_visits(edit self, plan: Plan, harvest: Harvest) {
-  claim if plan.visits.get(@visits_behind) is some(next) { harvest.tick < next.end }
+  claim if @rule == :by_clock and plan.visits.get(@visits_behind) is some(next) {
+    harvest.tick < next.end
+  }
 
-  while plan.visits.get(@visits_behind) is some(visit) and is_visit_over(visit, harvest) {
+  while plan.visits.get(@visits_behind) is some(visit) and @is_visit_over(visit, harvest) {
     if visit.then_to_trucks { @is_hauling = true }
     @visits_behind += 1
+    @started_at = none
   }
 }
 
-fn is_visit_over(visit: Visit, harvest: Harvest) -> Bool {
-  harvest.tick >= visit.end
-    or harvest.is_emptied(visit.combine)
-    or (harvest.tick > visit.start and has_taken_all(harvest, visit.combine))
+fn Driver.is_visit_over(self, visit: Visit, harvest: Harvest) -> Bool {
+  if harvest.is_emptied(visit.combine) { return true }
+  start = if @rule == :by_clock { visit.start } else { @started_at else return false }
+  harvest.tick >= start + visit.ticks()
+    or (harvest.tick > start and has_taken_all(harvest, visit.combine))
 }
 
 // He pulls away before a visit's time is up if he has just emptied the tank or filled the cart.

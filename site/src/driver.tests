@@ -1,6 +1,7 @@
 import ./farm { CombineSetup, Farm }
 import ./preview { Preview }
-import ./samples { mixed_farm, plain_farm, plan_of }
+import ./project { example }
+import ./samples { RandomVisit, mixed_farm, plain_farm, plan_of, small_project }
 
 // The cart came to the gate full, and has just filled the only truck. The tank holds 275 bushels.
 fn after_filling_the_truck(farm: Farm) -> Harvest {
@@ -31,7 +32,7 @@ test "with no visits left, he goes to a combine that's full before one that's do
   // The first combine has room for both of its passes, and the second doesn't.
   var farm = mixed_farm
   farm.combines[0].tank = 400
-  var harvest = Harvest(farm), driver = Driver()
+  var harvest = Harvest(farm), driver = Driver(farm.when_late)
   expect driver.decide(plan_of([]), harvest) == (:rest, :wait)
   for _ in 0..100 { harvest.step(:wait) }
   expect harvest.combines[..2].map(it => it.activity.name) == ["done", "full"]
@@ -39,7 +40,7 @@ test "with no visits left, he goes to a combine that's full before one that's do
 }
 
 test "he stays on a call until that tank is empty, though another combine has stopped" {
-  var harvest = Harvest(mixed_farm), driver = Driver()
+  var harvest = Harvest(mixed_farm), driver = Driver(:by_clock)
   var callers = List<Int>()
   while harvest.cart.load < units.grain(100) {
     (job, order) = driver.decide(plan_of([]), harvest)
@@ -52,7 +53,7 @@ test "he stays on a call until that tank is empty, though another combine has st
 }
 
 test "a visit ends when the cart fills, and he goes to the trucks unbidden" {
-  var harvest = Harvest(Farm { ..plain_farm, cart_capacity: 300 }), driver = Driver()
+  var harvest = Harvest(Farm { ..plain_farm, cart_capacity: 300 }), driver = Driver(:by_clock)
   plan = plan_of([(20, 25), (70, 400), (400, 420)])
   var jobs = List<Job>()
   while harvest.tick < 200 {
@@ -84,7 +85,7 @@ test "he goes all the way to the gate before he gives up on a truck" {
 
 // What he's busy with through a whole harvest, with each job listed as it begins.
 fn jobs_of(farm: Farm, plan: Plan) -> List<Job> {
-  var harvest = Harvest(farm), driver = Driver(), jobs = List<Job>()
+  var harvest = Harvest(farm), driver = Driver(farm.when_late), jobs = List<Job>()
   while not harvest.is_delivered() {
     (job, order) = driver.decide(plan, harvest)
     if job != :rest and jobs.last() != job { jobs.push(job) }
@@ -119,4 +120,148 @@ test "he skips the visits to a combine that's done and empty, and waits at the g
 
   // The only truck takes 500 of the 990 bushels, and is then away for 120 ticks.
   expect Preview(farm, plan).truck_wait_ticks() == 120
+}
+
+const orderly_farm = Farm { ..plain_farm, when_late: :in_order }
+
+// The id of each visit that takes grain, and when its first and last grain move.
+fn visit_times(farm: Farm, plan: Plan) -> List<(Int, Int, Int)> {
+  Preview(farm, plan).errands.filter_map(errand => {
+    if errand.job is :visit(id, _) { some((id, errand.start, errand.end)) } else { none }
+  })
+}
+
+test "keeping the order, a visit that would be missed has its whole length from its first grain" {
+  (plan, farm) = (plan_of([(0, 6)]), Farm { when_late: :in_order })
+  expect visit_times(Farm {}, plan).is_empty() and visit_times(farm, plan) == [(1, 23, 29)]
+}
+
+test "a turn uses up part of a late visit's length" {
+  // The cart is back from the truck for the first pass's last tick, and the turn then takes 4.
+  var plan = plan_of([(10, 11), (11, 19)])
+  plan.set_then_to_trucks(1, true)
+  errand = Preview(orderly_farm, plan).errands[2]
+  expect (errand.job, errand.start, errand.end) == (:visit(2, 0), 29, 37)
+  expect errand.grain == units.grain(4 * 20)
+}
+
+test "a late visit isn't over because the one before it has just emptied the tank" {
+  var plan = plan_of([(20, 21), (22, 40), (40, 41)])
+  plan.set_then_to_trucks(1, true)
+  times = visit_times(orderly_farm, plan)
+  expect times.map(it => it.0) == [1, 2, 3] and times[1].2 > 40
+}
+
+test "a visit that's skipped still sends him to the trucks" {
+  // The first combine is done by tick 100, and the first visit empties it.
+  var farm = Farm { ..mixed_farm, when_late: :in_order }, plan = plan_of([(100, 140), (140, 150)])
+  farm.combines[0].tank = 400
+  expect plan.book(Visit { id: 3, combine: 1, start: 150, end: 155 })
+  expect jobs_of(farm, plan)[..2] == [:visit(1, 0), :visit(3, 1)]
+  plan.set_then_to_trucks(2, true)
+  expect jobs_of(farm, plan)[..3] == [:visit(1, 0), :haul, :visit(3, 1)]
+}
+
+// The orders that make all the visits, worked out a visit at a time from the rule's own words.
+fn orders_in_turn(farm: Farm, plan: Plan) -> List<Order> {
+  var harvest = Harvest(farm), orders = List<Order>(), is_sent_to_trucks = false
+  for visit in plan.visits {
+    number = visit.combine
+    if not harvest.is_emptied(number) {
+      while (is_sent_to_trucks or harvest.cart_room() == 0) and not is_haul_over(harvest) {
+        is_sent_to_trucks = true
+        give(:fill_truck, edit harvest, edit orders)
+      }
+
+      is_sent_to_trucks = false
+      load = harvest.cart.load
+      while harvest.tick < visit.start { give(:follow(number), edit harvest, edit orders) }
+      while harvest.cart.load == load { give(:unload(number), edit harvest, edit orders) }
+      for _ in 1..visit.end - visit.start {
+        if has_taken_all(harvest, number) { break }
+        give(:unload(number), edit harvest, edit orders)
+      }
+    }
+
+    if visit.then_to_trucks { is_sent_to_trucks = true }
+  }
+
+  orders
+}
+
+fn give(order: Order, edit harvest: Harvest, edit orders: List<Order>) {
+  harvest.step(order)
+  orders.push(order)
+}
+
+fn expect_visits_in_turn(farm: Farm, plan: Plan) {
+  var harvest = Harvest(farm), driver = Driver(:in_order)
+  for order in orders_in_turn(farm, plan) {
+    expect driver.decide(plan, harvest).1 == order
+    harvest.step(order)
+  }
+
+  expect driver.decide(plan, harvest).0 is not :visit(_, _)
+}
+
+test "keeping the order, he does what a plain reading of the rule does" (
+  any_farm: Farm,
+  visits: List<RandomVisit>,
+) {
+  set_time_limit(120s)
+
+  (farm, plan) = small_project(any_farm, visits)
+  expect_visits_in_turn(farm, plan)
+}
+
+test "that's so for the example's visits, however wrong the yield or few the trucks" {
+  farm = Farm { yield: each(50, 190, 220, 350), trucks: each(1, 2), cart_capacity: each(300, 1000) }
+  expect_visits_in_turn(farm, example().plan)
+}
+
+test "keeping the order, every visit takes grain in its turn and never early, or isn't needed" (
+  any_farm: Farm,
+  visits: List<RandomVisit>,
+) {
+  set_time_limit(120s)
+
+  (farm, plan) = small_project(Farm { ..any_farm, when_late: :in_order }, visits)
+  preview = Preview(farm, plan)
+  var made = visit_times(farm, plan).reversed(), free_at = 0
+  for visit in plan.visits {
+    if made.last() is some((id, start, end)) and id == visit.id {
+      expect start >= max(visit.start, free_at) and end - start <= visit.ticks()
+      free_at = end
+      _ = made.pop()
+    } else {
+      expect preview.at(free_at).is_emptied(visit.combine)
+    }
+  }
+
+  expect made.is_empty()
+}
+
+test "if every visit starts on time, both rules give the same harvest" (
+  any_farm: Farm,
+  visits: List<RandomVisit>,
+) {
+  set_time_limit(120s)
+
+  (farm, drawn) = small_project(Farm { ..any_farm, when_late: :in_order }, visits)
+
+  // Few drawn visits are on time, so each is booked again for when it really starts.
+  var plan = Plan()
+  for visit in drawn.visits {
+    due = max(visit.start, plan.end())
+    expect plan.book(Visit { ..visit, start: due, end: due + visit.ticks() })
+    if visit_times(farm, plan).last() is some((id, start, _)) and id == visit.id {
+      plan.slide(id, visit.combine, start)
+    }
+  }
+
+  expect visit_times(farm, plan).all(((id, start, _)) => plan.find(id)?.start == start)
+  (in_order, by_clock) = (Preview(farm, plan), Preview(Farm { ..farm, when_late: :by_clock }, plan))
+  expect in_order.jobs == by_clock.jobs and in_order.errands == by_clock.errands
+  expect in_order.combines == by_clock.combines and in_order.cart == by_clock.cart
+  expect in_order.at(in_order.end()) == by_clock.at(by_clock.end())
 }

@@ -48,6 +48,12 @@ pub table Gate | label: Str {
   southeast    | "Southeast gate"
 }
 
+// What the cart's driver does about a visit that he's late for.
+pub table LateRule | label: Str {
+  by_clock         | "Keep to the clock"
+  in_order         | "Keep the order"
+}
+
 pub data CombineSetup {
   tank: TankBushels = 350,
   speed: CombineSpeed = 4.5,
@@ -68,6 +74,7 @@ pub data Farm {
   cart_capacity: LoadBushels = 1000,
   cart_speed: CartSpeed = 12,
   cart_auger: AugerRate = 600,
+  when_late: LateRule = :by_clock,
   trucks: TruckCount = 2,
   truck_capacity: LoadBushels = 950,
   round_trip: TripMinutes = 22,
@@ -77,6 +84,7 @@ pub data Farm {
 pub Header is Json
 pub Pattern is Json
 pub Gate is Json
+pub LateRule is Json
 pub CombineSetup is Json
 pub Farm is Json
 

@@ -191,7 +191,8 @@ pub fn Harvest.step(edit self, order: Order) {
   @move_trucks()
 }
 
-fn Harvest.can_unload(self, number: Int) -> Bool {
+// Whether grain would move, if the cart were sent to unload a combine now.
+pub fn Harvest.can_unload(self, number: Int) -> Bool {
   claim result == step_lemmas.can_unload(self, number)
 
   @is_meeting(number) and @combines[number].tank > 0 and @cart_room() > 0

@@ -42,15 +42,27 @@ pub fn Outcome.new(preview: Preview, visit: Visit) -> Outcome {
 }
 
 fn without_grain(preview: Preview, visit: Visit) -> Outcome {
-  if preview.emptied_at[visit.combine] is some(tick) and tick <= visit.start {
-    return Outcome { manner: :unneeded, grain: 0, story: "The combine is done and empty by then." }
+  emptied_at = preview.emptied_at[visit.combine]
+  (manner, story): (Manner, Text) = match preview.rule {
+    :by_clock if emptied_at is some(tick) and tick <= visit.start =>
+      (:unneeded, "The combine is done and empty by then.")
+    :by_clock => (:missed, "No grain moves: {holdup(preview, visit)}.")
+    :in_order if emptied_at is not none =>
+      (:unneeded, "The combine is done and empty when its turn comes.")
+    :in_order => (:missed, "No grain moves: the 24 hours run out first.")
   }
 
-  Outcome { manner: :missed, grain: 0, story: "No grain moves: {holdup(preview, visit)}." }
+  Outcome { manner, grain: 0, story }
 }
 
-// Why no grain moves in a visit's first tick.
+// Why no grain moves in the first tick that a visit is booked for.
 fn holdup(preview: Preview, visit: Visit) -> Str {
+  if preview.rule == :in_order
+      and at(preview.jobs, visit.start) is some(:visit(id, _))
+      and id != visit.id {
+    return "he was still on an earlier visit"
+  }
+
   cart = at(preview.cart.spans, visit.start)
   if cart == :no_truck { return "the cart is waiting for a truck" }
   if cart == :to_trucks or cart == :filling_truck { return "the cart has gone to the trucks" }

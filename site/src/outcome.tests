@@ -1,6 +1,9 @@
+import ./driver { Driver }
 import ./farm
+import ./harvest { Harvest }
 import ./plan { Plan }
 import ./planner
+import ./project { example }
 import ./samples { RandomVisit, plain_farm, plan_of, small_project }
 
 fn last_outcome(plan: Plan) -> (Manner, Text) {
@@ -56,6 +59,15 @@ test "a visit that's broken by a haul has stopped the combine if either part did
   expect manner_of([moving, standing]) == :stopped and manner_of([standing, moving]) == :stopped
 }
 
+// This asks the driver himself, and not the preview.
+fn is_on_an_earlier_visit(drawn_farm: farm.Farm, plan: Plan, visit: Visit) -> Bool {
+  var harvest = Harvest(drawn_farm), driver = Driver(drawn_farm.when_late)
+  while harvest.tick < visit.start { harvest.step(driver.decide(plan, harvest).1) }
+  driver.decide(plan, harvest).0 is :visit(id, _)
+    and plan.find(id) is some(other)
+    and other.start < visit.start
+}
+
 test "the reason that's given for a late or missed visit is true when it's due" (
   any_farm: farm.Farm,
   visits: List<RandomVisit>,
@@ -75,8 +87,43 @@ test "the reason that's given for a late or missed visit is true when it's due" 
       "the combine is turning." => combine.turn_left > 0
       "nothing has been cut yet." => due.ground.passes.all(pass => pass.feet_cut == 0)
       "the tank is empty." => combine.tank == 0
+      "he was still on an earlier visit." =>
+        drawn_farm.when_late == :in_order and is_on_an_earlier_visit(drawn_farm, plan, visit)
       "the cart can't get there in time." => not due.is_meeting(visit.combine)
       else => false
     }
   }
+}
+
+test "keeping the order, a visit is held up by the one before it" {
+  plan = example().plan
+  outcome = Outcome(Preview(farm.Farm { yield: 220, when_late: :in_order }, plan), plan.visits[8])
+  expect outcome.story.starts_with("Takes 265 bu")
+  expect outcome.story.ends_with(" It starts 2 min 10 s late: he was still on an earlier visit.")
+}
+
+test "keeping the order, a visit isn't needed if its combine is emptied before its turn" {
+  plan = example().plan
+  preview = Preview(farm.Farm { rows: 192, trucks: 1, when_late: :in_order }, plan)
+  expect Outcome(preview, plan.visits[9]).story.contains("It starts 22 min 45 s late")
+  for n, visit in plan.visits {
+    manner = Outcome(preview, visit).manner
+    expect manner != :missed and (manner == :unneeded) == (n >= 11)
+    if n >= 11 { expect not preview.at(visit.start).is_emptied(visit.combine) }
+  }
+}
+
+test "keeping the order, a visit is missed when the 24 hours run out" {
+  // Two visits fill the cart. The only truck takes the first load, and is away at the day's end.
+  slow_farm = farm.Farm {
+    ..plain_farm,
+    cart_capacity: 300,
+    truck_capacity: 300,
+    round_trip: 180,
+    when_late: :in_order,
+  }
+
+  plan = plan_of(List.filled_by(5, n => (16_000 + 100 * n, 16_030 + 100 * n)))
+  outcome = Outcome(Preview(slow_farm, plan), plan.visits[4])
+  expect (outcome.manner, outcome.story) == (:missed, "No grain moves: the 24 hours run out first.")
 }

@@ -75,7 +75,7 @@ fn Draft.kind(self) -> (Int, Int) {
 }
 
 fn draft_from(farm: Farm, kept: Plan) -> Draft {
-  var draft = Draft { plan: kept, harvest: Harvest(farm) }, driver = Driver()
+  var draft = Draft { plan: kept, harvest: Harvest(farm) }, driver = Driver(farm.when_late)
   while draft.is_open() {
     (_, order) = driver.decide_by_plan(kept, draft.harvest) else break
     draft.step(order)

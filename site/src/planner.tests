@@ -1,4 +1,5 @@
 import ./preview { Preview }
+import ./project { example }
 import ./samples { plain_farm, plan_of }
 
 test "the suggestion beats waiting for each combine to stop" {
@@ -22,4 +23,18 @@ test "the preview plays a suggestion just as the planner drove it" (any_farm: Fa
   expect preview.cut_at == draft.cut_at
   expect not preview.errands.any(errand => errand.job is :call(_))
   expect preview.errands.count(errand => errand.job != :haul) == draft.plan.visits.size
+}
+
+test "keeping the order, it plans on from where the kept visits really leave the cart" {
+  // At this yield the eighth and ninth visits run late.
+  farm = Farm { yield: 220, when_late: :in_order }
+  kept = example().plan.up_to(9)
+  draft = best_draft(farm, kept)
+  preview = Preview(farm, draft.plan)
+  expect preview.cut_at == draft.cut_at
+  for visit in draft.plan.visits[9..] {
+    expect preview.errands.any(
+      it => it.job == :visit(visit.id, visit.combine) and it.start == visit.start
+    )
+  }
 }

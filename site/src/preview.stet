@@ -1,7 +1,7 @@
 // Plays a plan from start to finish, and keeps what the page needs to show any moment of it.
 import ./combine
 import ./driver { Driver, Job }
-import ./farm { Farm }
+import ./farm { Farm, LateRule }
 import ./harvest { CartActivity, Harvest, Order }
 import ./plan { Plan }
 import ./track { Span, Track }
@@ -31,12 +31,15 @@ pub data Errand {
 }
 
 pub type Preview {
+  pub readonly rule: LateRule,
   pub readonly combines: List<Track<combine.Activity>>,
   // For each combine, when it was cutting or standing with its spout toward standing corn.
   pub readonly spouts_blocked: List<List<Span<Bool>>>,
   pub readonly cart: Track<CartActivity> = Track {},
   pub readonly trucks: List<Track<truck.Activity>>,
   pub readonly errands: List<Errand> = [],
+  // What the driver was busy with. A visit is his job from when he sets off until he pulls away.
+  pub readonly jobs: List<Span<Job>> = [],
   // These are none if that doesn't happen within the day.
   pub readonly cut_at: Int? = none,
   pub readonly delivered_at: Int? = none,
@@ -48,8 +51,9 @@ pub type Preview {
 pub fn Preview.new(farm: Farm, plan: Plan) -> Preview {
   claim (result.cut_at else 0) <= last_tick and (result.delivered_at else 0) <= last_tick
 
-  var harvest = Harvest(farm), driver = Driver(), under_way: (Job, Int?)? = none
+  var harvest = Harvest(farm), driver = Driver(farm.when_late), under_way: (Job, Int?)? = none
   var preview = Preview {
+    rule: farm.when_late,
     combines: List.filled(farm.combines.size, Track {}),
     spouts_blocked: List.filled(farm.combines.size, []),
     trucks: List.filled(farm.trucks, Track {}),
@@ -69,6 +73,7 @@ pub fn Preview.new(farm: Farm, plan: Plan) -> Preview {
     (load, pass) = (harvest.cart.load, pass_of(job, harvest))
     waited_ticks = preview.ticks_without_a_truck()
     preview.record_spouts(harvest)
+    track.extend(edit preview.jobs, job)
     harvest.step(order)
     preview.record(order, harvest)
 

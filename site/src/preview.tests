@@ -95,7 +95,7 @@ test "a full combine that gives the cart less than a foot's grain is still stopp
 
 // The harvest at every tick, from driving the plan with nothing recorded.
 fn plain_run(farm: Farm, plan: Plan) -> List<Harvest> {
-  var harvest = Harvest(farm), driver = Driver()
+  var harvest = Harvest(farm), driver = Driver(farm.when_late)
   var moments: List<Harvest> = [harvest]
   while harvest.delivered < farm.crop() {
     harvest.step(driver.decide(plan, harvest).1)
