@@ -2,6 +2,7 @@ import test_tabs { BrowserTab, css, open_tab, wait }
 import ./farm
 import ./pages { open_smooth_day, open_with, saved_project, summary }
 import ./plan { Plan }
+import ./project { example }
 import ./samples { plain_farm, plan_of, roomy_farm }
 
 with test_tabs
@@ -89,4 +90,15 @@ test "a card has no visits, where that beats both the manager's and the suggesti
   expect tab.texts(css(".option dd:last-child"))[0] == "None"
   tab.click("Use these visits")
   expect saved_project(tab).plan == Plan()
+}
+
+test "the cards go by the driver's rule, and taking one keeps it" {
+  // By the clock, this field isn't cut until 10:07.
+  tab = open_with(farm.Farm { yield: 220, when_late: :in_order }, example().plan)
+  tab.click("Compare")
+  tab.click("Replan the visits for each, where that beats mine")
+  wait(1s)
+  expect figures(tab, "No change")[..2] == ["9:57 am", "20 min 35 s"]
+  tab.click("Add the truck")
+  expect saved_project(tab).farm == farm.Farm { yield: 220, when_late: :in_order, trucks: 3 }
 }

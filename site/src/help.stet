@@ -21,6 +21,11 @@ pub view Help(on.close) {
           </li>
           <li>"A visit ends early if the tank empties or the cart fills."</li>
           <li>
+            "A driver who keeps to the clock loses the part of a visit that he's late for. One who "
+            "keeps the order gives it its whole length from its first grain. The Cart settings "
+            "choose which."
+          </li>
+          <li>
             "When the visits run out, the driver goes to each combine as it stops. Those calls are "
             "drawn as dashed gray boxes."
           </li>

@@ -18,6 +18,11 @@ pub fn enter(tab: BrowserTab, field: Str, text: Str) {
   tab.press("enter")
 }
 
+pub fn choose_rule(tab: BrowserTab, label: Str) {
+  tab.click(css("[role=tab]", text: "Cart"))
+  tab.type("When he's late", label)
+}
+
 pub fn pick_example(tab: BrowserTab, name: Str) {
   tab.click("Examples")
   tab.click(css("[role=menuitem]", showing: name))

@@ -27,3 +27,13 @@ test "visits that are stale stay so when the field is renamed" {
   stale = example().with_farm(Farm { rows: 100 })
   expect stale.is_stale and stale.with_farm(Farm { rows: 100, field_name: "Other" }).is_stale
 }
+
+// The page saved this before the driver had a rule.
+const older_save = `{"farm":{"field_name":"Miller place","starts_at":540,"rows":288,"row_feet":1320,"yield":205,"header":"twelve_row","combines":[{"tank":350,"speed":4.5,"pattern":"middle_out"}],"combine_auger":240,"cart_capacity":1000,"cart_speed":12,"cart_auger":600,"trucks":2,"truck_capacity":950,"round_trip":22,"gate":"south"},"plan":{"visits":[{"id":1,"combine":0,"start":61,"end":87,"then_to_trucks":true}]},"is_stale":false}`
+
+test "an older saved project keeps to the clock, as do the examples" {
+  older = json.decode<Project>(older_save)
+  expect older.farm.field_name == "Miller place" and older.plan.visits.size == 1
+  expect older.farm.when_late == :by_clock and example().farm.when_late == :by_clock
+  expect example_farms.all(farm => farm.when_late == :by_clock)
+}

@@ -6,7 +6,7 @@ import widgets/tabs
 import widgets/toasts
 import ./desk { change_farm }
 import ./entries
-import ./farm { CombineSetup, Gate, Header, Pattern, most_combines }
+import ./farm { CombineSetup, Gate, Header, LateRule, Pattern, most_combines }
 import ./words
 
 table Part | label: Str {
@@ -190,6 +190,12 @@ view CartSettings() {
     number={desk.farm.cart_auger}
     on.change={change_farm(it => it.cart_auger = value)}
   />
+  <label class="whole">
+    "When he's late"
+    <select value={desk.farm.when_late} on.change={change_farm(it => it.when_late = value)}>
+      for rule in LateRule.all { <option value={rule.name}>{rule.label}</option> }
+    </select>
+  </label>
   <p class="note">
     "The cart keeps to cut ground. It heads for its next visit as soon as it's free, and goes to "
     "the trucks when it's full or a visit sends it there."

@@ -1,6 +1,9 @@
 import test_tabs { BrowserTab, css, open_tab, wait }
-import ./farm { Farm, Gate, Header, Pattern }
-import ./pages { clock, enter, open_smooth_day, open_with, saved_project, saved_visits, summary }
+import ./farm { Farm, Gate, Header, LateRule, Pattern }
+import ./pages {
+  choose_rule, clock, enter, open_smooth_day, open_with, saved_project, saved_visits, summary,
+}
+import ./project { example }
 import ./samples { plain_farm, plan_of }
 
 with test_tabs
@@ -238,6 +241,7 @@ test "every select in the settings has room for each of its choices, at any size
   for (part, select, choices) in [
     ("Combines", "Header", Header.all.map(it => "{it.rows} rows")),
     ("Combines", "Combine 1 pattern", Pattern.all.map(it => "{it.label}")),
+    ("Cart", "When he's late", LateRule.all.map(it => "{it.label}")),
     ("Trucks", "Parked at", Gate.all.map(it => "{it.label}")),
   ] {
     tab.click(css("[role=tab]", text: part))
@@ -268,4 +272,37 @@ test "whichever fields refuse in a row, just the newest refusal shows, at once a
   expect tab.is_visible(time_needed) and tab.count(css(".toast")) == 1
   enter(tab, "Rows", "0")
   expect not tab.is_visible(time_needed) and tab.count(css(".toast")) == 1
+}
+
+test "the driver's rule is saved and undone, and calls for new visits" {
+  tab = open_tab("/")
+  choose_rule(tab, "Keep the order")
+  expect summary(tab)[..2] == ["9:54 am", "16 min 30 s"]
+  expect tab.is_visible("The settings have changed since visits were last suggested.")
+  tab.click("Undo")
+  expect tab.value("When he's late") == "by_clock" and saved_project(tab) == example()
+  tab.click("Redo")
+  tab.reload()
+  tab.click(css("[role=tab]", text: "Cart"))
+  expect tab.value("When he's late") == "in_order"
+}
+
+test "at a higher yield, the clock misses a visit and the order doesn't" {
+  tab = open_tab("/")
+  enter(tab, "Yield", "220")
+  expect summary(tab)[0] == "10:07 am" and tab.count(css(".visit[data-manner=missed]")) == 1
+  expect tab.attribute("Visit 14", "data-manner") == "missed"
+  choose_rule(tab, "Keep the order")
+  expect summary(tab)[..2] == ["9:57 am", "20 min 35 s"] and summary(tab)[3] == "10:31 am"
+  expect tab.count(css(".visit[data-manner=missed]")) == 0
+}
+
+test "on a smaller field with one truck, keeping the order leaves three visits not needed" {
+  tab = open_with(Farm { rows: 192, trucks: 1, when_late: :in_order }, example().plan)
+  expect summary(tab)[0] == "9:46 am" and summary(tab)[3] == "10:36 am"
+  for n in 12..=14 {
+    expect tab.attribute("Visit {n}", "data-manner") == "unneeded"
+  }
+
+  expect tab.count(css(".visit:is([data-manner=unneeded], [data-manner=missed])")) == 3
 }

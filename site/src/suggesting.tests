@@ -1,5 +1,5 @@
 import test_tabs { BrowserTab, css, open_tab, wait }
-import ./pages { enter, open_with, saved_project, saved_visits, summary }
+import ./pages { choose_rule, enter, open_with, saved_project, saved_visits, summary }
 import ./plan { Plan }
 import ./planner
 import ./project { example }
@@ -95,4 +95,26 @@ test "either button leaves the best of the three, and says why if that isn't its
   expect saved_project(tab).plan == best
   expect tab.count(css(".toast"), showing: "Found nothing better")
     == if best == suggested { 0 } else { 1 }
+}
+
+test "a suggestion is judged by the driver's rule" {
+  tab = open_tab("/")
+  tab.click(css("[role=tab]", text: "Cart"))
+  enter(tab, "Unloads at", "500")
+  expect summary(tab)[0] == "10:08 am"
+  ask(tab, "Suggest visits")
+  expect summary(tab)[0] == "9:56 am"
+  tab.click("Undo")
+  choose_rule(tab, "Keep the order")
+  expect summary(tab)[0] == "9:55 am"
+  if each(false, true) {
+    tab.focus("Visit 1")
+    ask(tab, "Replan after this")
+  } else {
+    ask(tab, "Suggest visits")
+  }
+
+  expect saved_project(tab).plan == example().plan and summary(tab)[0] == "9:55 am"
+  expect saved_project(tab).farm.when_late == :in_order
+  expect tab.has_text(css(".toast"), "Found nothing better than your visits, so they stay.")
 }
