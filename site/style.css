@@ -14,6 +14,7 @@
   --stopped: light-dark(#cf2e22, #ee5a4d);
   --after: light-dark(#63676c, #9da2a8);
   --hatching: repeating-linear-gradient(135deg, transparent 0 4px, light-dark(#0000001c, #ffffff22) 4px 5.5px);
+  --late: light-dark(#7b3fc4, #b98cf2);
   --cart: light-dark(#1d63c4, #5c9bf0);
 }
 

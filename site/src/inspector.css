@@ -17,6 +17,7 @@
 [data-manner="after_cutting"] { background: var(--after); }
 [data-manner="missed"] { border: 1px dashed var(--stopped); background: linear-gradient(var(--stopped) 40%, transparent 0); }
 [data-manner="unneeded"] { border: 1px dashed var(--after); background: linear-gradient(var(--after) 40%, transparent 0); opacity: 0.6; }
+.legend .late { height: 8px; border-radius: 4px; background: var(--late); }
 .unplanned { border: 1px dashed var(--muted-foreground); }
 .stopped { background: var(--stopped); }
 .blocked { border: 1px solid var(--border); background: var(--hatching); }

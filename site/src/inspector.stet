@@ -106,6 +106,7 @@ view Legend() {
   </p>
   <ul class="legend">
     for manner in Manner.all { <li><i data-manner={manner.name}></i>{manner.label}</li> }
+    if desk.farm.when_late == :in_order { <li><i class="late"></i>"When a late visit runs"</li> }
     <li><i class="unplanned"></i>"Unplanned call"</li>
     <li><i class="stopped"></i>"Held up"</li>
     <li><i class="blocked"></i>"Spout faces corn"</li>

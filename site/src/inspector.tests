@@ -1,7 +1,7 @@
 import test_tabs { css, wait }
 import ./farm
 import ./outcome { Manner }
-import ./pages { open_smooth_day, open_with, saved_project, saved_visits }
+import ./pages { choose_rule, open_smooth_day, open_with, saved_project, saved_visits }
 import ./planner
 import ./samples { mixed_farm, plain_farm, plan_of }
 
@@ -119,9 +119,17 @@ test "the legend has a key for every way that a visit can be drawn" {
   }
 }
 
+test "the legend explains a late visit's mark, when there can be one" {
+  tab = open_smooth_day()
+  expect not tab.is_visible("When a late visit runs")
+  choose_rule(tab, "Keep the order")
+  expect tab.is_visible("When a late visit runs")
+}
+
 test "the tracks don't move under the pointer when a visit's controls replace the legend" {
   tab = open_smooth_day()
   tab.resize(each(1100, 1280, 1440), 900)
+  choose_rule(tab, each("Keep to the clock", "Keep the order"))
   before = tab.bounding_box(css("#lanes"))
   tab.click("Visit 2")
   expect tab.bounding_box(css("#lanes")) == before

@@ -43,7 +43,7 @@ pub fn lines_for(farm: Farm, preview: Preview) -> List<Line> {
     in_cart += amounts[n]
     lines.push(Line {
       step: "{n + 1}",
-      time: "{words.exact_time(farm, errand.start)}–{words.exact_time(farm, errand.end)}",
+      time: words.exact_times(farm, errand.start, errand.end),
       go_to: destination(errand),
       place: errand.pass.map(pass => pass_words(ground, pass)) else farm.gate.label,
       task: task_words(ground, errand),

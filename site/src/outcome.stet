@@ -18,7 +18,13 @@ pub fn manner_of(errands: [Errand]) -> Manner {
   if errands.any(errand => errand.moving_ticks > 0) { :on_the_move } else { :after_cutting }
 }
 
-pub data Outcome { manner: Manner, grain: Int, story: Text }
+pub data Outcome {
+  manner: Manner,
+  grain: Int,
+  story: Text,
+  // When a late visit's first grain moves, and when the driver pulls away, if he keeps the order.
+  late_run: (Int, Int)? = none,
+}
 
 pub fn Outcome.new(preview: Preview, visit: Visit) -> Outcome {
   errands = preview.errands.filter(errand => errand.job == :visit(visit.id, visit.combine))
@@ -34,11 +40,11 @@ pub fn Outcome.new(preview: Preview, visit: Visit) -> Outcome {
     else => " from a combine that's done cutting."
   }
 
-  if first.start > visit.start {
-    story += " It starts {words.duration(first.start - visit.start)} late: {holdup(preview, visit)}."
-  }
-
-  Outcome { manner, grain, story }
+  if first.start <= visit.start { return Outcome { manner, grain, story } }
+  story += " It starts {words.duration(first.start - visit.start)} late: {holdup(preview, visit)}."
+  if preview.rule == :by_clock { return Outcome { manner, grain, story } }
+  job = preview.jobs.last_where(span => span.what == first.job) else panic("an errand has its job")
+  Outcome { manner, grain, story, late_run: (first.start, job.end) }
 }
 
 fn without_grain(preview: Preview, visit: Visit) -> Outcome {

@@ -127,3 +127,12 @@ test "keeping the order, a visit is missed when the 24 hours run out" {
   outcome = Outcome(Preview(slow_farm, plan), plan.visits[4])
   expect (outcome.manner, outcome.story) == (:missed, "No grain moves: the 24 hours run out first.")
 }
+
+test "a late visit that's up during a turn runs on past its last grain" {
+  // The first pass ends at tick 30, and the turn at 34.
+  var plan = plan_of([(10, 11), (11, 14)])
+  plan.set_then_to_trucks(1, true)
+  preview = Preview(farm.Farm { ..plain_farm, when_late: :in_order }, plan)
+  expect preview.errands[2].end == 30
+    and Outcome(preview, plan.visits[1]).late_run == some((29, 32))
+}

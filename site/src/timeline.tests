@@ -1,5 +1,7 @@
 import test_tabs { BrowserTab, css }
-import ./pages { clock, open_smooth_day, open_with }
+import ./farm { Farm }
+import ./pages { choose_rule, clock, open_smooth_day, open_with, saved_visits, summary }
+import ./project { example }
 import ./samples { mixed_farm, plain_farm, plan_of }
 
 with test_tabs
@@ -82,4 +84,43 @@ test "the cart's wait, the truck's trip and the finish are drawn at their times"
 
   // After its second visit, the cart has 489.5 of its 600 bushels.
   expect tab.attribute(css(".cart-track polygon"), "points")?.contains(" 98,18.4 ") == true
+}
+
+test "a late visit's box stays where it's booked, and a second mark shows when it runs" {
+  tab = open_with(Farm { yield: 220, when_late: :in_order }, example().plan)
+  mark = "Visit 9 really runs 9:34:05–9:35:15"
+  expect ticks_of(tab, "Visit 9", 120.0) == (383.0, 401.0)
+  expect ticks_of(tab, css(`[data-tip="` + mark + `"]`), 120.0) == (409.0, 423.0)
+  (box, run) = (tab.bounding_box("Visit 9"), tab.bounding_box(css(`[data-tip="` + mark + `"]`)))
+  expect box.y < run.y and run.y + run.height < box.y + box.height
+
+  expect tab.count(css(".late-run.selected")) == 0
+  tab.click("Visit 9")
+  expect tab.attribute(css(".late-run.selected"), "aria-label") == mark
+  expect tab.attribute("Visit 9", "aria-pressed") == "true"
+  expect tab.texts(css(".edge time")) == ["9:31:55", "9:33:25"]
+  expect tab.has_text(css(".story"), "It starts 2 min 10 s late: he was still on an earlier visit.")
+
+  // Its turn comes no sooner or later for being booked a little later.
+  tab.press("right")
+  expect saved_visits(tab)[8] == (1, 384, 402)
+  expect tab.attribute(css(".late-run.selected"), "aria-label") == mark
+}
+
+test "a visit that's missed by the clock runs late in order" {
+  tab = open_with(Farm {}, plan_of([(0, 6)]))
+  expect tab.attribute("Visit 1", "data-manner") == "missed" and summary(tab)[0] == "10:14 am"
+  choose_rule(tab, "Keep the order")
+  expect tab.attribute(css(".late-run"), "data-tip") == "Visit 1 really runs 9:01:55–9:02:25"
+  expect tab.attribute("Visit 1", "aria-description")?.contains("Takes 110 bu") == true
+  expect summary(tab)[0] == "10:09 am"
+}
+
+test "there's no second mark for a visit that's on time, or for any by the clock" {
+  expect open_with(Farm { when_late: :in_order }, example().plan).count(css(".late-run")) == 0
+  tab = open_with(plain_farm, plan_of([(31, 40)]))
+  expect tab.attribute("Visit 1", "aria-description")?.contains(" late: ") == true
+  expect tab.count(css(".late-run")) == 0
+  choose_rule(tab, "Keep the order")
+  expect tab.count(css(".late-run")) == 1
 }

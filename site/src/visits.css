@@ -41,6 +41,18 @@
 .visit:hover { z-index: 1; background: color-mix(in srgb, var(--tone) 28%, transparent); }
 .visit[aria-pressed="true"] { z-index: 2; outline: 2px solid var(--foreground); outline-offset: 0; }
 
+/* It lies between the boxes' tabs and the stops, and shows through a box. */
+.late-run {
+  position: absolute;
+  top: calc(var(--ruler-height) + (var(--row) + 1) * var(--combine-height) - 27px);
+  min-width: 4px;
+  height: 9px;
+  border-radius: 4px;
+  background: var(--late);
+}
+
+.late-run.selected { outline: 2px solid var(--foreground); outline-offset: 1px; }
+
 /* The handles are outside the block, so that even a thin one can be slid as well as trimmed. */
 .handle { position: absolute; top: 0; bottom: 0; width: 8px; cursor: col-resize; }
 .handle.start { right: 100%; }

@@ -36,11 +36,26 @@ pub view Visits(axis: Axis, on.press: (Int, Grip)) {
 
 view VisitBlock(axis: Axis, visit: Visit, position: Int, on.press: Grip) {
   live outcome = Outcome(desk.preview, visit)
+  live is_selected = editing.selected?.id == visit.id
 
+  // It's drawn first, so that it never keeps the pointer from a box.
+  if @outcome.late_run is some((start, end)) {
+    tip = "Visit {position + 1} really runs {words.exact_times(desk.farm, start, end)}"
+    <div
+      class="late-run"
+      class.selected={@is_selected}
+      role="img"
+      style.left="{axis.percent(start)}%"
+      style.width="{axis.percent(end - start)}%"
+      style.--row={visit.combine}
+      aria-label={tip}
+      data-tip={tip}
+    ></div>
+  }
   <button
     id="visit-{visit.id}"
     class="plain block visit"
-    aria-pressed={editing.selected?.id == visit.id}
+    aria-pressed={@is_selected}
     data-manner={@outcome.manner.name}
     style.left="{axis.percent(visit.start)}%"
     style.width="{axis.percent(visit.ticks())}%"

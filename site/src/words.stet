@@ -17,6 +17,11 @@ pub fn exact_time(farm: Farm, tick: Int) -> Text {
   "{short_time(farm, tick)}:{(second_of(farm, tick) % 60).zero_pad(2)}"
 }
 
+// Such as "9:05:20–9:06:00".
+pub fn exact_times(farm: Farm, start: Int, end: Int) -> Text {
+  "{exact_time(farm, start)}–{exact_time(farm, end)}"
+}
+
 // Such as "9:05 am".
 pub fn time(farm: Farm, tick: Int) -> Text { "{short_time(farm, tick)} {half_of_day(farm, tick)}" }
 
