@@ -4,10 +4,13 @@ import ./units
 
 pub const most_combines = 4
 pub const most_trucks = 6
+pub const least_yield = 50
+pub const most_yield = 350
 
 pub type Rows = Int where 64 <= it <= 1056, "Enter 64 to 1,056 rows."
 pub type RowFeet = Int where 400 <= it <= 2640, "Enter 400 to 2,640 feet."
-pub type Yield = Int where 50 <= it <= 350, "Enter 50 to 350 bushels an acre."
+pub type Yield = Int where least_yield <= it <= most_yield, "Enter 50 to 350 bushels an acre."
+pub type GiveOrTake = Int where 0 <= it <= 50, "Enter 0 to 50 bushels an acre."
 pub type TankBushels = Int where 100 <= it <= 600, "Enter 100 to 600 bushels."
 pub type LoadBushels = Int where 300 <= it <= 2500, "Enter 300 to 2,500 bushels."
 pub type AugerRate = Int where 120 <= it <= 1200, "Enter 120 to 1,200 bushels a minute."
@@ -68,6 +71,8 @@ pub data Farm {
   rows: Rows = 288,
   row_feet: RowFeet = 1320,
   yield: Yield = 210,
+  // How far off the yield may be.
+  give_or_take: GiveOrTake = 20,
   header: Header = :twelve_row,
   combines: CombineSetups = [CombineSetup {}, CombineSetup { pattern: :back_and_forth }],
   combine_auger: AugerRate = 240,

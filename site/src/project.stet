@@ -36,8 +36,9 @@ pub fn Project.with_farm(self, farm: Farm) -> Project {
   var plan = copy @plan
   plan.keep_combines(farm.combines.size)
 
-  // The field's name and the time of day make no difference to a plan.
-  is_same_work = Farm { ..farm, field_name: @farm.field_name, starts_at: @farm.starts_at } == @farm
+  // The field's name, the time of day and the give or take make no difference to a plan.
+  Farm { field_name, starts_at, give_or_take, .. } = @farm
+  is_same_work = Farm { ..farm, field_name, starts_at, give_or_take } == @farm
   Project { farm, plan, is_stale: @is_stale or not is_same_work }
 }
 

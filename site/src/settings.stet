@@ -75,6 +75,12 @@ view FieldSettings() {
     number={desk.farm.yield}
     on.change={change_farm(it => it.yield = value)}
   />
+  <Entry
+    name="Give or take"
+    unit="bu/ac"
+    number={desk.farm.give_or_take}
+    on.change={change_farm(it => it.give_or_take = value)}
+  />
   <StartEntry/>
   <p class="note">
     <b>

@@ -3,7 +3,7 @@ import ./farm { Farm, Gate, Header, LateRule, Pattern }
 import ./pages {
   choose_rule, clock, enter, open_smooth_day, open_with, saved_project, saved_visits, summary,
 }
-import ./project { example }
+import ./project { Project, example }
 import ./samples { plain_farm, plan_of }
 
 with test_tabs
@@ -97,6 +97,7 @@ const limits = [
   ("Field", "Rows", "63", "64", "1056", "1057", "Enter 64 to 1,056 rows."),
   ("Field", "Row length", "399", "400", "2640", "2641", "Enter 400 to 2,640 feet."),
   ("Field", "Yield", "49", "50", "350", "351", "Enter 50 to 350 bushels an acre."),
+  ("Field", "Give or take", "-1", "0", "50", "51", "Enter 0 to 50 bushels an acre."),
   ("Combines", "Unloads at", "119", "120", "1200", "1201", "Enter 120 to 1,200 bushels a minute."),
   ("Combines", "Combine 1 tank", "99", "100", "600", "601", "Enter 100 to 600 bushels."),
   ("Combines", "Combine 1 speed", "1.9", "2.0", "7.0", "7.1", "Enter 2.0 to 7.0 mph."),
@@ -154,7 +155,7 @@ test "whichever parts of Start are cleared, and however it's left, it shows the 
 
   // The bits are for the hour, the minutes and the half of the day.
   for cleared in 1..8 {
-    tab.focus("Yield")
+    tab.focus("Give or take")
     for part in 0..3 {
       tab.press("tab")
       if (cleared >> part) & 1 == 1 { tab.press("backspace") }
@@ -305,4 +306,19 @@ test "on a smaller field with one truck, keeping the order leaves three visits n
   }
 
   expect tab.count(css(".visit:is([data-manner=unneeded], [data-manner=missed])")) == 3
+}
+
+test "the give or take is beside the yield, is saved and undone, and doesn't call for new visits" {
+  tab = open_tab("/")
+  expect tab.value("Give or take") == "20"
+  expect tab.bounding_box("Give or take").y == tab.bounding_box("Yield").y
+  enter(tab, "Give or take", "7.5")
+  expect tab.value("Give or take") == "20" and tab.is_disabled("Undo")
+  enter(tab, "Give or take", "35")
+  expect saved_project(tab) == Project { ..example(), farm: Farm { give_or_take: 35 } }
+  tab.click("Undo")
+  expect tab.value("Give or take") == "20"
+  tab.click("Redo")
+  tab.reload()
+  expect tab.value("Give or take") == "35"
 }
