@@ -1,0 +1,103 @@
+// What becomes of a plan if the yield is off, under each rule for a late driver.
+import ./farm { Farm, LateRule, Yield, least_yield, most_yield }
+import ./outcome { Outcome }
+import ./plan { Plan }
+import ./preview { Preview }
+import ./units { last_tick }
+import ./words
+
+// The yields to try, lowest first.
+pub fn yields_for(farm: Farm) -> List<Yield> {
+  (whole, half) = (Int(farm.give_or_take), farm.give_or_take / 2)
+  var yields = List<Yield>()
+  for off in [-whole, -half, 0, half, whole] {
+    yield = (farm.yield + off).clamp(least_yield, most_yield)
+    if yields.last() != yield { yields.push(yield) }
+  }
+
+  yields
+}
+
+// How the harvest goes at one yield. A finish is the tick at which the field is cut, or none if
+// that isn't within the day.
+pub data Row {
+  yield: Yield,
+  by_clock: Int?,
+  missed: Int,
+  in_order: Int?,
+  most_late: Int,
+  no_visits: Int?,
+}
+
+pub fn Row.new(farm: Farm, plan: Plan, yield: Yield) -> Row {
+  by_clock = Preview(Farm { ..farm, yield, when_late: :by_clock }, plan)
+  in_order = Preview(Farm { ..farm, yield, when_late: :in_order }, plan)
+  delays = plan.visits.filter_map(
+    visit => Outcome(in_order, visit).late_run.map(run => run.0 - visit.start)
+  )
+  Row {
+    yield,
+    by_clock: by_clock.cut_at,
+    missed: plan.visits.count(visit => Outcome(by_clock, visit).manner == :missed),
+    in_order: in_order.cut_at,
+    most_late: delays.max() else 0,
+    no_visits: Preview(Farm { ..farm, yield }, Plan()).cut_at,
+  }
+}
+
+pub fn rows_for(farm: Farm, plan: Plan) -> List<Row> {
+  yields_for(farm).map(yield => Row(farm, plan, yield))
+}
+
+// Not being cut within the day is later than any time.
+fn rank(finish: Int?) -> Int { finish else last_tick + 1 }
+
+fn latest(finishes: [Int?]) -> Int? {
+  finishes.max_by(rank) else panic("the set yield is always tried")
+}
+
+// The finishes are each the latest over all the rows.
+pub data Verdict { winner: LateRule, won_with: Int?, lost_with: Int?, no_visits: Int? }
+
+pub fn Verdict.new(rows: [Row], in_use: LateRule) -> Verdict {
+  (by_clock, in_order) =
+    (latest(rows.map(row => row.by_clock)), latest(rows.map(row => row.in_order)))
+  no_visits = latest(rows.map(row => row.no_visits))
+  if rank(by_clock) < rank(in_order) or (by_clock == in_order and in_use == :by_clock) {
+    Verdict { winner: :by_clock, won_with: by_clock, lost_with: in_order, no_visits }
+  } else {
+    Verdict { winner: :in_order, won_with: in_order, lost_with: by_clock, no_visits }
+  }
+}
+
+pub fn Verdict.is_beaten_by_no_visits(self) -> Bool { rank(@no_visits) < rank(@won_with) }
+
+pub fn Verdict.sentences(self, farm: Farm) -> Text {
+  other = if @winner == :by_clock { "keeping the order" } else { "keeping to the clock" }
+  reason = match (@won_with, @lost_with) {
+    (none, _) => "It's a tie: at worst, neither rule gets the field cut within 24 hours."
+    (some(won), none) =>
+      "At worst the field is cut at {@time(farm, won)}, against more than 24 hours {other}."
+    (some(won), some(lost)) if won == lost =>
+      "It's a tie: at worst, the field is cut at {@time(farm, won)} under either rule."
+    (some(won), some(lost)) =>
+      "At worst the field is cut at {@time(farm, won)}, against {@time(farm, lost)} {other}."
+  }
+
+  var text = "{@winner.label}. {reason}"
+  if @is_beaten_by_no_visits() and @no_visits is some(tick) {
+    text += " Having no visits would do better still: {@time(farm, tick)} at worst."
+  }
+
+  text
+}
+
+// A time has its seconds if it would otherwise read the same as one that it's set against.
+fn Verdict.time(self, farm: Farm, tick: Int) -> Text {
+  named = [@won_with, @lost_with, if @is_beaten_by_no_visits() { @no_visits } else { none }]
+  if named.any(other => other != tick and words.finish(farm, other) == words.time(farm, tick)) {
+    "{words.exact_time(farm, tick)} {words.half_of_day(farm, tick)}"
+  } else {
+    words.time(farm, tick)
+  }
+}

@@ -1,0 +1,100 @@
+import ./project { example }
+import ./samples { RandomVisit, small_project }
+
+fn yields_around(yield: Yield, give_or_take: farm.GiveOrTake) -> List<Yield> {
+  yields_for(Farm { yield, give_or_take })
+}
+
+test yields_around {
+  210, 20 => [190, 200, 210, 220, 230]
+  345, 15 => [330, 338, 345, 350]
+  52, 50  => [50, 52, 77, 102]
+  350, 4  => [346, 348, 350]
+  210, 1  => [209, 210, 211]
+  210, 0  => [210]
+}
+
+test "each figure in a row is what the timeline has at that yield, under that rule" (
+  any_farm: Farm,
+  visits: List<RandomVisit>,
+) {
+  set_time_limit(120s)
+
+  (farm, plan) = small_project(any_farm, visits)
+  for row in rows_for(farm, plan) {
+    var changed = copy farm
+    changed.yield = row.yield
+    changed.when_late = :by_clock
+    by_clock = Preview(changed, plan)
+    expect row.by_clock == by_clock.cut_at and row.no_visits == Preview(changed, Plan()).cut_at
+    expect row.missed == plan.visits.count(visit => {
+      not by_clock.errands.any(errand => errand.job == :visit(visit.id, visit.combine))
+        and not by_clock.at(min(visit.start, by_clock.end())).is_emptied(visit.combine)
+    })
+
+    changed.when_late = :in_order
+    in_order = Preview(changed, plan)
+    var most_late = 0
+    for errand in in_order.errands {
+      if errand.job is :visit(id, _) and plan.find(id) is some(visit) {
+        most_late = max(most_late, errand.start - visit.start)
+      }
+    }
+
+    expect row.in_order == in_order.cut_at and row.most_late == most_late
+    expect row.no_visits == Preview(changed, Plan()).cut_at
+  }
+}
+
+// Each row has its finishes by the clock, in order and with no visits.
+fn verdict_on(finishes: [(Int?, Int?, Int?)], in_use: LateRule = :by_clock) -> Text {
+  rows = finishes.map(((by_clock, in_order, no_visits)) => {
+    Row { yield: 200, by_clock, missed: 0, in_order, most_late: 0, no_visits }
+  })
+
+  Verdict(rows, in_use).sentences(Farm {})
+}
+
+test "the verdict goes by each rule's latest finish, whichever row has it" {
+  expect verdict_on([(120, 360, 900), (480, 240, 900), (132, 144, 900)])
+    == "Keep the order. At worst the field is cut at 9:30 am, against 9:40 am keeping to the clock."
+  expect verdict_on([(360, 120, 900), (240, 480, 900)], in_use: :in_order)
+    == "Keep to the clock. At worst the field is cut at 9:30 am, against 9:40 am keeping the order."
+}
+
+test "a tie goes to the rule in use" {
+  rule = each(LateRule.by_clock, LateRule.in_order)
+  expect verdict_on([(120, 360, 360), (360, 240, 120)], in_use: rule)
+    == "{rule.label}. It's a tie: at worst, the field is cut at 9:30 am under either rule."
+  expect verdict_on([(120, none, none), (none, 240, 120)], in_use: rule)
+    == "{rule.label}. It's a tie: at worst, neither rule gets the field cut within 24 hours."
+}
+
+test "not being cut within the day is later than its very last tick" {
+  expect verdict_on([(none, last_tick, none), (120, 240, 120)])
+    == "Keep the order. At worst the field is cut at 9:00 am next day, against more than 24 hours keeping to the clock."
+  expect verdict_on([(none, none, last_tick)])
+    .ends_with(" Having no visits would do better still: 9:00 am next day at worst.")
+}
+
+test "having no visits is named only if it's sooner than both rules" {
+  for no_visits in [360, 400, 480] {
+    expect not verdict_on([(480, 360, no_visits), (120, 120, 120)]).contains("no visits")
+  }
+
+  expect verdict_on([(480, 360, 348), (120, 120, 120)])
+    .ends_with("clock. Having no visits would do better still: 9:29 am at worst.")
+}
+
+test "finishes in the same minute are told apart by their seconds" {
+  expect verdict_on([(365, 361, 900)])
+    == "Keep the order. At worst the field is cut at 9:30:05 am, against 9:30:25 am keeping to the clock."
+  expect verdict_on([(480, 361, 360)])
+    == "Keep the order. At worst the field is cut at 9:30:05 am, against 9:40 am keeping to the clock. Having no visits would do better still: 9:30:00 am at worst."
+}
+
+test "at 200, give or take 10, the example does better by the clock" {
+  farm = Farm { yield: 200, give_or_take: 10 }
+  expect Verdict(rows_for(farm, example().plan), :by_clock).sentences(farm)
+    == "Keep to the clock. At worst the field is cut at 10:00 am, against 10:02 am keeping the order."
+}
