@@ -21,6 +21,7 @@ import ./suggesting
 import ./summary { Summary }
 import ./timeline { Timeline }
 import ./transport { Transport }
+import ./yield_check { YieldCheck }
 
 const config = site.Config { base: "./" }
 
@@ -37,7 +38,7 @@ claim never uses desk.commit except [
   compare.Compare,
 ]
 
-type Sheet = compare | order | help
+type Sheet = compare | yield_check | order | help
 
 var open_sheet: Sheet? = none
 
@@ -72,6 +73,7 @@ view Page() {
     if @open_sheet is some(sheet) {
       match sheet {
         :compare => <Compare on.close={@open_sheet = none}/>
+        :yield_check => <YieldCheck on.close={@open_sheet = none}/>
         :help => <Help on.close={@open_sheet = none}/>
         :order => <OrderSheet on.close={@open_sheet = none}/>
       }
@@ -107,6 +109,7 @@ view TopBar() {
       }
     </menus.Menu>
     <button on.click={@open_sheet = :compare}><Icon name={icons.scale}/>"Compare"</button>
+    <button on.click={@open_sheet = :yield_check}><Icon name={icons.wheat}/>"Yield check"</button>
     <button on.click={@open_sheet = :order}><Icon name={icons.printer}/>"Driver's order"</button>
   </header>
 }

@@ -1,4 +1,5 @@
 // What becomes of a plan if the yield is off, under each rule for a late driver.
+import fields
 import ./farm { Farm, LateRule, Yield, least_yield, most_yield }
 import ./outcome { Outcome }
 import ./plan { Plan }
@@ -28,6 +29,8 @@ pub data Row {
   most_late: Int,
   no_visits: Int?,
 }
+
+pub Row is fields.Fields
 
 pub fn Row.new(farm: Farm, plan: Plan, yield: Yield) -> Row {
   by_clock = Preview(Farm { ..farm, yield, when_late: :by_clock }, plan)

@@ -1,0 +1,80 @@
+// The dialog that shows what a wrong yield would cost, under each rule for a late driver.
+import worker
+import extra/data_table { column }
+import widgets/dialog
+import ./desk
+import ./dialog_header { DialogHeader }
+import ./farm { LateRule }
+import ./words
+import ./yields { Row, Verdict, rows_for }
+
+pub view YieldCheck(on.close) {
+  var rows: List<Row>? = none
+
+  task try_yields {
+    restart on desk.project
+
+    @rows = none
+    (farm, plan) = (desk.farm, desk.project.plan)
+    found = await worker.run(() => rows_for(farm, plan))
+    @rows = found else rows_for(farm, plan)
+  }
+
+  fn switch_to(rule: LateRule) {
+    desk.change_farm(it => it.when_late = rule)
+    on.close()
+  }
+
+  <dialog.Dialog class="yield-check" aria-label="Yield check" on.close={on.close()}>
+    <DialogHeader title="What if the yield is off?" on.close={on.close()}/>
+    if @rows is some(rows) {
+      verdict = Verdict(rows, desk.farm.when_late)
+      <div class="advice">
+        <p class="verdict" role="status">{verdict.sentences(desk.farm)}</p>
+        if verdict.winner != desk.farm.when_late {
+          <button class="primary" on.click={switch_to(verdict.winner)}>
+            "Switch to {verdict.winner.label}"
+          </button>
+        }
+      </div>
+      <Figures rows={rows}/>
+      <p class="caution">
+        "The times are when the field is cut, with your visits as they stand. "
+        "The driver's rule is now {desk.farm.when_late.label}."
+      </p>
+    } else {
+      <div class="working">
+        <progress aria-label="Progress"></progress>
+        "Harvesting the field at each yield…"
+      </div>
+    }
+  </dialog.Dialog>
+}
+
+view Figures(rows: List<Row>) {
+  live columns = [
+    column("yield", "Yield", sortable: false),
+    column("by_clock", "By the clock", sortable: false, numeric: true),
+    column("missed", "Missed", sortable: false, numeric: true),
+    column("in_order", "In order", sortable: false, numeric: true),
+    column("most_late", "Most late", sortable: false, numeric: true),
+    column("no_visits", "No visits", sortable: false, numeric: true),
+  ]
+  live table = data_table.table(rows, row => "{row.yield}", @columns, is_paged: false)
+
+  <data_table.Table table={@table} label="Yields">
+    view cell(row, field) {
+      match field {
+        "yield" => {
+          "{row.yield}"
+          if row.yield == desk.farm.yield { " " <span class="badge set">"as set"</span> }
+        }
+        "by_clock" => "{words.finish(desk.farm, row.by_clock)}"
+        "in_order" => "{words.finish(desk.farm, row.in_order)}"
+        "no_visits" => "{words.finish(desk.farm, row.no_visits)}"
+        "most_late" => if row.most_late == 0 { "none" } else { {words.duration(row.most_late)} }
+        else => "{@table.cell_text(row, field)}"
+      }
+    }
+  </data_table.Table>
+}

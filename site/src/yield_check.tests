@@ -1,0 +1,119 @@
+import test_tabs { BrowserTab, css, open_tab, wait }
+import ./farm { Farm }
+import ./pages { choose_rule, enter, open_with, pick_example, saved_project, summary }
+import ./project { Project, example }
+import ./samples { plain_farm, plan_of }
+
+with test_tabs
+
+fn check_yield(tab: BrowserTab) {
+  tab.click("Yield check")
+  wait(1s)
+}
+
+fn rows_shown(tab: BrowserTab) -> List<Text> {
+  tab.texts(css(".yield-check tbody td")).chunks(6).map(cells => cells.join(" | "))
+}
+
+fn verdict(tab: BrowserTab) -> Text { tab.texts(css(".verdict")).join("") }
+
+fn switch_buttons(tab: BrowserTab) -> List<Text> { tab.texts(css(".advice button")) }
+
+test "the example does better in order, and looking changes nothing" {
+  tab = open_tab("/")
+  check_yield(tab)
+  expect tab.texts(css(".yield-check th"))
+    == ["Yield", "By the clock", "Missed", "In order", "Most late", "No visits"]
+  expect rows_shown(tab) == [
+    "190 | 9:59 am | 3 | 10:01 am | 8 min 30 s | 10:01 am",
+    "200 | 10:00 am | 3 | 10:02 am | 9 min | 10:13 am",
+    "210 as set | 9:54 am | 0 | 9:54 am | none | 10:15 am",
+    "220 | 10:07 am | 1 | 9:57 am | 2 min 10 s | 10:13 am",
+    "230 | 10:14 am | 3 | 10:00 am | 2 min 30 s | 10:16 am",
+  ]
+  expect verdict(tab).starts_with(
+    "Keep the order. At worst the field is cut at 10:02 am, against 10:14 am keeping to the clock."
+  )
+  expect not verdict(tab).contains("no visits")
+  tab.click("Close")
+  expect tab.is_disabled("Undo") and tab.stored(:local, "project") is none
+}
+
+test "its button switches the rule, as one step to undo" {
+  tab = open_tab("/")
+  check_yield(tab)
+  tab.click("Switch to Keep the order")
+  expect saved_project(tab)
+    == Project { ..example(), farm: Farm { when_late: :in_order }, is_stale: true }
+  check_yield(tab)
+  expect verdict(tab).starts_with("Keep the order.") and switch_buttons(tab).is_empty()
+  tab.click("Close")
+  tab.click("Undo")
+  expect saved_project(tab) == example() and tab.is_disabled("Undo")
+}
+
+test "there's a button just when the other rule wins" {
+  when_late = each(LateRule.by_clock, LateRule.in_order)
+  tab = open_with(Farm { yield: 200, give_or_take: 10, when_late }, example().plan)
+  check_yield(tab)
+  expect verdict(tab)
+    .starts_with("Keep to the clock. At worst the field is cut at 10:00 am, against 10:02 am")
+  expect switch_buttons(tab)
+    == if when_late == :by_clock { [] } else { ["Switch to Keep to the clock"] }
+}
+
+test "with nothing to give or take there's one row, and the rule in use wins the tie" {
+  when_late = each(LateRule.by_clock, LateRule.in_order)
+  tab = open_with(Farm { give_or_take: 0, when_late }, example().plan)
+  check_yield(tab)
+  expect rows_shown(tab) == ["210 as set | 9:54 am | 0 | 9:54 am | none | 10:15 am"]
+  expect verdict(tab).starts_with("{when_late.label}. It's a tie")
+    and switch_buttons(tab).is_empty()
+}
+
+test "near the highest yield, each row is what the timeline shows when it's set by hand" {
+  set_time_limit(120s)
+
+  tab = open_with(Farm { yield: 345, give_or_take: 15 }, example().plan)
+  check_yield(tab)
+  cells = tab.texts(css(".yield-check tbody td")).chunks(6).map(row => row.map(cell => "{cell}"))
+  expect cells.map(row => row[0]) == ["330", "338", "345 as set", "350"]
+  tab.click("Close")
+  for row in cells {
+    tab.click("Field")
+    enter(tab, "Yield", row[0].first_bytes(3))
+    choose_rule(tab, "Keep to the clock")
+    expect summary(tab)[0] == row[1] and "{tab.count(css(".visit[data-manner=missed]"))}" == row[2]
+    choose_rule(tab, "Keep the order")
+    expect summary(tab)[0] == row[3]
+  }
+}
+
+test "Home quarter would do better still with no visits" {
+  set_time_limit(120s)
+
+  tab = open_tab("/")
+  pick_example(tab, "Home quarter")
+  tab.click("Replace")
+  wait(1s)
+  check_yield(tab)
+  expect verdict(tab)
+    == "Keep the order. At worst the field is cut at 2:44 pm, against 3:35 pm keeping to the clock. Having no visits would do better still: 2:20 pm at worst."
+}
+
+test "a field that takes more than a day has no finishes" {
+  set_time_limit(120s)
+
+  farm = Farm { ..plain_farm, rows: 1056, row_feet: 2640, round_trip: 180, give_or_take: 0 }
+  tab = open_with(farm, plan_of([(20, 25)]))
+  check_yield(tab)
+  expect rows_shown(tab) == ["242 as set | Not in 24 h | 0 | Not in 24 h | none | Not in 24 h"]
+}
+
+test "it follows a change that another tab makes" {
+  (tab, other) = (open_tab("/"), open_tab("/"))
+  check_yield(tab)
+  enter(other, "Give or take", "1")
+  wait(1s)
+  expect rows_shown(tab).map(row => "{row.first_bytes(3)}") == ["209", "210", "211"]
+}
