@@ -4,4 +4,5 @@
 .verdict { flex: 1 1 20rem; margin: 0; font-size: 1.15rem; font-weight: 600; line-height: 1.35; }
 .yield-check :global(:is(td, th)) { font-variant-numeric: tabular-nums; }
 .yield-check :global(tr:has(.set)) { --row-background: var(--muted); font-weight: 600; }
+.set { color: var(--primary-text); }
 .caution { margin: 12px 0 0; color: var(--muted-foreground); font-size: 0.9rem; }

@@ -5,6 +5,7 @@ import widgets/dialog
 import ./desk
 import ./dialog_header { DialogHeader }
 import ./farm { LateRule }
+import ./finishes { Finishes }
 import ./words
 import ./yields { Row, Verdict, rows_for }
 
@@ -39,9 +40,10 @@ pub view YieldCheck(on.close) {
       </div>
       <Figures rows={rows}/>
       <p class="caution">
-        "The times are when the field is cut, with your visits as they stand. "
-        "The driver's rule is now {desk.farm.when_late.label}."
+        "The times are when the field is cut. Missed counts your visits by the clock, and Most late "
+        "is the most that any starts late in order. The rule in use is {desk.farm.when_late.label}."
       </p>
+      <Finishes rows={rows}/>
     } else {
       <div class="working">
         <progress aria-label="Progress"></progress>
@@ -66,8 +68,8 @@ view Figures(rows: List<Row>) {
     view cell(row, field) {
       match field {
         "yield" => {
+          if row.yield == desk.farm.yield { <small class="set">"As set: "</small> }
           "{row.yield}"
-          if row.yield == desk.farm.yield { " " <span class="badge set">"as set"</span> }
         }
         "by_clock" => "{words.finish(desk.farm, row.by_clock)}"
         "in_order" => "{words.finish(desk.farm, row.in_order)}"

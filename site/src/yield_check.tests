@@ -27,7 +27,7 @@ test "the example does better in order, and looking changes nothing" {
   expect rows_shown(tab) == [
     "190 | 9:59 am | 3 | 10:01 am | 8 min 30 s | 10:01 am",
     "200 | 10:00 am | 3 | 10:02 am | 9 min | 10:13 am",
-    "210 as set | 9:54 am | 0 | 9:54 am | none | 10:15 am",
+    "As set: 210 | 9:54 am | 0 | 9:54 am | none | 10:15 am",
     "220 | 10:07 am | 1 | 9:57 am | 2 min 10 s | 10:13 am",
     "230 | 10:14 am | 3 | 10:00 am | 2 min 30 s | 10:16 am",
   ]
@@ -66,7 +66,7 @@ test "with nothing to give or take there's one row, and the rule in use wins the
   when_late = each(LateRule.by_clock, LateRule.in_order)
   tab = open_with(Farm { give_or_take: 0, when_late }, example().plan)
   check_yield(tab)
-  expect rows_shown(tab) == ["210 as set | 9:54 am | 0 | 9:54 am | none | 10:15 am"]
+  expect rows_shown(tab) == ["As set: 210 | 9:54 am | 0 | 9:54 am | none | 10:15 am"]
   expect verdict(tab).starts_with("{when_late.label}. It's a tie")
     and switch_buttons(tab).is_empty()
 }
@@ -77,11 +77,11 @@ test "near the highest yield, each row is what the timeline shows when it's set 
   tab = open_with(Farm { yield: 345, give_or_take: 15 }, example().plan)
   check_yield(tab)
   cells = tab.texts(css(".yield-check tbody td")).chunks(6).map(row => row.map(cell => "{cell}"))
-  expect cells.map(row => row[0]) == ["330", "338", "345 as set", "350"]
+  expect cells.map(row => row[0]) == ["330", "338", "As set: 345", "350"]
   tab.click("Close")
   for row in cells {
     tab.click("Field")
-    enter(tab, "Yield", row[0].first_bytes(3))
+    enter(tab, "Yield", row[0].replace("As set: ", ""))
     choose_rule(tab, "Keep to the clock")
     expect summary(tab)[0] == row[1] and "{tab.count(css(".visit[data-manner=missed]"))}" == row[2]
     choose_rule(tab, "Keep the order")
@@ -107,7 +107,7 @@ test "a field that takes more than a day has no finishes" {
   farm = Farm { ..plain_farm, rows: 1056, row_feet: 2640, round_trip: 180, give_or_take: 0 }
   tab = open_with(farm, plan_of([(20, 25)]))
   check_yield(tab)
-  expect rows_shown(tab) == ["242 as set | Not in 24 h | 0 | Not in 24 h | none | Not in 24 h"]
+  expect rows_shown(tab) == ["As set: 242 | Not in 24 h | 0 | Not in 24 h | none | Not in 24 h"]
 }
 
 test "it follows a change that another tab makes" {
@@ -115,5 +115,43 @@ test "it follows a change that another tab makes" {
   check_yield(tab)
   enter(other, "Give or take", "1")
   wait(1s)
-  expect rows_shown(tab).map(row => "{row.first_bytes(3)}") == ["209", "210", "211"]
+  expect tab.texts(css(".yield-check td:first-child")) == ["209", "As set: 210", "211"]
+}
+
+fn middle_of(tab: BrowserTab, target: Str) -> F64 {
+  box = tab.bounding_box(target)
+  box.x + box.width / 2.0
+}
+
+test "every finish is drawn at its time, on the one scale" {
+  tab = open_tab("/")
+  check_yield(tab)
+  expect tab.texts(css(".times span")) == ["9:50", "10:00", "10:10", "10:20"]
+  (left, right) =
+    (middle_of(tab, css(".times span:first-child")), middle_of(tab, css(".times span:last-child")))
+  for n, row in rows_for(Farm {}, example().plan) {
+    for (way, finish) in [
+      ("by_clock", row.by_clock),
+      ("in_order", row.in_order),
+      ("no_visits", row.no_visits),
+    ] {
+      x = middle_of(tab, css(".line:nth-of-type({n + 1}) [data-way={way}]"))
+      expect (600.0 + (x - left) / (right - left) * 360.0).round().to_int() == finish
+    }
+  }
+}
+
+test "a finish that isn't within the day is drawn past the scale's end, even on a phone" {
+  set_time_limit(120s)
+
+  // With its one truck, this field takes more than a day at the higher yields.
+  farm = Farm { ..plain_farm, rows: 360, round_trip: 180, give_or_take: 50 }
+  tab = open_with(farm, plan_of([(20, 25)]))
+  tab.resize(360, 740)
+  check_yield(tab)
+  uncut = tab.bounding_boxes(css(".finishes i.uncut"))
+  expect 0 < uncut.size < 15
+  expect uncut.size == tab.texts(css(".yield-check td")).count(cell => cell == "Not in 24 h")
+  for rule in tab.bounding_boxes(css(".rule")) { expect uncut.all(mark => mark.x > rule.x + 20.0) }
+  expect not tab.overflows_horizontally(css(".yield-check"))
 }
