@@ -4,8 +4,10 @@ import extra/data_table { column }
 import widgets/dialog
 import ./desk
 import ./dialog_header { DialogHeader }
+import ./farm { LateRule }
 import ./instructions { lines_for }
 import ./words
+import ./yields { spread_of }
 
 pub view OrderSheet(on.close) {
   live columns = [
@@ -47,7 +49,14 @@ pub view OrderSheet(on.close) {
   </dialog.Dialog>
 }
 
+table what_to_do_if_late(rule: LateRule) -> Str {
+  :by_clock => "Leave a combine when its visit's time is up, and drop a visit whose time has passed."
+  :in_order => "Make every visit in turn, and none early. It has its whole length from its first grain, unless the tank empties or the cart fills. Skip one only if its combine is done and empty."
+}
+
 view Briefing() {
+  // This isn't left to a worker, so that a print can never go without it.
+  live spread = spread_of(desk.farm, desk.plan)
   live idle_visits = desk.plan.visits.count(visit => {
     not desk.preview.errands.any(errand => errand.job == :visit(visit.id, visit.combine))
   })
@@ -61,6 +70,15 @@ view Briefing() {
     "Passes are counted from the north side. Keep to cut ground, and leave for each step as soon as "
     "the last is done."
   </p>
+  <p class="briefing if-late">
+    <b>"If you're late, {farm.when_late.label.lower_ascii()}. "</b>
+    {what_to_do_if_late(farm.when_late)}
+  </p>
+  if @spread is some(spread) {
+    <p class="briefing spread">
+      "The times below are for {farm.yield} bushels an acre. {spread.sentence(farm)}"
+    </p>
+  }
   if desk.preview.delivered_at is none {
     <p class="alert warning">
       "This covers only the first 24 hours, and the harvest takes longer."

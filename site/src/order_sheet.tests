@@ -1,8 +1,8 @@
 import test_tabs { BrowserTab, css, open_tab, wait }
 import ./farm { CombineSetup, Farm }
-import ./pages { open_smooth_day, open_with, pick_example, saved_project }
+import ./pages { choose_rule, enter, open_smooth_day, open_with, pick_example, saved_project }
 import ./preview { Preview }
-import ./project { Project }
+import ./project { Project, example }
 import ./samples { plain_farm, plan_of }
 
 with test_tabs
@@ -153,4 +153,49 @@ test "an order for more than a day says that it's cut short" {
   tab = open_with(Farm { ..plain_farm, rows: 1056, round_trip: 180 }, plan_of([]))
   tab.click("Driver's order")
   expect tab.is_visible("This covers only the first 24 hours, and the harvest takes longer.")
+}
+
+fn order_text(tab: BrowserTab, part: Str) -> List<Text> {
+  tab.click("Driver's order")
+  texts = tab.texts(css(part))
+  tab.click("Close")
+  texts
+}
+
+test "where every visit is on time, keeping the order leaves the lines as they are" {
+  tab = open_tab("/")
+  by_clock = order_text(tab, ".order td")
+  choose_rule(tab, "Keep the order")
+  expect order_text(tab, ".order td") == by_clock and by_clock.size == 22 * 7
+}
+
+test "a late visit's line has the times that really happen" {
+  tab = open_with(Farm { yield: 220, when_late: :in_order }, example().plan)
+  tab.click("Driver's order")
+  expect tab.count(css(".order tbody tr")) == 24 and tab.count(css(".order .alert")) == 0
+  expect row(tab, 13)[..3] == ["13", "9:34:05–9:35:15", "Combine 2"] and row(tab, 13)[5] == "+265"
+}
+
+test "the printed heading says what to do when he's late" {
+  (when_late, text) = each(
+    (LateRule.by_clock, "If you're late, keep to the clock. Leave a combine when"),
+    (LateRule.in_order, "If you're late, keep the order. Make every visit in turn"),
+  )
+  tab = open_with(Farm { when_late }, example().plan)
+  tab.click("Driver's order")
+  tab.set_printing(true)
+  expect tab.texts(css(".if-late"))[0].starts_with(text) and tab.is_visible(css(".spread"))
+}
+
+test "the heading gives the range of finishes under the rule in use, if there's a range of yields" {
+  opening = "The times below are for 210 bushels an acre. For 190 to 230 bushels an acre"
+  tab = open_tab("/")
+  tab.click("Yield check")
+  wait(1s)
+  tab.click("Switch to Keep the order")
+  expect order_text(tab, ".spread") == ["{opening}, the finish is from 9:54 am to 10:02 am."]
+  tab.click("Undo")
+  expect order_text(tab, ".spread") == ["{opening}, the finish is from 9:54 am to 10:14 am."]
+  enter(tab, "Give or take", "0")
+  expect order_text(tab, ".spread").is_empty()
 }

@@ -55,6 +55,10 @@ pub fn rows_for(farm: Farm, plan: Plan) -> List<Row> {
 // Not being cut within the day is later than any time.
 fn rank(finish: Int?) -> Int { finish else last_tick + 1 }
 
+fn earliest(finishes: [Int?]) -> Int? {
+  finishes.min_by(rank) else panic("the set yield is always tried")
+}
+
 fn latest(finishes: [Int?]) -> Int? {
   finishes.max_by(rank) else panic("the set yield is always tried")
 }
@@ -103,4 +107,23 @@ fn Verdict.time(self, farm: Farm, tick: Int) -> Text {
   } else {
     words.time(farm, tick)
   }
+}
+
+// The lowest and highest yields to try, and the earliest and latest finish over all of them.
+pub data Spread { lowest: Yield, highest: Yield, earliest: Int?, latest: Int? }
+
+// It's under the rule in use, and is none if there's just one yield.
+pub fn spread_of(farm: Farm, plan: Plan) -> Spread? {
+  yields = yields_for(farm)
+  [lowest, .., highest] = yields else return none
+  finishes = yields.map(yield => Preview(Farm { ..farm, yield }, plan).cut_at)
+  Spread { lowest, highest, earliest: earliest(finishes), latest: latest(finishes) }
+}
+
+pub fn Spread.sentence(self, farm: Farm) -> Text {
+  yields = "For {@lowest} to {@highest} bushels an acre"
+  first = @earliest else return "{yields}, the field isn't cut within 24 hours."
+  from = words.time(farm, first)
+  to = @latest.map(tick => words.time(farm, tick)) else "more than 24 hours after the start"
+  "{yields}, the finish is {if from == to { "at {from}" } else { "from {from} to {to}" }}."
 }

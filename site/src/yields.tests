@@ -98,3 +98,36 @@ test "at 200, give or take 10, the example does better by the clock" {
   expect Verdict(rows_for(farm, example().plan), :by_clock).sentences(farm)
     == "Keep to the clock. At worst the field is cut at 10:00 am, against 10:02 am keeping the order."
 }
+
+test "the order's range is that of the yield check's column for the rule in use" (
+  any_farm: Farm,
+  visits: List<RandomVisit>,
+) {
+  set_time_limit(120s)
+
+  (farm, plan) = small_project(any_farm, visits)
+  rows = rows_for(farm, plan)
+  ticks =
+    rows.filter_map(row => if farm.when_late == :by_clock { row.by_clock } else { row.in_order })
+  (lowest, highest) = (rows[0].yield, rows[rows.size - 1].yield)
+  expect spread_of(farm, plan)
+    == if farm.give_or_take == 0 {
+      none
+    } else {
+      some(Spread { lowest, highest, earliest: ticks.min(), latest: ticks.max() })
+    }
+}
+
+fn range_words(first: Int?, last: Int?) -> Text {
+  spread = Spread { lowest: 190, highest: 230, earliest: first, latest: last }
+  spread.sentence(Farm {}).replace("For 190 to 230 bushels an acre, ", "")
+}
+
+test range_words {
+  120, 240   => "the finish is from 9:10 am to 9:20 am."
+  120, 125   => "the finish is at 9:10 am."
+  120, none  => "the finish is from 9:10 am to more than 24 hours after the start."
+  none, none => "the field isn't cut within 24 hours."
+}
+
+expect earliest([none, 500, 400]) == 400 and latest([500, none, 400]) is none
