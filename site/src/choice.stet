@@ -53,7 +53,7 @@ spec fn beats(farm: Farm, plan: Plan, other: Plan) -> Bool {
 }
 
 // What happens within the day is sooner than what doesn't.
-spec fn is_sooner(tick: Int?, other: Int?) -> Bool {
+pub spec fn is_sooner(tick: Int?, other: Int?) -> Bool {
   at = tick else return false
   if other is some(other_at) { at < other_at } else { true }
 }

@@ -9,6 +9,7 @@ import ./farm { LateRule }
 import ./harvest { Harvest, Order }
 import ./plan { Plan, Visit }
 import ./rules { Place, place_of }
+import ./step_lemmas
 import ./units { ticks_per_minute }
 
 // He always waits for a truck that's due back within this long.
@@ -26,7 +27,7 @@ pub fn Job.combine(self) -> Int? {
 
 pub type Driver {
   rule: LateRule,
-  visits_behind: Int = 0,
+  visits_behind: Size = 0,
   // The tick of the first grain in the visit that he's on.
   started_at: Int? = none,
   is_hauling: Bool = false,
@@ -53,6 +54,45 @@ pub fn Driver.decide_by_plan(edit self, plan: Plan, harvest: Harvest) -> (Job, O
 
   claim if result is some((job, order)) {
     job is :visit(_, _) or (job, order) == (:haul, :fill_truck)
+  }
+
+  // He takes the visits in their booked order, and answers no call while there's one left.
+  claim @rule == old @rule and @visits_behind >= old @visits_behind
+  claim if result is some((:visit(id, _), _)) { plan.visits.get(@visits_behind)?.id == id }
+  claim if result is none { @visits_behind >= plan.visits.size }
+
+  // Keeping the order, he gives up no visit before its first grain, unless its combine is done and
+  // empty.
+  claim if @rule == :in_order {
+    every n in old @visits_behind..@visits_behind {
+      (n == old @visits_behind and old @started_at is not none)
+        or is_done_and_empty(harvest, plan.visits[n].combine)
+    }
+  }
+
+  // From then it has its whole booked length and no more, unless the tank empties or the cart
+  // fills.
+  claim if @rule == :in_order
+      and old @started_at is some(start)
+      and plan.visits.get(old @visits_behind) is some(visit) {
+    (@visits_behind > old @visits_behind) == has_ended(visit, start, harvest)
+  }
+
+  // A visit starts just when he first unloads a combine that he has reached and that has grain.
+  claim @started_at
+    == if @visits_behind == old @visits_behind and old @started_at is not none {
+      old @started_at
+    } else if result is some((_, :unload(number))) and step_lemmas.can_unload(harvest, number) {
+      some(harvest.tick)
+    } else {
+      none
+    }
+
+  // Any visit's "Then to the trucks" counts, even if it was skipped.
+  claim if not is_haul_over(harvest) {
+    every n in old @visits_behind..@visits_behind {
+      not plan.visits[n].then_to_trucks or result == some((:haul, :fill_truck))
+    }
   }
 
   // A full cart goes to the trucks, or waits at the gate for one.
@@ -111,7 +151,14 @@ fn Driver.close_visits(edit self, plan: Plan, harvest: Harvest) {
     harvest.tick < next.end
   }
 
+  claim @has_closed_visits(old self, plan, harvest)
+  claim if plan.visits.get(@visits_behind) is some(next) {
+    not @has_left(next, @started_at, harvest)
+  }
+
   while plan.visits.get(@visits_behind) is some(visit) and @is_visit_over(visit, harvest) {
+    invariant @has_closed_visits(old self, plan, harvest)
+
     if visit.then_to_trucks { @is_hauling = true }
     @visits_behind += 1
     @started_at = none
@@ -123,6 +170,61 @@ fn Driver.is_visit_over(self, visit: Visit, harvest: Harvest) -> Bool {
   start = if @rule == :by_clock { visit.start } else { @started_at else return false }
   harvest.tick >= start + visit.ticks()
     or (harvest.tick > start and has_taken_all(harvest, visit.combine))
+}
+
+// Whether all that he has done since `before` is to put visits that are over behind him.
+spec fn Driver.has_closed_visits(self, before: Driver, plan: Plan, harvest: Harvest) -> Bool {
+  (from, to) = (before.visits_behind, @visits_behind)
+  @rule == before.rule
+    and @caller == before.caller
+    and (from == to or from < to <= plan.visits.size)
+    and @started_at == (if from == to { before.started_at } else { none })
+    and @is_hauling == (before.is_hauling or any n in from..to { plan.visits[n].then_to_trucks })
+    and every n in from..to {
+      @has_left(plan.visits[n], if n == from { before.started_at } else { none }, harvest)
+    }
+}
+
+spec fn Driver.has_left(self, visit: Visit, started_at: Int?, harvest: Harvest) -> Bool {
+  match (@rule, started_at) {
+    (:by_clock, _) => has_ended(visit, visit.start, harvest)
+    (:in_order, some(start)) => has_ended(visit, start, harvest)
+    (:in_order, none) => is_done_and_empty(harvest, visit.combine)
+  }
+}
+
+// Whether a visit whose length is counted from `start` is over.
+spec fn has_ended(visit: Visit, start: Int, harvest: Harvest) -> Bool {
+  harvest.tick - start >= visit.end - visit.start
+    or is_done_and_empty(harvest, visit.combine)
+    or (harvest.tick > start and has_taken_all(harvest, visit.combine))
+}
+
+spec fn is_done_and_empty(harvest: Harvest, number: Int) -> Bool {
+  Place { combine, ground, pass, .. } = place_of(harvest.combines[number], harvest.ground)
+  combine.tank == 0 and pass.feet_cut == ground.length
+}
+
+// Whether the visit that he's on started when it was booked to, or still can.
+spec fn Driver.is_on_time(self, plan: Plan, harvest: Harvest) -> Bool {
+  visit = plan.visits.get(@visits_behind) else return true
+  if @started_at is some(start) {
+    start == visit.start and harvest.tick <= visit.end
+  } else {
+    harvest.tick <= visit.start
+  }
+}
+
+// For as long as he's on time, both rules give the same order and leave him remembering the same.
+// This is here for its claim. It isn't a lemma, since those can't assume that `decide` returns.
+pub fn do_rules_agree(driver: Driver, plan: Plan, harvest: Harvest) -> Bool {
+  proved require driver.is_on_time(plan, harvest)
+  claim result
+
+  var by_clock = Driver { ..driver, rule: :by_clock }
+  var in_order = Driver { ..driver, rule: :in_order }
+  by_clock.decide(plan, harvest) == in_order.decide(plan, harvest)
+    and by_clock == Driver { ..in_order, rule: :by_clock }
 }
 
 // He pulls away before a visit's time is up if he has just emptied the tank or filled the cart.

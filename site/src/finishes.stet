@@ -32,7 +32,9 @@ pub view Finishes(rows: List<Row>) {
       <div class="line" class.set={row.yield == desk.farm.yield}>
         <span class="yield">"{row.yield}"</span>
         <div class="plot">
-          for tick in scale.marks { <span class="rule" style.left="{scale.percent(tick)}%"></span> }
+          for tick in scale.marks {
+            <span class="rule" style.left="{scale.percent(tick)}%"></span>
+          }
           for way in Way.all {
             finish = finish_of(row, way)
             tip = "{row.yield} bu/ac, {way.label.lower_ascii()}: {words.finish(desk.farm, finish)}"

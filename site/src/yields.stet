@@ -1,14 +1,17 @@
 // What becomes of a plan if the yield is off, under each rule for a late driver.
 import fields
+import ./choice { is_sooner }
 import ./farm { Farm, LateRule, Yield, least_yield, most_yield }
 import ./outcome { Outcome }
 import ./plan { Plan }
 import ./preview { Preview }
-import ./units { last_tick }
 import ./words
 
 // The yields to try, lowest first.
 pub fn yields_for(farm: Farm) -> List<Yield> {
+  claim every n in 1..result.size { result[n - 1] < result[n] }
+  claim every yield: Yield { result.has(yield) == is_to_be_tried(farm, yield) }
+
   (whole, half) = (Int(farm.give_or_take), farm.give_or_take / 2)
   var yields = List<Yield>()
   for off in [-whole, -half, 0, half, whole] {
@@ -17,6 +20,15 @@ pub fn yields_for(farm: Farm) -> List<Yield> {
   }
 
   yields
+}
+
+spec fn is_to_be_tried(farm: Farm, yield: Int) -> Bool {
+  (set, whole) = (Int(farm.yield), Int(farm.give_or_take))
+  yield == set
+    or yield == max(50, set - whole)
+    or yield == max(50, set - whole / 2)
+    or yield == min(350, set + whole / 2)
+    or yield == min(350, set + whole)
 }
 
 // How the harvest goes at one yield. A finish is the tick at which the field is cut, or none if
@@ -49,11 +61,24 @@ pub fn Row.new(farm: Farm, plan: Plan, yield: Yield) -> Row {
 }
 
 pub fn rows_for(farm: Farm, plan: Plan) -> List<Row> {
+  claim result.map(row => row.yield) == yields_for(farm)
+
+  // Each finish is the preview's own, with just the yield and the rule changed.
+  claim every row in result {
+    row.by_clock == cut_at(farm, plan, row.yield, :by_clock)
+      and row.in_order == cut_at(farm, plan, row.yield, :in_order)
+      and row.no_visits == cut_at(farm, Plan(), row.yield, farm.when_late)
+  }
+
   yields_for(farm).map(yield => Row(farm, plan, yield))
 }
 
+spec fn cut_at(farm: Farm, plan: Plan, yield: Yield, when_late: LateRule) -> Int? {
+  Preview(Farm { ..farm, yield, when_late }, plan).cut_at
+}
+
 // Not being cut within the day is later than any time.
-fn rank(finish: Int?) -> Int { finish else last_tick + 1 }
+fn rank(finish: Int?) -> (Bool, Int) { (finish is none, finish else 0) }
 
 fn earliest(finishes: [Int?]) -> Int? {
   finishes.min_by(rank) else panic("the set yield is always tried")
@@ -67,6 +92,19 @@ fn latest(finishes: [Int?]) -> Int? {
 pub data Verdict { winner: LateRule, won_with: Int?, lost_with: Int?, no_visits: Int? }
 
 pub fn Verdict.new(rows: [Row], in_use: LateRule) -> Verdict {
+  // The other rule wins just when it's sooner in every row than the rule in use is at its worst.
+  spec other = if in_use == :by_clock { LateRule.in_order } else { LateRule.by_clock }
+  claim (result.winner == other) == any worst in rows {
+    every row in rows { is_sooner(row.finish(other), worst.finish(in_use)) }
+  }
+
+  // No yield that was tried has the field cut later than the verdict promises, and one does then.
+  claim every row in rows { not is_sooner(result.won_with, row.finish(result.winner)) }
+  claim any row in rows { row.finish(result.winner) == result.won_with }
+
+  claim result.is_beaten_by_no_visits()
+    == every row in rows { is_sooner(row.no_visits, result.won_with) }
+
   (by_clock, in_order) =
     (latest(rows.map(row => row.by_clock)), latest(rows.map(row => row.in_order)))
   no_visits = latest(rows.map(row => row.no_visits))
@@ -75,6 +113,10 @@ pub fn Verdict.new(rows: [Row], in_use: LateRule) -> Verdict {
   } else {
     Verdict { winner: :in_order, won_with: in_order, lost_with: by_clock, no_visits }
   }
+}
+
+spec fn Row.finish(self, rule: LateRule) -> Int? {
+  if rule == :by_clock { @by_clock } else { @in_order }
 }
 
 pub fn Verdict.is_beaten_by_no_visits(self) -> Bool { rank(@no_visits) < rank(@won_with) }

@@ -1,5 +1,6 @@
 import ./project { example }
 import ./samples { RandomVisit, small_project }
+import ./units { last_tick }
 
 fn yields_around(yield: Yield, give_or_take: farm.GiveOrTake) -> List<Yield> {
   yields_for(Farm { yield, give_or_take })
