@@ -2,7 +2,7 @@
 .working { display: grid; place-content: center; gap: 10px; min-height: 25rem; color: var(--muted-foreground); }
 .advice { display: flex; flex-wrap: wrap; align-items: center; gap: 8px 16px; margin: 0 0 12px; }
 .verdict { flex: 1 1 20rem; margin: 0; font-size: 1.15rem; font-weight: 600; line-height: 1.35; }
-.yield-check :global(:is(td, th)) { font-variant-numeric: tabular-nums; }
+.yield-check :global(:is(td, th)) { font-variant-numeric: tabular-nums; white-space: normal; }
 .yield-check :global(tr:has(.set)) { --row-background: var(--muted); font-weight: 600; }
 .set { color: var(--primary-text); }
 .caution { margin: 12px 0 0; color: var(--muted-foreground); font-size: 0.9rem; }

@@ -55,11 +55,11 @@ pub view YieldCheck(on.close) {
 
 view Figures(rows: List<Row>) {
   live columns = [
-    column("yield", "Yield", sortable: false),
+    column("yield", "Yield", sortable: false, width: 104, numeric: true),
     column("by_clock", "By the clock", sortable: false, numeric: true),
-    column("missed", "Missed", sortable: false, numeric: true),
+    column("missed", "Missed", sortable: false, width: 76, numeric: true),
     column("in_order", "In order", sortable: false, numeric: true),
-    column("most_late", "Most late", sortable: false, numeric: true),
+    column("most_late", "Most late", sortable: false, width: 112, numeric: true),
     column("no_visits", "No visits", sortable: false, numeric: true),
   ]
   live table = data_table.table(rows, row => "{row.yield}", @columns, is_paged: false)

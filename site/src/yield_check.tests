@@ -155,3 +155,13 @@ test "a finish that isn't within the day is drawn past the scale's end, even on 
   for rule in tab.bounding_boxes(css(".rule")) { expect uncut.all(mark => mark.x > rule.x + 20.0) }
   expect not tab.overflows_horizontally(css(".yield-check"))
 }
+
+test "a finish on the next day isn't cut short" {
+  tab = open_with(Farm { starts_at: 23 * 60 + 30 }, example().plan)
+  check_yield(tab)
+  expect rows_shown(tab)[2].starts_with("As set: 210 | 12:24 am next day | 0 | 12:24 am next day")
+  for width in [1440, 720, 360] {
+    tab.resize(width, 900)
+    expect not tab.overflows_horizontally(css(".yield-check td"))
+  }
+}
