@@ -88,10 +88,23 @@ These are proved of the code around it, also for calls that don't panic.
 - **The cart is never booked for two visits at once.** A visit that's slid keeps its length, and no
   other visit changes. Where it lands is only tested, and so are trimming and a drag with Shift.
   (plan.stet)
-- **On a visit, the driver takes grain only from its combine and within its times.** With a full
-  cart he goes to the trucks. (`Driver.decide_by_plan`) Of the combines that have stopped, he picks
-  one that's full before one that's done. (`first_stopped`) That he makes every visit that he can,
-  when he pulls away, and when he hauls or answers a call are only tested.
+- **On a visit, the driver takes grain only from its combine, and never before its booked start.**
+  By the clock, he takes none after its booked end. With a full cart he goes to the trucks.
+  (`Driver.decide_by_plan`) Of the combines that have stopped, he picks one that's full before one
+  that's done. (`first_stopped`) Telling that he has emptied a tank or filled the cart, when a haul
+  is over, and when he answers a call are only tested.
+- **Keeping the order, he takes the visits in turn, and gives up none before its first grain,**
+  unless its combine is done and empty. From then it has its booked length and no more, unless he
+  empties the tank or fills the cart. These are proved of each of his decisions.
+  (`Driver.decide_by_plan`) That he does reach each combine, so that a whole harvest misses no
+  visit, is only tested, and so is how a late or skipped visit is shown.
+- **While he's on time, both rules lead to the same decision.** (`do_rules_agree`) That a whole
+  harvest of such visits comes out the same is only tested.
+- **The yield check tries just the yields above, lowest first, and each of its finishes is the
+  preview's own** with that yield and rule. The other rule wins just when its latest finish is
+  sooner, and having no visits counts as better just when its latest is sooner than the winner's.
+  (yields.stet) The count of missed visits, the most late, the verdict's words, the chart and the
+  range on the driver's order are only tested.
 - **Asking for a suggestion never gets the field cut later** than it was, or than with no suggested
   visits, going by the preview. The best of three is chosen: the visits as they stand, the
   suggestion, and no visits, or for Replan after this the kept visits alone. Best means the field
@@ -138,6 +151,14 @@ has no overlapping visits, repeated ids or visits to a combine that it lacks.
 - The cart takes a shortest way over cut ground, or a longer one to meet a combine head-on.
 - The driver heads for the next visit as soon as he's free, and follows the combine until it's time.
   Under either rule, a visit ends early if the tank empties or the cart fills.
+- A late visit's second mark runs from its first grain until he pulls away. If its time is up
+  during a turn, that's a little after its last grain, where its line in the order ends.
+- The reason given for a late visit is what he's doing at its booked start. So if he's at the trucks
+  then, it says so, even with earlier visits still to make.
+- If the 24 hours run out before a visit's turn in the order, it shows as not needed if its combine
+  is done and empty by then, and otherwise as missed. Most late counts only visits that start.
+- The verdict compares finishes to the five seconds, and gives the seconds of two that are in the
+  same minute. Its button closes the yield check, and raises the notice as the setting does.
 - He goes to the trucks when a visit says to, or when the cart is full. If none is there or due
   within three minutes, and he has room for a tankful, he goes back to the field.
 - When the visits run out he goes to each combine as it stops, so a short plan still finishes.
@@ -163,7 +184,7 @@ All of it is in site/src.
 |-|-|
 | The harvest's rules | units, farm, ground, route, shortest, combine, truck, harvest |
 | What's claimed of them | rules, step_lemmas |
-| Plans, and what comes of them | plan, driver, preview, track, planner, choice, project, outcome, comparison, instructions, tally |
+| Plans, and what comes of them | plan, driver, preview, track, planner, choice, project, outcome, comparison, instructions, yields, tally |
 | Layout and wording | scene, axis, words, entries |
 | The page's state | desk, editing, playback, suggesting, commands |
 | Views | app, and the files that have a style sheet beside them |
@@ -178,4 +199,5 @@ table. It leaves these parts:
 - The data table's own body draws only the rows in view, which sometimes went missing with the
   print styles on. So the driver's order draws all of its rows.
 - Stet's number fields don't give a type's limits outside a form, so entries.stet reads the settings.
+- There's no part for charts, so finishes.stet draws the yield check's.
 - extra/panes isn't needed, since the timeline's height is set by the number of machines.
