@@ -44,6 +44,24 @@ the clock. Suggest visits, Replan after this and Compare judge plans by the rule
 
 If every visit starts on time, both rules give the same harvest.
 
+### Rebooking the late visits
+
+While he keeps the order, **Rebook late visits** slides each late visit along its own track, so that
+it's booked to start when it really starts at the set yield. It can be pressed only if some visit
+starts late, and the page then says how many it rebooked. It's one step to undo, changes no setting,
+and neither raises nor clears the notice that the settings have changed.
+
+Rebooking changes nothing in the harvest at the set yield, and afterward no visit starts late. A late
+visit keeps its combine and its "Then to the trucks", and one that starts on time doesn't change.
+The cart still can't be booked for two visits at once, or past the 24 hours, so:
+
+- A late visit keeps its length if there's room. If not, it loses only time that it didn't use,
+  because the tank emptied or the cart filled first.
+- A visit that takes no grain, since it's not needed or is missed, isn't counted as rebooked. If
+  it's in the way, it's pushed later and shortened as need be, to as little as five seconds.
+- If its turn hasn't even that, it goes to the next free time, without its "Then to the trucks".
+  It's removed only if there's no free time left in the 24 hours, and then the page says so.
+
 ### The yield check
 
 It tries the visits as they stand at the set yield, and at that plus and minus the Give or take and
