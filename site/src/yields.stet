@@ -7,6 +7,9 @@ import ./plan { Plan }
 import ./preview { Preview }
 import ./words
 
+// This keeps a time on the same line as its am or pm.
+const no_break_space = "\u{a0}"
+
 // The yields to try, lowest first.
 pub fn yields_for(farm: Farm) -> List<Yield> {
   claim every n in 1..result.size { result[n - 1] < result[n] }
@@ -144,11 +147,10 @@ pub fn Verdict.sentences(self, farm: Farm) -> Text {
 // A time has its seconds if it would otherwise read the same as one that it's set against.
 fn Verdict.time(self, farm: Farm, tick: Int) -> Text {
   named = [@won_with, @lost_with, if @is_beaten_by_no_visits() { @no_visits } else { none }]
-  if named.any(other => other != tick and words.finish(farm, other) == words.time(farm, tick)) {
-    "{words.exact_time(farm, tick)} {words.half_of_day(farm, tick)}"
-  } else {
-    words.time(farm, tick)
-  }
+  needs_seconds =
+    named.any(other => other != tick and words.finish(farm, other) == words.time(farm, tick))
+  clock = if needs_seconds { words.exact_time(farm, tick) } else { words.short_time(farm, tick) }
+  "{clock}{no_break_space}{words.half_of_day(farm, tick)}"
 }
 
 // The lowest and highest yields to try, and the earliest and latest finish over all of them.
