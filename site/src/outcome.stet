@@ -82,6 +82,6 @@ fn holdup(preview: Preview, visit: Visit) -> Str {
   }
 }
 
-fn at<T: Copy + Owned>(spans: [Span<T>], tick: Int) -> T? {
+pub fn at<T: Copy + Owned>(spans: [Span<T>], tick: Int) -> T? {
   spans.first_where(span => tick < span.end)?.what
 }

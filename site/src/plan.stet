@@ -69,6 +69,19 @@ pub fn Plan.book_near(edit self, visit: Visit) -> Bool {
   @book(Visit { ..visit, start, end: start + visit.ticks() })
 }
 
+// Books as much of a visit as fits in the first free time from its start on, if there's any.
+pub fn Plan.book_from(edit self, visit: Visit) -> Bool {
+  for position in 0..=@visits.size {
+    (from, to) = @gap_before(position)
+    start = max(from, visit.start)
+    if start < to {
+      return @book(Visit { ..visit, start, end: min(start + visit.ticks(), to) })
+    }
+  }
+
+  false
+}
+
 pub fn Plan.remove(edit self, id: Int) {
   if @position(id) is some(position) { _ = @visits.remove(position) }
 }

@@ -18,6 +18,22 @@ test "a visit can touch another, but not overlap it" {
   expect plan.book(Visit { id: 4, combine: 0, start: 30, end: 40 })
 }
 
+test "a visit that's booked from a time on takes the first free time, however short" {
+  var plan = three_visits()
+  expect plan.book_from(Visit { id: 4, combine: 0, start: 15, end: 30 })
+  expect plan.book_from(Visit { id: 5, combine: 0, start: 15, end: 30 })
+  expect plan.book_from(Visit { id: 6, combine: 0, start: last_tick - 5, end: last_tick + 5 })
+  expect not plan.book_from(Visit { id: 7, combine: 0, start: last_tick - 5, end: last_tick })
+  expect times(plan) == [
+    (1, 10, 30),
+    (4, 30, 40),
+    (2, 40, 60),
+    (5, 60, 75),
+    (3, 100, 120),
+    (6, last_tick - 5, last_tick),
+  ]
+}
+
 test "a sliding visit stops at its neighbor, and then hops over it" {
   var plan = three_visits()
   plan.slide(1, 0, 35)

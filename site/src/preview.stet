@@ -156,6 +156,11 @@ pub fn Preview.at(self, tick: Int) -> Harvest {
   harvest
 }
 
+// The orders may differ, since following a combine is the same as trying in vain to unload it.
+pub fn Preview.is_same_harvest(self, other: Preview) -> Bool {
+  Preview { ..self, orders: other.orders } == other
+}
+
 pub fn Preview.stopped_ticks_of(self, number: Int) -> Int {
   @combines[number].spans.sum(span => if span.what.is_stop { span.ticks() } else { 0 })
 }
