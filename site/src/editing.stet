@@ -1,8 +1,10 @@
 // Which visit is selected, and what the pointer and the keys do to it.
+import widgets/toasts
 import ./desk
 import ./plan { Plan, Visit }
 import ./playback
 import ./project { Project }
+import ./rebooking
 import ./units
 
 // The part of a visit that's held. `onward` is its middle, with all the later visits.
@@ -98,4 +100,20 @@ pub fn add(combine: Size, tick: Int) {
     plan.book_near(Visit { id, combine, start: tick, end: tick + ticks }))
   @selected_id = id
   show_edge(:start)
+}
+
+pub fn rebook_late_visits() {
+  cancel_drag()
+  late = desk.plan.visits.count(visit => rebooking.is_late(desk.preview, visit))
+  rebooked = rebooking.rebook(desk.farm, desk.plan)
+  removed = desk.plan.visits.size - rebooked.visits.size
+  desk.change_plan(plan => plan = rebooked)
+  toasts.show("{late.with_noun("visit was", "visits were")} rebooked.")
+  if removed > 0 {
+    toasts.show(
+      "{removed.with_noun("visit that takes no grain was", "visits that take no grain were")} removed, for lack of time in the 24 hours.",
+      kind: :warning,
+      duration: 10s,
+    )
+  }
 }

@@ -34,6 +34,11 @@ pub view Help(on.close) {
           "One stop can throw off all the later visits. When that happens, select the last good "
           "one and press Replan after this."
         </p>
+        <p>
+          "While the driver keeps the order, Rebook late visits slides each late visit to when it "
+          "really starts. The harvest at the set yield stays the same. Where visits would overlap, "
+          "a late one loses time that it didn't use, and one that takes no grain is moved along."
+        </p>
       </section>
       <section>
         <h3>"A selected visit"</h3>

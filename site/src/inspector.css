@@ -1,4 +1,4 @@
-.buttons { display: flex; gap: 8px; }
+.buttons { display: flex; flex-wrap: wrap; gap: 8px; }
 .due { border-color: var(--primary); outline: 2px solid var(--primary); outline-offset: -1px; }
 
 .inspector { display: flex; flex-wrap: wrap; align-items: center; gap: 6px 14px; min-height: 50px; padding: 6px 12px; }

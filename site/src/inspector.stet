@@ -6,6 +6,7 @@ import ./editing { Grip }
 import ./outcome { Manner, Outcome }
 import ./plan { Plan, Visit }
 import ./playback
+import ./rebooking { is_late }
 import ./suggesting
 import ./words
 
@@ -27,6 +28,15 @@ pub view PlanButtons() {
     >
       <Icon name={icons.wand_sparkles}/>"Suggest visits"
     </button>
+    if desk.farm.when_late == :in_order {
+      <button
+        disabled={not desk.plan.visits.any(visit => is_late(desk.preview, visit))}
+        data-tip="Books each late visit for when it really starts. You can undo it."
+        on.click={editing.rebook_late_visits()}
+      >
+        <Icon name={icons.clock_check}/>"Rebook late visits"
+      </button>
+    }
   </div>
 }
 

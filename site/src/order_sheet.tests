@@ -1,6 +1,8 @@
 import test_tabs { BrowserTab, css, open_tab, wait }
 import ./farm { CombineSetup, Farm }
-import ./pages { choose_rule, enter, open_smooth_day, open_with, pick_example, saved_project }
+import ./pages {
+  choose_rule, enter, open_smooth_day, open_with, order_text, pick_example, saved_project,
+}
 import ./preview { Preview }
 import ./project { Project, example }
 import ./samples { plain_farm, plan_of }
@@ -153,13 +155,6 @@ test "an order for more than a day says that it's cut short" {
   tab = open_with(Farm { ..plain_farm, rows: 1056, round_trip: 180 }, plan_of([]))
   tab.click("Driver's order")
   expect tab.is_visible("This covers only the first 24 hours, and the harvest takes longer.")
-}
-
-fn order_text(tab: BrowserTab, part: Str) -> List<Text> {
-  tab.click("Driver's order")
-  texts = tab.texts(css(part))
-  tab.click("Close")
-  texts
 }
 
 test "where every visit is on time, keeping the order leaves the lines as they are" {

@@ -35,6 +35,13 @@ pub fn clock(tab: BrowserTab) -> Text { tab.texts(css(".clock")).join("") }
 // delivery.
 pub fn summary(tab: BrowserTab) -> List<Text> { tab.texts(css(".summary dd")) }
 
+pub fn order_text(tab: BrowserTab, part: Str) -> List<Text> {
+  tab.click("Driver's order")
+  texts = tab.texts(css(part))
+  tab.click("Close")
+  texts
+}
+
 // With these visits, the plain farm's combine never stops if its tank holds 400 bushels. The cart
 // goes to the truck after the second.
 pub fn open_smooth_day() -> BrowserTab {
