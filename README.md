@@ -103,9 +103,9 @@ without the code's own helpers.
 
 These are proved of the code around it, also for calls that don't panic.
 
-- **The cart is never booked for two visits at once.** A visit that's slid keeps its length, and no
-  other visit changes. Where it lands is only tested, and so are trimming and a drag with Shift.
-  (plan.stet)
+- **The cart is never booked for two visits at once.** A visit that's slid by hand keeps its length,
+  and no other visit changes. Where it lands is only tested, and so are trimming and a drag with
+  Shift. (plan.stet)
 - **On a visit, the driver takes grain only from its combine, and never before its booked start.**
   By the clock, he takes none after its booked end. With a full cart he goes to the trucks.
   (`Driver.decide_by_plan`) Of the combines that have stopped, he picks one that's full before one
@@ -118,6 +118,11 @@ These are proved of the code around it, also for calls that don't panic.
   visit, is only tested, and so is how a late or skipped visit is shown.
 - **While he's on time, both rules lead to the same decision.** (`do_rules_agree`) That a whole
   harvest of such visits comes out the same is only tested.
+- **Rebooking books each late visit to start with its first grain,** with its combine and its "Then
+  to the trucks", and leaves each one that starts on time just as it is. (rebooking.stet) That the
+  harvest stays the same, and that no visit is late afterward, are checked on every call, and if
+  either failed nothing would be saved. That neither fails is only tested. So are a late visit's
+  length, what becomes of visits that take no grain, and the counts that the page gives.
 - **The yield check tries just the yields above, lowest first, and each of its finishes is the
   preview's own** with that yield and rule. The other rule wins just when its latest finish is
   sooner, and having no visits counts as better just when its latest is sooner than the winner's.
@@ -155,7 +160,7 @@ The rest is only tested:
 Printing is tested with the print styles on, for orders of up to some 800 steps. No test splits it
 into sheets, or can see the Print button open the browser's dialog.
 
-Two things are checked at run time: that a setting is within its limits, and that a saved project
+Two more things are checked at run time: that a setting is within its limits, and that a saved project
 has no overlapping visits, repeated ids or visits to a combine that it lacks.
 
 ## What the brief left open
@@ -202,7 +207,7 @@ All of it is in site/src.
 |-|-|
 | The harvest's rules | units, farm, ground, route, shortest, combine, truck, harvest |
 | What's claimed of them | rules, step_lemmas |
-| Plans, and what comes of them | plan, driver, preview, track, planner, choice, project, outcome, comparison, instructions, yields, tally |
+| Plans, and what comes of them | plan, driver, preview, track, planner, choice, project, outcome, comparison, instructions, yields, rebooking, tally |
 | Layout and wording | scene, axis, words, entries |
 | The page's state | desk, editing, playback, suggesting, commands |
 | Views | app, and the files that have a style sheet beside them |

@@ -71,6 +71,8 @@ pub fn Plan.book_near(edit self, visit: Visit) -> Bool {
 
 // Books as much of a visit as fits in the first free time from its start on, if there's any.
 pub fn Plan.book_from(edit self, visit: Visit) -> Bool {
+  claim every other in old @visits { @visits.has(other) }
+
   for position in 0..=@visits.size {
     (from, to) = @gap_before(position)
     start = max(from, visit.start)

@@ -10,6 +10,18 @@ pub fn is_late(preview: Preview, visit: Visit) -> Bool {
 }
 
 pub fn rebook(farm: Farm, plan: Plan) -> Plan {
+  spec was = Preview(farm, plan)
+
+  // These two hold because they're checked below, on every call.
+  claim has_same_figures(Preview(farm, result), was)
+  claim if was.rule == :in_order {
+    every visit in result.visits {
+      (first_grain(Preview(farm, result), visit) else visit.start) <= visit.start
+    }
+  }
+
+  claim every visit in plan.visits { is_rebooked(visit, was, result) }
+
   before = Preview(farm, plan)
   rebooked = retime(plan, before)
   after = Preview(farm, rebooked)
@@ -18,10 +30,43 @@ pub fn rebook(farm: Farm, plan: Plan) -> Plan {
   rebooked
 }
 
+// The summary is made of these, and the driver's order of the errands.
+spec fn has_same_figures(a: Preview, b: Preview) -> Bool {
+  (a.cut_at, a.delivered_at) == (b.cut_at, b.delivered_at)
+    and a.combines == b.combines
+    and a.cart == b.cart
+    and a.errands == b.errands
+}
+
+spec fn first_grain(preview: Preview, visit: Visit) -> Int? {
+  preview.errands.filter(errand => errand.job == :visit(visit.id, visit.combine)).first()?.start
+}
+
+// A late visit moves to its first grain, with nothing else changed but its end. One that's on time
+// doesn't change at all.
+spec fn is_rebooked(visit: Visit, preview: Preview, plan: Plan) -> Bool {
+  start = first_grain(preview, visit) else return true
+  if start <= visit.start or preview.rule == :by_clock { return plan.visits.has(visit) }
+  any moved in plan.visits { moved == Visit { ..visit, start, end: moved.end } }
+}
+
 // The time that a visit has to be booked for, from start to end. It's none if it takes no grain.
 fn time_needed(preview: Preview, visit: Visit) -> (Int, Int)? {
+  claim (result is none) == (first_grain(preview, visit) is none)
+  claim if result is some((start, end)) and first_grain(preview, visit) is some(first) {
+    if first > visit.start and preview.rule == :in_order {
+      start == first
+    } else {
+      (start, end) == (visit.start, visit.end)
+    }
+  }
+
   outcome = Outcome(preview, visit)
-  if outcome.grain == 0 { none } else { outcome.late_run else (visit.start, visit.end) }
+  if outcome.manner is :missed | :unneeded {
+    none
+  } else {
+    outcome.late_run else (visit.start, visit.end)
+  }
 }
 
 // The latest that each visit can end, and leave a tick for each later one that takes no grain.
@@ -35,13 +80,17 @@ fn latest_ends(needs: [(Int, Int)?]) -> List<Int> {
 }
 
 fn retime(plan: Plan, preview: Preview) -> Plan {
+  claim every visit in plan.visits { is_rebooked(visit, preview, result) }
+
   needs = plan.visits.map(visit => time_needed(preview, visit))
   limits = latest_ends(needs)
   var retimed = Plan(), crowded_out = List<Visit>()
   for n, visit in plan.visits {
+    invariant every done in plan.visits[..n] { is_rebooked(done, preview, retimed) }
+
     (start, least_end) = needs[n] else turn_of(preview, visit, retimed.end())
     end = max(least_end, min(start + visit.ticks(), limits[n]))
-    if end == start {
+    if needs[n] is none and end == start {
       // Out of its turn, a trip to the trucks would change the harvest.
       crowded_out.push(Visit { ..visit, start, end: start + visit.ticks(), then_to_trucks: false })
     } else if not retimed.book(Visit { ..visit, start, end }) {
@@ -50,7 +99,12 @@ fn retime(plan: Plan, preview: Preview) -> Plan {
   }
 
   // He skips these wherever they go. One that finds no time left in the day is dropped.
-  for visit in crowded_out { _ = retimed.book_from(visit) }
+  for visit in crowded_out {
+    invariant every done in plan.visits { is_rebooked(done, preview, retimed) }
+
+    _ = retimed.book_from(visit)
+  }
+
   retimed
 }
 
