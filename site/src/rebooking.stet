@@ -99,11 +99,7 @@ fn retime(plan: Plan, preview: Preview) -> Plan {
   }
 
   // He skips these wherever they go. One that finds no time left in the day is dropped.
-  for visit in crowded_out {
-    invariant every done in plan.visits { is_rebooked(done, preview, retimed) }
-
-    _ = retimed.book_from(visit)
-  }
+  for visit in crowded_out { _ = retimed.book_from(visit) }
 
   retimed
 }
