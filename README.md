@@ -74,10 +74,17 @@ Changing the Give or take doesn't raise the notice that the settings have change
 
 ## The rules, and what's proved
 
-The preview and the planner both move the harvest on by `Harvest.step`, five seconds at a time.
-These are proved of it for every farm and whatever the driver does, for each step that doesn't
-panic. The claims are in harvest.stet, and rules.stet spells them out from the tanks and the ground,
-without the code's own helpers.
+The preview works out a harvest in steps of five seconds. The proofs cover each step, each of the
+driver's decisions, and some of what's done with the results. They all leave out three things, which
+are only tested:
+
+- that the preview puts the steps together rightly, with your settings, your visits and your rule
+  for a late driver;
+- the times and totals that it reads from them, **including when the field is cut;**
+- that the code never stops with an internal error (a panic).
+
+These are proved of every step (`Harvest.step`), on any farm and whatever the driver does. The
+claims are in harvest.stet, and rules.stet spells them out.
 
 - **Every harvested bushel is in exactly one tank, cart or truck, or has been delivered.** What's
   harvested is measured from the ground that's been cut. No tank, cart or truck is ever over its
@@ -101,11 +108,11 @@ without the code's own helpers.
   is there for the whole step. A truck leaves just when it's full or has the last of the field,
   gives up its load halfway, and is away for its whole trip.
 
-These are proved of the code around it, also for calls that don't panic.
+These are proved of the plan, the driver and the results.
 
 - **The cart is never booked for two visits at once.** A visit that's slid by hand keeps its length,
-  and no other visit changes. Where it lands is only tested, and so are trimming and a drag with
-  Shift. (plan.stet)
+  and no other visit changes. (plan.stet) Which visit the pointer takes hold of, and where it lands,
+  are only tested. So are trimming and a drag with Shift.
 - **On a visit, the driver takes grain only from its combine, and never before its booked start.**
   By the clock, he takes none after its booked end. With a full cart he goes to the trucks.
   (`Driver.decide_by_plan`) Of the combines that have stopped, he picks one that's full before one
@@ -113,31 +120,31 @@ These are proved of the code around it, also for calls that don't panic.
   is over, and when he answers a call are only tested.
 - **Keeping the order, he takes the visits in turn, and gives up none before its first grain,**
   unless its combine is done and empty. From then it has its booked length and no more, unless he
-  empties the tank or fills the cart. These are proved of each of his decisions.
-  (`Driver.decide_by_plan`) That he does reach each combine, so that a whole harvest misses no
-  visit, is only tested, and so is how a late or skipped visit is shown.
+  empties the tank or fills the cart. (`Driver.decide_by_plan`) That he does reach each combine, and
+  so misses no visit, is only tested.
 - **While he's on time, both rules lead to the same decision.** (`do_rules_agree`) That a whole
   harvest of such visits comes out the same is only tested.
 - **Rebooking books each late visit to start with its first grain,** with its combine and its "Then
-  to the trucks", and leaves each one that starts on time just as it is. (rebooking.stet) That the
-  harvest stays the same, and that no visit is late afterward, are checked on every call, and if
-  either failed nothing would be saved. That neither fails is only tested. So are a late visit's
-  length, what becomes of visits that take no grain, and the counts that the page gives.
+  to the trucks", and leaves each one that starts on time just as it is. (rebooking.stet) Every
+  press checks that the harvest is the same and that no visit is late, and saves nothing otherwise.
+  That this check always passes is only tested. So are a late visit's length, what becomes of visits
+  that take no grain, and the counts that the page gives.
 - **The yield check tries just the yields above, lowest first, and each of its finishes is the
   preview's own** with that yield and rule. The other rule wins just when its latest finish is
   sooner, and having no visits counts as better just when its latest is sooner than the winner's.
-  (yields.stet) The count of missed visits, the most late, the verdict's words, the chart and the
-  range on the driver's order are only tested.
+  (yields.stet) "Latest" and "at worst" cover just the yields that it tries, and **one between them
+  can finish later.** The Missed and Most late columns, the verdict's words, its times other than
+  the winner's, the chart and the range on the driver's order are only tested.
 - **Asking for a suggestion never gets the field cut later** than it was, or than with no suggested
   visits, going by the preview. The best of three is chosen: the visits as they stand, the
   suggestion, and no visits, or for Replan after this the kept visits alone. Best means the field
   cut soonest, then the last load delivered soonest, and a tie goes to the one named first.
   (choice.stet) That both buttons and Compare use that choice, and the reason that the buttons give
   for not taking a suggestion, are only tested.
-- **The step that puts an Example in place of the project comes only after a yes** to a question.
-  (app.stet) That every Example goes by that step is only tested. So is that the question names the
-  field, that going ahead is one step to undo, and that the Example is dropped if the project
-  changed after the question was asked.
+- **An Example replaces your project only after you say yes.** That's proved of
+  `desk.replace_project` (app.stet), and it's only tested that every Example is opened that way. So
+  is that the question names your field, that one Undo brings it back, and that the Example is
+  dropped if the project changed after the question was asked.
 - **The harvest isn't called delivered while grain is in a machine.** (`Harvest.is_delivered`) That
   no corn is standing by then is only tested.
 - **The ledger's figures add up to the bushels harvested,** and each is less than a bushel from what
@@ -151,9 +158,9 @@ The rest is only tested:
 - the constants that the claims share with the code, such as the feet of row in an acre and the
   headland's width;
 - what the cart and the trucks are shown to be doing, which also gives the wait for a truck;
-- that no step panics, and that any plan delivers the whole crop given time;
-- that the preview's tracks, times and totals are those of the steps, and that the driver's order
-  and the reasons for late visits say what the machines do, all on generated farms and plans;
+- that any plan delivers the whole crop, given time;
+- that the timeline's tracks, the driver's order and what's shown of a late or skipped visit say
+  what the machines do;
 - the search for a suggestion, and the comparison;
 - all that the page draws and does, including what a refused entry says.
 
