@@ -57,3 +57,52 @@ These are as the tickets or README.md have them, but could mislead someone.
    trip and Keep the order, which isn't cut in 24 hours. The page says only "56 visits were
    rebooked", though 19 visits are now five seconds long. Should it say so, as it does when it
    removes one?
+
+## 2027-01-09, at 8fbac11
+
+Two more bugs, both in what the driver does or is told. The code hasn't changed since the review
+above, so its bugs and questions still stand.
+
+### What I tried
+
+I looked where that review didn't: at visits made by hand, and at what happens once they run out.
+
+- **Plans made by hand,** in a scratch test: 600 generated farms with up to 50 random visits, some
+  pushed to the end of the 24 hours. I checked each visit's and call's line in the order against the
+  machines, step by step, and then rebooked and replanned. The sides and passes were right, nothing
+  panicked, rebooking changed no line, and Replan after this kept the earlier visits.
+- **The built page in Chromium:** some 2,000 random drags, keys and changes of settings, then undone,
+  redone and reloaded. Compare's cards against what taking them gives, and the yield check against
+  setting each yield. Level drags in windows from 820 to 1,920 wide, typing a Start, leaving an
+  entry without Enter, and printing in dark mode or with a toast up. I found nothing wrong in these.
+
+### Bugs
+
+1. **Once the visits run out, the driver can leave a full combine standing, and go to one that's
+   still cutting or is done.**
+   - Input: on Creek field as it first opens, set Rows to 576. Open the Driver's order, and move the
+     playhead to 10:23:00 and to 11:14:10. At each, he has just unloaded a full cart.
+   - Right answer: both times he goes to Combine 2, which is stopped with a full tank. README.md
+     says "When the visits run out he goes to each combine as it stops", and "One that's full comes
+     before one that's done". The help says the first of those too.
+   - What it did: at 10:23:00 he sets off for Combine 1, which is cutting with 190 of its 350
+     bushels. Step 29 says "When it calls", but Combine 1 hasn't stopped when he takes its grain at
+     10:25:20. Combine 2 stands from 10:18:50 to 10:30:05.
+   - At 11:14:10 he sets off for Combine 1 again, which is done cutting (step 41). Combine 2, the
+     only one with corn left, stands from 11:06:45 to 11:19:15.
+   - The yield check's No visits column rests on the same calls. With no visits, he goes to a
+     combine that hasn't stopped at all five of North eighty's yields, and at Creek field's 230.
+2. **The order says "empty it" for a visit that doesn't.** This is minor.
+   - Input: on Creek field as it first opens, trim visit 14 to 9:55:20–9:55:50.
+   - Right answer: step 20 tells him to take part of the tank, since the rest of the sheet depends
+     on his leaving 123 bushels in it.
+   - What it did: step 20 says "It's done cutting: empty it", with +120 of the tank's 243 bushels.
+     Step 23 then sends him back to the same combine to "empty it" again.
+
+### For the owner to decide
+
+1. **A combine can call for hours, and be passed over.** Of those that are full, he takes the one
+   with the lowest number, however long another has stood. On Creek field, set Rows to 1,056 and add
+   two combines. Combine 4 is full from 9:06:30 to 12:14:00, while he answers 19 calls from the
+   other three. README.md doesn't say which full combine comes first. Should it be the one that
+   stopped first?
