@@ -29,6 +29,16 @@ pub fn pick_example(tab: BrowserTab, name: Str) {
   wait(1s)
 }
 
+// The named Example as it first opens, in a window 1,440 by 900.
+pub fn open_example(name: Str) -> BrowserTab {
+  tab = open_tab("/")
+  tab.resize(1440, 900)
+  pick_example(tab, name)
+  tab.click("Replace")
+  wait(1s)
+  tab
+}
+
 pub fn clock(tab: BrowserTab) -> Text { tab.texts(css(".clock")).join("") }
 
 // When the field is cut, how long the combines stop, how long the cart waits, and the last
