@@ -30,6 +30,10 @@ The ? button lists the keys. On a visit, Enter goes to its controls and Escape c
 Undo keeps 200 steps, until a reload or a change in another tab. A drag is one step, and so is all
 that one hold of a key does.
 
+A press inside a visit's box always takes that visit, or where boxes overlap, the one whose middle is
+nearest. The handles that trim it are outside the box and reach a little below it, so they can be
+taken there when a neighbor is in the way. Tooltips let a press through to what's under them.
+
 ### When the driver is late
 
 The Cart settings choose his rule. The first project, the Examples and older saved projects keep to
@@ -111,8 +115,9 @@ claims are in harvest.stet, and rules.stet spells them out.
 These are proved of the plan, the driver and the results.
 
 - **The cart is never booked for two visits at once.** A visit that's slid by hand keeps its length,
-  and no other visit changes. (plan.stet) Which visit the pointer takes hold of, and where it lands,
-  are only tested. So are trimming and a drag with Shift.
+  and no other visit changes. (plan.stet) Of the boxes that it's given, `box_at` picks one that a
+  press is inside, whenever there's one. (aim.stet) That the page measures the boxes and takes hold
+  of that visit, and where it lands, are only tested. So are trimming and a drag with Shift.
 - **On a visit, the driver takes grain only from its combine, and never before its booked start.**
   By the clock, he takes none after its booked end. With a full cart he goes to the trucks.
   (`Driver.decide_by_plan`) Of the combines that have stopped, he picks one that's full before one
@@ -215,7 +220,7 @@ All of it is in site/src.
 | The harvest's rules | units, farm, ground, route, shortest, combine, truck, harvest |
 | What's claimed of them | rules, step_lemmas |
 | Plans, and what comes of them | plan, driver, preview, track, planner, choice, project, outcome, comparison, instructions, yields, rebooking, tally |
-| Layout and wording | scene, axis, words, entries |
+| Layout and wording | scene, axis, aim, words, entries |
 | The page's state | desk, editing, playback, suggesting, commands |
 | Views | app, and the files that have a style sheet beside them |
 

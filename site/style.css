@@ -30,6 +30,9 @@ body { background: var(--desk); }
 /* In the very corner, a toast would cover Replan after this as soon as it was pressed. */
 .toasts { --toasts-inset: auto 1rem 4.5rem auto; }
 
+/* A stop's tooltip lies over the next track's visits, and mustn't take a press from them. */
+.tip { pointer-events: none; }
+
 .panel {
   min-width: 0;
   border: 1px solid var(--border);

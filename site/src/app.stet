@@ -79,7 +79,7 @@ view Page() {
       }
     }
     <dialog.ConfirmDialog/>
-    <tooltips.Tooltips/>
+    <tooltips.Tooltips popup_class="tip"/>
     <toasts.ToastList/>
   </div>
 }

@@ -20,7 +20,7 @@
 .truck-name { height: var(--truck-height); }
 
 #scroller { overflow-x: auto; scrollbar-width: thin; }
-#lanes { position: relative; width: calc(max(100%, 760px) * var(--zoom)); overflow: clip; }
+#lanes { position: relative; width: calc(max(100%, 760px) * var(--zoom)); overflow: clip; isolation: isolate; }
 
 .ruler { position: relative; height: var(--ruler-height); background: var(--muted); cursor: ew-resize; outline-offset: -2px; touch-action: none; }
 

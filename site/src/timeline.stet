@@ -7,7 +7,7 @@ import ./editing { Grip }
 import ./playback
 import ./tracks { CartTrack, CombineTrack, TruckTrack }
 import ./units { ticks_per_minute }
-import ./visits { Visits }
+import ./visits { Visits, visit_under }
 import ./words
 
 // These are in pixels. The style sheets get them as variables.
@@ -95,7 +95,8 @@ view Lanes() {
   var pressed: (Int, Grip)? = none
 
   fn begin(event: PointerEvent) {
-    visit = @pressed.take()
+    target = @pressed.take()
+    visit = visit_under(event) else target
     is_second_finger = @press is not none and not is_held(event)
 
     // On a Mac, a press with Ctrl opens a menu, and is never heard to end.

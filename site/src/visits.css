@@ -16,7 +16,7 @@
 .block[data-manner="stopped"] { --tone: var(--standing); }
 .block[data-manner="after_cutting"] { --tone: var(--after); }
 .block[data-manner="missed"] { --tone: var(--stopped); border-style: dashed; }
-.block[data-manner="unneeded"] { --tone: var(--after); border-style: dashed; opacity: 0.6; }
+.block[data-manner="unneeded"] { --tone: color-mix(in srgb, var(--after) 60%, transparent); border-style: dashed; }
 .call { --tone: var(--muted-foreground); border-style: dashed; background: none; }
 
 .tab {
@@ -38,8 +38,14 @@
 .then { position: absolute; top: 2px; left: calc(100% + 3px); color: var(--cart); font-size: 13px; pointer-events: none; }
 
 .visit { cursor: grab; touch-action: none; }
-.visit:hover { z-index: 1; background: color-mix(in srgb, var(--tone) 28%, transparent); }
-.visit[aria-pressed="true"] { z-index: 2; outline: 2px solid var(--foreground); outline-offset: 0; }
+.visit:hover { background: color-mix(in srgb, var(--tone) 28%, transparent); }
+
+/* This has the pointer while it's in the box, and lies over every visit's handles. So the visit
+   itself can have no z-index or opacity, which would stack the two together. A thin box is drawn
+   past its end, so it lies over the later ones. */
+.visit::before { content: ""; position: absolute; inset: -1px; z-index: calc(3 + var(--later-visits)); }
+.visit[aria-pressed="true"] { outline: none; }
+.visit[aria-pressed="true"]::before { border-radius: inherit; outline: 2px solid var(--foreground); }
 
 /* It lies between the boxes' tabs and the stops, and shows through a box. */
 .late-run {
@@ -58,10 +64,14 @@
 .handle.start { right: 100%; }
 .handle.end { left: 100%; }
 
+/* Those that show also reach below the boxes, where a neighbor can't cover them. */
+.visit:hover .handle { z-index: 1; bottom: -13px; }
+.visit[aria-pressed="true"] .handle { z-index: 2; bottom: -13px; }
+
 .handle::after {
   content: "";
   position: absolute;
-  inset: 36% 0 14%;
+  inset: 46% 0 2px;
   width: 5px;
   border-radius: 3px;
   background: var(--foreground);

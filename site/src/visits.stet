@@ -1,5 +1,7 @@
 // The cart's visits, as blocks that lie over the combines' tracks.
 import icons { Icon }
+import page
+import ./aim { box_at }
 import ./axis { Axis }
 import ./desk
 import ./editing { Grip }
@@ -9,7 +11,19 @@ import ./playback
 import ./units
 import ./words
 
-// `on.press` says which part of which visit the pointer has gone down on.
+// The visit whose box a press is in. The browser may send that press to another, since it moves a
+// finger's to whatever nearby it thinks was meant.
+pub fn visit_under(press: PointerEvent) -> (Int, Grip)? {
+  visits = desk.plan.visits
+  boxes = visits.map(visit => page.rect("#visit-{visit.id}") else panic("every visit is drawn"))
+  (visits[try box_at(boxes, press.client_x, press.client_y)].id, grip_of_box(press))
+}
+
+fn grip_of_box(press: PointerEvent) -> Grip {
+  if press.shift { :onward } else { :middle }
+}
+
+// `on.press` says which part of which visit the browser has sent a press to.
 pub view Visits(axis: Axis, on.press: (Int, Grip)) {
   for errand in desk.preview.errands key errand.start {
     if errand.job is :call(number) {
@@ -60,14 +74,12 @@ view VisitBlock(axis: Axis, visit: Visit, position: Int, on.press: Grip) {
     style.left="{axis.percent(visit.start)}%"
     style.width="{axis.percent(visit.ticks())}%"
     style.--row={visit.combine}
+    style.--later-visits={desk.plan.visits.size - 1 - position}
     aria-label="Visit {position + 1}"
     aria-description="{words.combine(visit.combine)} at {words.exact_time(desk.farm, visit.start)}. {@outcome.story}"
     on.focus={editing.select(visit.id)}
-    on.pointerdown={
-      if event.target_is_self {
-        on.press(if event.shift { :onward } else { :middle })
-      }
-    }
+    on.pointerdown={if event.target_is_self { on.press(grip_of_box(event)) }}
+    on.mousedown={focus_held_visit(event, visit)}
     on.keydown={use_key(event, visit)}
   >
     <span class="tab"><span class="amount">"{units.bushels(@outcome.grain)}"</span></span>
@@ -75,6 +87,14 @@ view VisitBlock(axis: Axis, visit: Visit, position: Int, on.press: Grip) {
     <span class="handle start" on.pointerdown={on.press(:start)}></span>
     <span class="handle end" on.pointerdown={on.press(:end)}></span>
   </button>
+}
+
+// If the press took another visit, the focus would select this one in its place.
+fn focus_held_visit(press: PointerEvent, target: Visit) {
+  held = editing.selected else return
+  if held.id == target.id or press.button != 0 or press.ctrl { return }
+  press.prevent_default()
+  Window.focus("visit-{held.id}")
 }
 
 fn use_key(key: KeyEvent, visit: Visit) {

@@ -1,4 +1,4 @@
-import test_tabs { BoundingBox, BrowserTab, css }
+import test_tabs { BoundingBox, BrowserTab, css, wait }
 import ./pages { open_example, open_with, saved_project, saved_visits }
 import ./plan { Plan, Visit }
 import ./samples { mixed_farm, plan_of }
@@ -15,6 +15,12 @@ fn boxes_in(tab: BrowserTab) -> List<BoundingBox> {
 }
 
 fn middle_of(box: BoundingBox) -> (F64, F64) { (box.x + box.width / 2.0, box.y + box.height / 2.0) }
+
+fn click_at(tab: BrowserTab, x: F64, y: F64) {
+  tab.point_at(lanes, x, y)
+  tab.pointer_down()
+  tab.pointer_up()
+}
 
 fn drag_right(tab: BrowserTab, x: F64, y: F64, pixels: F64) {
   tab.point_at(lanes, x, y)
@@ -53,7 +59,7 @@ test "a click on the middle of an Example's visit selects it, even while the nex
   forward = List.filled_by(boxes.size, n => n)
   for n in forward + forward.reversed() {
     (x, y) = middle_of(boxes[n])
-    drag_right(tab, x, y, 0.0)
+    click_at(tab, x, y)
     expect selected(tab) == n
   }
 }
@@ -75,46 +81,120 @@ fn open_crowd(crowd: [Crowded]) -> BrowserTab {
   open_with(farm, plan)
 }
 
-// A browser may draw an edge up to a pixel from where it's measured.
 fn is_in(box: BoundingBox, x: F64, y: F64) -> Bool {
-  box.x - 1.0 <= x <= box.x + box.width + 1.0 and box.y <= y <= box.y + box.height
+  box.x <= x <= box.x + box.width and box.y <= y <= box.y + box.height
 }
 
 type Crowd = List<Crowded> where 3 <= it.size <= 6
 
+// It's from one edge of a box to the other.
+type Tenths = Int where 0 <= it <= 10
+
+// The first three say which visit is pressed, which is selected, and which was last pointed at.
+data Drag { on: u8, selected: u8, pointed_at: u8, across: Tenths, down: Tenths, is_finger: Bool }
+
+fn expect_only_a_slide(crowd: [Crowded], drag: Drag) {
+  tab = open_crowd(crowd)
+  (boxes, before, count) = (boxes_in(tab), saved_project(tab).plan.visits, crowd.size + 1)
+  tab.focus("Visit {drag.selected % count + 1}")
+  (from_x, from_y) = middle_of(boxes[drag.pointed_at % count])
+  tab.point_at(lanes, from_x, from_y)
+
+  box = boxes[drag.on % count]
+  x = box.x + 0.5 + (box.width - 1.0) * F64(drag.across) / 10.0
+  y = box.y + 0.5 + (box.height - 1.0) * F64(drag.down) / 10.0
+  if drag.is_finger {
+    tab.finger_down(lanes, x, y)
+    tab.finger_move(lanes, x + 400.0, y)
+    tab.finger_up()
+  } else {
+    drag_right(tab, x, y, 400.0)
+  }
+
+  after = saved_project(tab).plan.visits
+  moved = after[selected(tab)]
+  held = before.find_where(visit => visit.id == moved.id) else panic("no visit is added")
+  expect is_in(boxes[held], x, y)
+  expect moved.start > before[held].start and moved.ticks() == before[held].ticks()
+  expect after.filter(visit => visit != moved) == before.filter(visit => visit != before[held])
+}
+
 test "a drag from anywhere in a visit's box slides a visit that's drawn there, and no other" (
   crowd: Crowd,
-  first_selected: u8,
-  is_finger: Bool,
+  drag: Drag,
 ) {
-  set_time_limit(240s)
+  set_time_limit(120s)
 
-  tab = open_crowd(crowd)
-  (boxes, before) = (boxes_in(tab), saved_project(tab).plan.visits)
-  for n, box in boxes[..boxes.size - 1] {
-    for (x, y) in [
-      (box.x + 0.5, box.y + 1.0),
-      middle_of(box),
-      (box.x + box.width - 0.5, box.y + box.height - 1.0),
-    ] {
-      tab.focus("Visit {(first_selected + n) % boxes.size + 1}")
-      (from_x, from_y) = middle_of(boxes[n + 1])
-      tab.point_at(lanes, from_x, from_y)
-      if is_finger {
-        tab.finger_down(lanes, x, y)
-        tab.finger_move(lanes, x + 400.0, y)
-        tab.finger_up()
-      } else {
-        drag_right(tab, x, y, 400.0)
-      }
+  expect_only_a_slide(crowd, drag)
+}
 
-      after = saved_project(tab).plan.visits
-      moved = after[selected(tab)]
-      held = before.find_where(visit => visit.id == moved.id) else panic("no visit is added")
-      expect is_in(boxes[held], x, y)
-      expect moved.start > before[held].start and moved.ticks() == before[held].ticks()
-      expect after.filter(visit => visit != moved) == before.filter(visit => visit != before[held])
-      tab.click("Undo")
-    }
+test "that's so for a finger on a box's very corner, next to the selected visit's handle" {
+  crowd = [(0, 0), (0, 0), (44, 60), (1, 4)].map(((gap, length)) => Crowded {
+    is_needed: false,
+    gap,
+    length,
+  })
+
+  expect_only_a_slide(crowd, Drag {
+    on: 3,
+    selected: 1,
+    pointed_at: 4,
+    across: 0,
+    down: 0,
+    is_finger: true,
+  })
+}
+
+test "a thin visit can be trimmed from beside its box, or from below if a neighbor is there" {
+  (gap, depth) = each((60, 0.5), (2, 1.1))
+  tab = open_with(mixed_farm, plan_of([
+    (100, 200 - gap),
+    (200, 212),
+    (212 + gap, 300),
+    (4000, 4010),
+  ]))
+  for side in [1.0, -1.0] {
+    box = boxes_in(tab)[1]
+    (x, y) = middle_of(box)
+    click_at(tab, x, y)
+    drag_right(tab, x + side * (box.width / 2.0 + 3.0), box.y + box.height * depth, side * 30.0)
   }
+
+  expect saved_visits(tab)[..3]
+    == [(0, 100, 200 - gap), (0, 200 - gap, 212 + gap), (0, 212 + gap, 300)]
+}
+
+test "where thin boxes overlap, the middle of each takes that visit, and gives it the keys" {
+  tab = open_crowd([
+    Crowded { is_needed: true, gap: 0, length: 0 },
+    Crowded { is_needed: true, gap: 3, length: 0 },
+  ])
+  is_finger = each(false, true)
+  for n in [2, 1] {
+    (x, y) = middle_of(boxes_in(tab)[n])
+    if is_finger {
+      tab.finger_down(lanes, x, y)
+      tab.finger_up()
+    } else {
+      click_at(tab, x, y)
+    }
+
+    expect selected(tab) == n and tab.is_focused("Visit {n + 1}")
+  }
+}
+
+test "a stop's tooltip doesn't keep a press from the visit under it" {
+  var plan = Plan()
+  expect plan.book(Visit { id: 1, combine: 1, start: 70, end: 80 })
+  tab = open_with(mixed_farm, plan)
+
+  // A scroll would hide the tooltip.
+  tab.resize(1440, 1000)
+  box = boxes_in(tab)[0]
+  x = middle_of(box).0
+  tab.point_at(lanes, x, box.y - 10.0)
+  wait(1s)
+  expect tab.bounding_box(css(".tip")).overlaps(tab.bounding_box("Visit 1"))
+  click_at(tab, x, box.y + 10.0)
+  expect selected(tab) == 0
 }
