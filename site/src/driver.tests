@@ -52,6 +52,14 @@ test "he stays on a call until that tank is empty, though another combine has st
   expect callers == [3] and harvest.combines[0].activity == :full
 }
 
+test "a combine that fills as its pass ends hasn't stopped until it has turned" {
+  // The first pass just fills the tank in tick 30, and the turn takes 4.
+  var harvest = Harvest(Farm { ..plain_farm, combines: [CombineSetup { tank: 165 }] })
+  var driver = Driver(:by_clock)
+  while driver.decide(plan_of([]), harvest).0 == :rest { harvest.step(:wait) }
+  expect harvest.tick == 34 and harvest.combines[0].turn_left == 0
+}
+
 test "a visit ends when the cart fills, and he goes to the trucks unbidden" {
   var harvest = Harvest(Farm { ..plain_farm, cart_capacity: 300 }), driver = Driver(:by_clock)
   plan = plan_of([(20, 25), (70, 400), (400, 420)])

@@ -194,3 +194,14 @@ test "the heading gives the range of finishes under the rule in use, if there's 
   enter(tab, "Give or take", "0")
   expect order_text(tab, ".spread").is_empty()
 }
+
+test "back from the trucks, he answers the combine that's full, and not the one he left" {
+  tab = open_tab("/")
+  enter(tab, "Rows", "576")
+  tab.click("Driver's order")
+  expect row(tab, 28)[1].ends_with("–10:23:00")
+  expect row(tab, 29)[1..3] == ["10:24:15–10:26:10", "Combine 2"]
+  expect row(tab, 30)[1..3] == ["10:28:15–10:31:40", "Combine 1"]
+  expect [29, 30].all(step => row(tab, step)[4].starts_with("When it calls"))
+  expect tab.has_text(css(".order"), "The field should be cut by 11:30 am.")
+}
