@@ -37,6 +37,20 @@ pub type Driver {
 pub fn Driver.new(rule: LateRule) -> Driver { Driver { rule } }
 
 pub fn Driver.decide(edit self, plan: Plan, harvest: Harvest) -> (Job, Order) {
+  // He remembers a call only while he's on it, so a call after anything else is a new one.
+  claim @caller == if result.0 is :call(number) { some(number) } else { none }
+
+  // He sets off only for a combine that has stopped, and rests only if none has.
+  claim if result.0 is :call(number) and old @caller != number { is_first_in_line(harvest, number) }
+  claim if result.0 == :rest {
+    every n in 0..harvest.combines.size { need_of(harvest, n) == 0 }
+  }
+
+  // He leaves a call for no other until its tank is drained.
+  claim if old @caller is some(number) and result.0 is :call(other) and other != number {
+    is_drained(harvest, number)
+  }
+
   @decide_by_plan(plan, harvest) else @decide_on_call(harvest)
 }
 
@@ -129,21 +143,28 @@ fn Driver.decide_on_call(edit self, harvest: Harvest) -> (Job, Order) {
 // A combine that's full is losing time, and one that's done isn't.
 fn first_stopped(harvest: Harvest) -> Int? {
   claim (result is none) == every n in 0..harvest.combines.size { need_of(harvest, n) == 0 }
-  claim if result is some(chosen) {
-    0 <= chosen < harvest.combines.size
-      and every n in 0..harvest.combines.size { need_of(harvest, n) <= need_of(harvest, chosen) }
-  }
+  claim if result is some(chosen) { is_first_in_line(harvest, chosen) }
 
   ground = harvest.ground
   harvest.combines.find_where(it => it.is_full(ground) and not it.is_done(ground))
     else harvest.combines.find_where(it => it.tank > 0 and it.is_done(ground))
 }
 
-// It's 2 for a combine that's full with corn to cut, and 1 for one that's done and has grain.
+spec fn is_first_in_line(harvest: Harvest, chosen: Int) -> Bool {
+  0 <= chosen < harvest.combines.size
+    and need_of(harvest, chosen) > 0
+    and every n in 0..harvest.combines.size { need_of(harvest, n) <= need_of(harvest, chosen) }
+}
+
+// It's 2 for a combine that stands full with corn to cut, and 1 for one that's done and has grain.
 spec fn need_of(harvest: Harvest, number: Int) -> Int {
   Place { combine, ground, pass, .. } = place_of(harvest.combines[number], harvest.ground)
   if pass.feet_cut == ground.length { return min(combine.tank, 1) }
-  if combine.tank + pass.grain_per_foot > combine.capacity { 2 } else { 0 }
+  if combine.turn_left == 0 and combine.tank + pass.grain_per_foot > combine.capacity {
+    2
+  } else {
+    0
+  }
 }
 
 fn Driver.close_visits(edit self, plan: Plan, harvest: Harvest) {
