@@ -197,7 +197,9 @@ has no overlapping visits, repeated ids or visits to a combine that it lacks.
 - He goes to the trucks when a visit says to, or when the cart is full. If none is there or due
   within three minutes, and he has room for a tankful, he goes back to the field.
 - When the visits run out he goes to each combine as it stops, so a short plan still finishes.
-  One that's full comes before one that's done, and he first makes room for the largest tank.
+  One that's full comes before one that's done, and he first makes room for the largest tank. A trip
+  to the trucks ends a call, and he then chooses among the combines that are stopped, or waits.
+- A combine that fills just as its pass ends drives its turn first, and hasn't stopped until then.
 - A truck leaves when it's full, or with the last of the field, and delivers halfway through its trip.
 - An entry that's outside a setting's limits, or isn't a number, changes nothing, and the page says
   what the limits are. A Start that's left blank or half filled goes back to the time in use, and

@@ -60,6 +60,11 @@ pub fn Combine.is_full(self, ground: Ground) -> Bool {
   @capacity - @tank < ground.passes[@pass()].grain_per_foot
 }
 
+// Whether it stands with a full tank and corn to cut. One that fills as a pass ends turns first.
+pub fn Combine.is_held_up(self, ground: Ground) -> Bool {
+  @turn_left == 0 and @is_full(ground) and not @is_done(ground)
+}
+
 // It's 1 for east and -1 for west.
 pub fn Combine.heading(self, ground: Ground) -> Int {
   if ground.passes[@pass()].heads_east { 1 } else { -1 }

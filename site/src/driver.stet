@@ -51,7 +51,9 @@ pub fn Driver.decide(edit self, plan: Plan, harvest: Harvest) -> (Job, Order) {
     is_drained(harvest, number)
   }
 
-  @decide_by_plan(plan, harvest) else @decide_on_call(harvest)
+  (job, order) = @decide_by_plan(plan, harvest) else @decide_on_call(harvest)
+  @caller = if job is :call(number) { some(number) } else { none }
+  (job, order)
 }
 
 // This is none once the visits have run out, and he isn't hauling.
@@ -135,9 +137,9 @@ fn Driver.decide_on_call(edit self, harvest: Harvest) -> (Job, Order) {
 
   needs_room = not has_room_for_a_tank(harvest) or harvest.is_all_emptied()
   @is_hauling = needs_room and not is_haul_over(harvest)
-  @caller = if @is_hauling { none } else { first_stopped(harvest) }
   if @is_hauling { return (:haul, :fill_truck) }
-  if @caller is some(number) { (:call(number), :unload(number)) } else { (:rest, :wait) }
+  number = first_stopped(harvest) else return (:rest, :wait)
+  (:call(number), :unload(number))
 }
 
 // A combine that's full is losing time, and one that's done isn't.
@@ -146,7 +148,7 @@ fn first_stopped(harvest: Harvest) -> Int? {
   claim if result is some(chosen) { is_first_in_line(harvest, chosen) }
 
   ground = harvest.ground
-  harvest.combines.find_where(it => it.is_full(ground) and not it.is_done(ground))
+  harvest.combines.find_where(it => it.is_held_up(ground))
     else harvest.combines.find_where(it => it.tank > 0 and it.is_done(ground))
 }
 

@@ -29,7 +29,7 @@ test "the example does better in order, and looking changes nothing" {
     "200 | 10:00 am | 3 | 10:02 am | 9 min | 10:13 am",
     "As set: 210 | 9:54 am | 0 | 9:54 am | none | 10:15 am",
     "220 | 10:07 am | 1 | 9:57 am | 2 min 10 s | 10:13 am",
-    "230 | 10:14 am | 3 | 10:00 am | 2 min 30 s | 10:16 am",
+    "230 | 10:14 am | 3 | 10:00 am | 2 min 30 s | 10:14 am",
   ]
   expect verdict(tab).starts_with(
     "Keep the order. At worst the field is cut at 10:02 am, against 10:14 am keeping to the clock."
@@ -98,7 +98,7 @@ test "Home quarter would do better still with no visits" {
   wait(1s)
   check_yield(tab)
   expect verdict(tab)
-    == "Keep the order. At worst the field is cut at 2:44 pm, against 3:35 pm keeping to the clock. Having no visits would do better still: 2:20 pm at worst."
+    == "Keep the order. At worst the field is cut at 2:44 pm, against 3:33 pm keeping to the clock. Having no visits would do better still: 2:20 pm at worst."
 }
 
 test "a field that takes more than a day has no finishes" {
