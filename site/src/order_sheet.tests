@@ -205,3 +205,19 @@ test "back from the trucks, he answers the combine that's full, and not the one 
   expect [29, 30].all(step => row(tab, step)[4].starts_with("When it calls"))
   expect tab.has_text(css(".order"), "The field should be cut by 11:30 am.")
 }
+
+test "of four combines, he answers the full one that has gone longest without cutting" {
+  tab = open_tab("/")
+  enter(tab, "Rows", "1056")
+  tab.click(css("[role=tab]", text: "Combines"))
+  for _ in 0..2 { tab.click("Add one") }
+  tab.click("Driver's order")
+  calls =
+    tab.texts(css(".order tbody td")).chunks(7).filter(line => line[4].starts_with("When it calls"))
+  expect calls[..3].map(line => line[..3].join(" ")) == [
+    "18 10:01:50–10:04:10 Combine 3",
+    "19 10:05:35–10:07:55 Combine 4",
+    "22 10:16:30–10:18:25 Combine 1",
+  ]
+  expect tab.has_text(css(".order"), "The field should be cut by 1:57 pm.")
+}
