@@ -25,6 +25,8 @@ pub type Combine {
   // The turn onto the current pass has this many feet to go.
   pub readonly turn_left: Int = 0,
   pub readonly tank: Int = 0,
+  // How long it has gone without cutting, whether it was turning or standing.
+  pub readonly idle_ticks: Int = 0,
   pub readonly activity: Activity = :cutting,
 }
   claim 0 <= @tank <= @capacity
@@ -133,6 +135,7 @@ pub spec fn Combine.has_worked(self, ground: Ground, before: Combine, was: Groun
   }
 
   @activity == activity
+    and @idle_ticks == (if feet > 0 { 0 } else { before.idle_ticks + 1 })
     and @turn_left == turn_left
     and @passes_behind == (if ends_pass { next } else { before.passes_behind })
     and @tank == before.tank + feet * pass.grain_per_foot
@@ -154,6 +157,7 @@ pub fn Combine.work(edit self, edit ground: Ground) {
     @tank > old @tank
   }
 
+  @idle_ticks += 1
   if @turn_left > 0 {
     @turn_left = max(0, @turn_left - @feet_per_tick)
     @activity = :turning
@@ -173,6 +177,7 @@ fn Combine.cut(edit self, edit ground: Ground) -> Int {
   feet_of_room = (@capacity - @tank) / ground.passes[pass].grain_per_foot
   feet = min(@feet_per_tick, min(ground.feet_left(pass), feet_of_room))
   @tank += ground.cut(pass, feet)
+  if feet > 0 { @idle_ticks = 0 }
   if ground.feet_left(pass) == 0 and @passes_behind + 1 < @passes.size {
     @passes_behind += 1
     @turn_left = @turn_length(ground)
@@ -217,6 +222,7 @@ pub fn Combine.unload(edit self, edit ground: Ground, edit cart: Spot, limit: In
 
   amount = min(limit, @tank)
   @tank -= amount
+  @idle_ticks += 1
   if @is_done(ground) {
     @activity = :done
   } else if @spout_is_clear(ground) {

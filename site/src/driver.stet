@@ -152,10 +152,18 @@ fn first_stopped(harvest: Harvest) -> Int? {
     else harvest.combines.find_where(it => it.tank > 0 and it.is_done(ground))
 }
 
+// No combine has more need, and any other that's full has been idle for less long, or for as long
+// and has a higher number.
 spec fn is_first_in_line(harvest: Harvest, chosen: Int) -> Bool {
   0 <= chosen < harvest.combines.size
     and need_of(harvest, chosen) > 0
     and every n in 0..harvest.combines.size { need_of(harvest, n) <= need_of(harvest, chosen) }
+    and every n, other in harvest.combines {
+      idle_ticks = harvest.combines[chosen].idle_ticks
+      need_of(harvest, n) < 2
+        or other.idle_ticks < idle_ticks
+        or (other.idle_ticks == idle_ticks and n >= chosen)
+    }
 }
 
 // It's 2 for a combine that stands full with corn to cut, and 1 for one that's done and has grain.

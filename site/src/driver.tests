@@ -60,6 +60,56 @@ test "a combine that fills as its pass ends hasn't stopped until it has turned" 
   expect harvest.tick == 34 and harvest.combines[0].turn_left == 0
 }
 
+// This goes by the ground and the tanks, from tick to tick. Returns how many calls he set off on.
+fn expect_calls_in_turn(farm: Farm, plan: Plan) -> Int {
+  var harvest = Harvest(farm), driver = Driver(farm.when_late), last_job = Job.rest, calls = 0
+  var cut_at = List.filled(farm.combines.size, 0)
+  while not harvest.is_delivered() {
+    // The stopped combines, with the one that he should go to first.
+    var line = List<(Bool, Int, Int)>()
+    for n, combine in harvest.combines {
+      if harvest.ground.feet_left(combine.pass()) == 0 {
+        if combine.tank > 0 { line.push((true, 0, n)) }
+      } else if combine.turn_left == 0 and combine.is_full(harvest.ground) {
+        line.push((false, cut_at[n], n))
+      }
+    }
+
+    (job, order) = driver.decide(plan, harvest)
+    if job == :rest { expect line.is_empty() }
+    if job is :call(number) and job != last_job {
+      expect line.min()?.2 == number
+      calls += 1
+    }
+
+    before = copy harvest
+    harvest.step(order)
+    last_job = job
+    for n, combine in before.combines {
+      pass = combine.pass()
+      if harvest.ground.feet_left(pass) < before.ground.feet_left(pass) { cut_at[n] = harvest.tick }
+    }
+  }
+
+  calls
+}
+
+test "each call is to the full combine that cut least lately, or else to one that's done" (
+  any_farm: Farm,
+  visits: List<RandomVisit>,
+) {
+  set_time_limit(120s)
+
+  (farm, plan) = small_project(any_farm, visits)
+  _ = expect_calls_in_turn(farm, plan)
+}
+
+test "that's so when four combines keep him busy all morning" {
+  combines: farm.CombineSetups = List.filled(4, CombineSetup {})
+  farm = Farm { rows: 1056, combines, cart_capacity: each(300, 1000), yield: each(190, 210, 230) }
+  expect expect_calls_in_turn(farm, example().plan) > 20
+}
+
 test "a visit ends when the cart fills, and he goes to the trucks unbidden" {
   var harvest = Harvest(Farm { ..plain_farm, cart_capacity: 300 }), driver = Driver(:by_clock)
   plan = plan_of([(20, 25), (70, 400), (400, 420)])

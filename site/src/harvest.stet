@@ -144,6 +144,7 @@ pub fn Harvest.step(edit self, order: Order) {
   claim every n in 0..@combines.size { work_of(old self, self, n).cuts_what_it_can() }
   claim every n in 0..@combines.size { work_of(old self, self, n).turns_between_passes() }
   claim every n in 0..@combines.size { work_of(old self, self, n).is_reported() }
+  claim every n in 0..@combines.size { work_of(old self, self, n).counts_idle_time() }
   claim every n in 0..@combines.size {
     work_of(old self, self, n).unloads_if(order == :unload(n), old @cart, @combine_auger)
   }

@@ -197,6 +197,12 @@ pub spec fn Work.is_reported(self) -> Bool {
   }
 }
 
+// Its time without cutting starts again at any tick in which it cuts, and otherwise runs on.
+pub spec fn Work.counts_idle_time(self) -> Bool {
+  opaque
+  @end.idle_ticks == if @feet > 0 { 0 } else { @start.combine.idle_ticks + 1 }
+}
+
 // Whether all the grain has been cut, and is in the trucks or beyond them.
 pub spec fn is_last_load(harvest: Harvest) -> Bool {
   harvest.cart.load == 0 and every n in 0..harvest.combines.size {

@@ -16,6 +16,7 @@ pub spec fn keeps_the_rules(before: Harvest, after: Harvest, n: Int, is_ordered:
     and work.cuts_what_it_can()
     and work.turns_between_passes()
     and work.is_reported()
+    and work.counts_idle_time()
     and work.unloads_if(is_ordered, before.cart, before.combine_auger)
     and work.unloads_over_cut_ground(before.cart.spot, after.cart.spot)
 }
