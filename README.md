@@ -120,9 +120,13 @@ These are proved of the plan, the driver and the results.
   of that visit, and where it lands, are only tested. So are trimming and a drag with Shift.
 - **On a visit, the driver takes grain only from its combine, and never before its booked start.**
   By the clock, he takes none after its booked end. With a full cart he goes to the trucks.
-  (`Driver.decide_by_plan`) Of the combines that have stopped, he picks one that's full before one
-  that's done. (`first_stopped`) Telling that he has emptied a tank or filled the cart, when a haul
-  is over, and when he answers a call are only tested.
+  (`Driver.decide_by_plan`) Telling that he has emptied a tank or filled the cart, and when a haul
+  is over, are only tested.
+- **He never sets off on a call to a combine that hasn't stopped, or passes over a full one that has
+  gone longer without cutting.** A tie goes to the lowest number, and one that's full comes before
+  one that's done. He chooses afresh after a trip to the trucks, rests only if none has stopped, and
+  leaves one call for another only when the tank is drained. (`Driver.decide`) When he goes to make
+  room in the cart instead is only tested.
 - **Keeping the order, he takes the visits in turn, and gives up none before its first grain,**
   unless its combine is done and empty. From then it has its booked length and no more, unless he
   empties the tank or fills the cart. (`Driver.decide_by_plan`) That he does reach each combine, and
@@ -199,6 +203,9 @@ has no overlapping visits, repeated ids or visits to a combine that it lacks.
 - When the visits run out he goes to each combine as it stops, so a short plan still finishes.
   One that's full comes before one that's done, and he first makes room for the largest tank. A trip
   to the trucks ends a call, and he then chooses among the combines that are stopped, or waits.
+- Of the full combines he takes the one that has gone longest without cutting, a turn included, and
+  on a tie the lowest number. Of those that are done he takes the lowest. He doesn't change his mind
+  on the way.
 - A combine that fills just as its pass ends drives its turn first, and hasn't stopped until then.
 - A truck leaves when it's full, or with the last of the field, and delivers halfway through its trip.
 - An entry that's outside a setting's limits, or isn't a number, changes nothing, and the page says

@@ -147,9 +147,10 @@ fn first_stopped(harvest: Harvest) -> Int? {
   claim (result is none) == every n in 0..harvest.combines.size { need_of(harvest, n) == 0 }
   claim if result is some(chosen) { is_first_in_line(harvest, chosen) }
 
-  ground = harvest.ground
-  harvest.combines.find_where(it => it.is_held_up(ground))
-    else harvest.combines.find_where(it => it.tank > 0 and it.is_done(ground))
+  (combines, ground) = (harvest.combines, harvest.ground)
+  longest = combines.filter(it => it.is_held_up(ground)).map(it => it.idle_ticks).max()
+  combines.find_where(it => it.is_held_up(ground) and it.idle_ticks == longest)
+    else combines.find_where(it => it.tank > 0 and it.is_done(ground))
 }
 
 // No combine has more need, and any other that's full has been idle for less long, or for as long

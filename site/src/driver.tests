@@ -29,14 +29,14 @@ test "without that room, he waits however long it takes" {
 }
 
 test "with no visits left, he goes to a combine that's full before one that's done" {
-  // The first combine has room for both of its passes, and the second doesn't.
+  // The first combine has room for both of its passes. Of the others, the fourth fills first.
   var farm = mixed_farm
   farm.combines[0].tank = 400
   var harvest = Harvest(farm), driver = Driver(farm.when_late)
   expect driver.decide(plan_of([]), harvest) == (:rest, :wait)
   for _ in 0..100 { harvest.step(:wait) }
-  expect harvest.combines[..2].map(it => it.activity.name) == ["done", "full"]
-  expect driver.decide(plan_of([]), harvest) == (:call(1), :unload(1))
+  expect harvest.combines.map(it => it.activity.name) == ["done", "full", "full", "full"]
+  expect driver.decide(plan_of([]), harvest) == (:call(3), :unload(3))
 }
 
 test "he stays on a call until that tank is empty, though another combine has stopped" {

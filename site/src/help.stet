@@ -26,8 +26,8 @@ pub view Help(on.close) {
             "choose which."
           </li>
           <li>
-            "When the visits run out, the driver goes to each combine as it stops. Those calls are "
-            "drawn as dashed gray boxes."
+            "When the visits run out, the driver goes to each combine as it stops, and first to the "
+            "full one that has gone longest without cutting. Those calls are drawn as dashed gray boxes."
           </li>
         </ul>
         <p>
