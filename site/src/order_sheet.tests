@@ -1,7 +1,8 @@
 import test_tabs { BrowserTab, css, open_tab, wait }
 import ./farm { CombineSetup, Farm }
 import ./pages {
-  choose_rule, enter, open_smooth_day, open_with, order_text, pick_example, saved_project,
+  choose_rule, enter, open_example, open_smooth_day, open_with, order_text, pick_example,
+  saved_project,
 }
 import ./preview { Preview }
 import ./project { Project, example }
@@ -11,6 +12,13 @@ with test_tabs
 
 fn row(tab: BrowserTab, step: Int) -> List<Text> {
   tab.texts(css(".order tbody td"))[(step - 1) * 7..step * 7]
+}
+
+// What each line has under the heading Booked.
+fn bookings(tab: BrowserTab) -> List<Text> {
+  headings = tab.texts(css(".order th"))
+  expect headings.has("Booked")
+  tab.texts(css(".order td:nth-child({(headings.find("Booked") else 0) + 1})"))
 }
 
 test "the order says when, where and how much, and leaves out a missed visit" {
@@ -164,11 +172,13 @@ test "where every visit is on time, keeping the order leaves the lines as they a
   expect order_text(tab, ".order td") == by_clock and by_clock.size == 22 * 7
 }
 
-test "a late visit's line has the times that really happen" {
+test "a late visit's line has the times that really happen, beside its booking" {
   tab = open_with(Farm { yield: 220, when_late: :in_order }, example().plan)
   tab.click("Driver's order")
   expect tab.count(css(".order tbody tr")) == 24 and tab.count(css(".order .alert")) == 0
   expect row(tab, 13)[..3] == ["13", "9:34:05–9:35:15", "Combine 2"] and row(tab, 13)[5] == "+265"
+  expect row(tab, 14)[2] == "Truck 1"
+  expect bookings(tab)[12..14] == ["from 9:31:55 for 1 min 30 s", ""]
 }
 
 test "the printed heading says what to do when he's late" {
@@ -203,6 +213,7 @@ test "back from the trucks, he answers the combine that's full, and not the one 
   expect row(tab, 29)[1..3] == ["10:24:15–10:26:10", "Combine 2"]
   expect row(tab, 30)[1..3] == ["10:28:15–10:31:40", "Combine 1"]
   expect [29, 30].all(step => row(tab, step)[4].starts_with("When it calls"))
+  expect bookings(tab)[28..30] == ["", ""]
   expect tab.has_text(css(".order"), "The field should be cut by 11:30 am.")
 }
 
@@ -220,4 +231,20 @@ test "of four combines, he answers the full one that has gone longest without cu
     "22 10:16:30–10:18:25 Combine 1",
   ]
   expect tab.has_text(css(".order"), "The field should be cut by 1:57 pm.")
+}
+
+test "a visit's line gives its booked start and end, or keeping the order its start and length" {
+  set_time_limit(120s)
+
+  tab = open_example("Home quarter")
+  for (rule, booking) in [
+    ("Keep to the clock", "8:08:35 to 8:10:50"),
+    ("Keep the order", "8:08:35 for 2 min 15 s"),
+  ] {
+    choose_rule(tab, rule)
+    tab.click("Driver's order")
+    expect row(tab, 2)[1] == "8:08:35–8:10:10" and row(tab, 2)[5] == "+506"
+    expect bookings(tab)[1] == "from {booking}"
+    tab.click("Close")
+  }
 }
