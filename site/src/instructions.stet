@@ -3,6 +3,7 @@ import fields
 import ./farm { Farm }
 import ./ground { Ground }
 import ./outcome { manner_of }
+import ./plan { Plan }
 import ./preview { Errand, Preview }
 import ./tally { is_near, round_together }
 import ./words
@@ -10,6 +11,8 @@ import ./words
 pub data Line {
   step: Text,
   time: Text,
+  // It's empty for a call or a truck.
+  booked: Text = "",
   go_to: Text,
   place: Text,
   task: Text,
@@ -21,7 +24,7 @@ pub data Line {
 
 pub Line is fields.Fields
 
-pub fn lines_for(farm: Farm, preview: Preview) -> List<Line> {
+pub fn lines_for(farm: Farm, plan: Plan, preview: Preview) -> List<Line> {
   // Each line is less than a bushel from what the preview moves then.
   claim result.size == preview.errands.size
   claim every n, errand in preview.errands {

@@ -1,8 +1,10 @@
-import ./farm { CombineSetup }
+import ./farm { CombineSetup, LateRule }
 import ./harvest { Harvest }
 import ./plan { Plan }
 import ./samples { RandomVisit, plain_farm, plan_of, small_project }
 import ./units
+
+fn lines_of(farm: Farm, plan: Plan) -> List<Line> { lines_for(farm, plan, Preview(farm, plan)) }
 
 // Whenever grain moves, the cart has to be on the side of the combine that the step's words give.
 fn expect_side(task: Str, harvest: Harvest, number: Int, first_pass: Int) {
@@ -24,7 +26,7 @@ test "each line of the order is what the machines do between its times" (
 
   (farm, plan) = small_project(any_farm, visits)
   preview = Preview(farm, plan)
-  lines = lines_for(farm, preview)
+  lines = lines_for(farm, plan, preview)
   expect lines.size == preview.errands.size and lines.last()?.in_cart == 0
 
   var load = 0
@@ -84,7 +86,7 @@ fn fillings_in(preview: Preview) -> List<Filling> {
 
 fn expect_a_line_for_each_filling(farm: Farm, plan: Plan) {
   preview = Preview(farm, plan)
-  lines = lines_for(farm, preview).filter(line => line.go_to.starts_with("Truck"))
+  lines = lines_for(farm, plan, preview).filter(line => line.go_to.starts_with("Truck"))
   fillings = fillings_in(preview)
   expect lines.size == fillings.size
   for n, filling in fillings {
@@ -127,14 +129,14 @@ test "that's so when one load goes to many trucks, or to the same truck again an
 }
 
 test "a visit that runs on through a turn, into corn, is partly on the move" {
-  lines = lines_for(plain_farm, Preview(plain_farm, plan_of([(28, 45)])))
+  lines = lines_of(plain_farm, plan_of([(28, 45)]))
   expect lines[0].task == "Partly on the move, partly stopped"
 }
 
 test "a visit that stays on the move through a turn says that the side changes" {
   // The second pass is cut westward until tick 64, and the third eastward.
   farm = Farm { ..plain_farm, combines: [CombineSetup { tank: 600, pattern: :middle_out }] }
-  line = lines_for(farm, Preview(farm, plan_of([(60, 90)])))[0]
+  line = lines_of(farm, plan_of([(60, 90)]))[0]
   expect line.place == "Pass 3, westbound"
   expect line.task == "On the move, south side. After the turn, keep on its left"
 }
@@ -152,7 +154,7 @@ test "a combine that ends its last pass beside standing corn is finished from be
     gate: :west,
   }
 
-  line = lines_for(farm, Preview(farm, plan_of([])))[0]
+  line = lines_of(farm, plan_of([]))[0]
   expect line.task == "When it calls. On the move, then behind it when it's done"
 }
 
@@ -170,11 +172,12 @@ test "that's said even if the corn is then cut, and the cart comes alongside aga
     combine_auger: 281,
   }
 
-  preview = Preview(farm, plan_of([(22, 23)]))
+  plan = plan_of([(22, 23)])
+  preview = Preview(farm, plan)
   n = preview.errands.find_where(
     it => it.was_behind and it.stopped_ticks == 0 and it.moving_ticks > 0
   ) else panic("the cart pulls in behind")
-  (errand, line) = (preview.errands[n], lines_for(farm, preview)[n])
+  (errand, line) = (preview.errands[n], lines_for(farm, plan, preview)[n])
   last = preview.at(errand.end)
   expect last.ground.lane_at(last.cart.spot.across) != errand.pass
   expect line.task == "When it calls. On the move, then behind it when it's done"
@@ -184,8 +187,60 @@ test "a load that fills two trucks has a line for each, and a combine that's don
   // The first visit comes when the tank is full, and the second when the field is cut.
   combines: farm.CombineSetups = [CombineSetup { tank: 600 }]
   farm = Farm { ..plain_farm, combines, cart_capacity: 1000, trucks: 2 }
-  lines = lines_for(farm, Preview(farm, plan_of([(150, 200), (400, 450)])))
+  lines = lines_of(farm, plan_of([(150, 200), (400, 450)]))
   expect lines[1].task == "It's done cutting: empty it"
   expect lines[2..].map(line => (line.go_to, line.bushels))
     == [("Truck 1", -500), ("Truck 2", -490)]
+}
+
+// The tick that a time such as "9:05:20" stands for, within twelve hours of the start.
+fn read_time(farm: Farm, time: Str) -> Int {
+  seconds = time.split(':').list().map(part => part.to_int() else panic("a time is in digits"))
+  (seconds[0] * 3600 + seconds[1] * 60 + seconds[2] - farm.starts_at * 60).floor_mod(12 * 3600) / 5
+}
+
+// The ticks in a length such as ["2", "min", "15", "s"].
+fn read_length(parts: [Str]) -> Int {
+  parts.chunks(2).list().sum(pair => {
+    (pair[0].to_int() else panic("a unit follows its number")) * match pair[1] {
+      "h" => 3600
+      "min" => 60
+      else => 1
+    }
+  }) / 5
+}
+
+// The combine, start and end of each visit, going by nothing but the order's words.
+fn read_visits(farm: Farm, lines: [Line]) -> List<(Text, Int, Int)> {
+  lines.filter(line => not line.booked.is_empty()).map(line => {
+    parts = line.booked.words().list()
+    expect parts[0] == "from" and parts[2] == if farm.when_late == :by_clock { "to" } else { "for" }
+    start = read_time(farm, parts[1])
+    end = if parts[2] == "to" { read_time(farm, parts[3]) } else { start + read_length(parts[3..]) }
+    (line.go_to, start, end)
+  })
+}
+
+fn expect_visits_read_back(farm: Farm, plan: Plan) {
+  preview = Preview(farm, plan)
+  made = plan.visits.filter(
+    visit => preview.errands.any(it => it.job == :visit(visit.id, visit.combine))
+  )
+  expect read_visits(farm, lines_of(farm, plan))
+    == made.map(visit => ("Combine {visit.combine + 1}", visit.start, visit.end))
+}
+
+test "every visit that takes grain can be booked again, to the second, from the order's words" (
+  any_farm: Farm,
+  visits: List<RandomVisit>,
+) {
+  set_time_limit(120s)
+
+  (farm, plan) = small_project(any_farm, visits)
+  expect_visits_read_back(farm, plan)
+}
+
+test "that's so for a visit that's booked for an hour or more" {
+  farm = Farm { ..plain_farm, when_late: each(LateRule.by_clock, LateRule.in_order) }
+  expect_visits_read_back(farm, plan_of([(20, 20 + each(719, 720, 721, 781, 1440))]))
 }

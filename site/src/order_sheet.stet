@@ -19,7 +19,7 @@ pub view OrderSheet(on.close) {
     column("bushels", "Bushels", sortable: false, width: 84, numeric: true),
     column("in_cart", "In the cart", sortable: false, width: 92, numeric: true),
   ]
-  live lines = lines_for(desk.farm, desk.preview)
+  live lines = lines_for(desk.farm, desk.plan, desk.preview)
   live table = data_table.table(@lines, line => line.step, @columns, is_paged: false)
 
   <dialog.Dialog class="order" aria-label="Driver's order" on.close={on.close()}>

@@ -89,7 +89,7 @@ test "each truck has its own line, which says how long the driver first waits fo
 
 // Prints the order, and expects every one of its steps on the paper, from the first to the last.
 fn expect_whole_print(tab: BrowserTab, project: Project) {
-  lines = lines_for(project.farm, Preview(project.farm, project.plan))
+  lines = lines_for(project.farm, project.plan, Preview(project.farm, project.plan))
 
   // They're all drawn beforehand, so the print doesn't depend on which were in view.
   expect tab.count(css(".order tbody tr")) == lines.size

@@ -1,4 +1,4 @@
-import ./instructions { lines_for }
+import ./instructions { Line, lines_for }
 import ./project { example }
 import ./samples { RandomVisit, mixed_farm, plain_farm, small_project }
 
@@ -11,7 +11,8 @@ fn times(plan: Plan) -> List<(Int, Int, Int)> {
 fn checked_rebooking(farm: Farm, plan: Plan) -> Plan {
   rebooked = rebook(farm, plan)
   (before, after) = (Preview(farm, plan), Preview(farm, rebooked))
-  expect lines_for(farm, after) == lines_for(farm, before)
+  expect lines_for(farm, rebooked, after).map(line => Line { ..line, booked: "" })
+    == lines_for(farm, plan, before).map(line => Line { ..line, booked: "" })
   expect (after.cut_at, after.delivered_at) == (before.cut_at, before.delivered_at)
   expect after.stopped_ticks() == before.stopped_ticks()
   expect after.truck_wait_ticks() == before.truck_wait_ticks()
