@@ -22,7 +22,8 @@ It's written in Stet, whose pages are experimental. It has only been tried in Ch
 4. **Compare** an extra truck with parking at each of the other gates, and take the one you like.
 5. Open the **Yield check** to see what a wrong yield would cost, and which rule for a late driver
    stands up to it better.
-6. Print the **Driver's order**. Each filling of a truck has its own line, which says how long
+6. Print the **Driver's order**. A visit's line gives the times when grain should move, and also its
+   booking: its start and end by the clock, or its start and length keeping the order. Each filling of a truck has its own line, which says how long
    the driver first waits for that truck, if he does. Its heading says what to do when he's late,
    and gives the earliest and latest finish over the yield check's yields, if there's more than one.
 
@@ -160,7 +161,7 @@ These are proved of the plan, the driver and the results.
   its holder has. (tally.stet)
 - **Each line of the driver's order is less than a bushel from the amount that the preview recorded
   for it,** and the amounts add up down the page to the figure for the cart. (instructions.stet)
-  That the preview records what each truck really gets, and when, is only tested.
+  That the preview records what each truck really gets, and when, is only tested. So are the bookings.
 
 The rest is only tested:
 

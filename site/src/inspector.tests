@@ -168,8 +168,8 @@ test "rebooking needs a late visit, and isn't offered by the clock" {
 }
 
 test "rebooking brings the boxes to their marks, and leaves the harvest as it was" {
-  tab = open_at_220()
-  (figures, lines) = (summary(tab), order_text(tab, ".order tbody tr"))
+  (tab, unbooked_cells) = (open_at_220(), ".order td:not(:has(.booking))")
+  (figures, lines) = (summary(tab), order_text(tab, unbooked_cells))
   (before, farm) = (saved_visits(tab), saved_project(tab).farm)
   expect edges_of(tab, "Visit 9") == ["9:31:55", "9:33:25"] and tab.count(css(".late-run")) == 12
   tab.click(rebook)
@@ -183,7 +183,8 @@ test "rebooking brings the boxes to their marks, and leaves the harvest as it wa
   expect summary(tab) == figures and figures[..2] == ["9:57 am", "20 min 35 s"]
   tab.press("escape")
   expect has_notice(tab) and saved_project(tab).farm == farm
-  expect order_text(tab, ".order tbody tr") == lines and lines.size == 24
+  expect order_text(tab, unbooked_cells) == lines and lines.size == 24 * 7
+  expect order_text(tab, ".booking")[12] == "from 9:34:05 for 1 min 30 s"
 }
 
 test "the order's range follows the rebooked visits, and one Undo puts them all back" {

@@ -12,7 +12,7 @@ pub data Line {
   step: Text,
   time: Text,
   // It's empty for a call or a truck.
-  booked: Text = "",
+  booked: Text,
   go_to: Text,
   place: Text,
   task: Text,
@@ -47,6 +47,7 @@ pub fn lines_for(farm: Farm, plan: Plan, preview: Preview) -> List<Line> {
     lines.push(Line {
       step: "{n + 1}",
       time: words.exact_times(farm, errand.start, errand.end),
+      booked: booking(farm, plan, errand),
       go_to: destination(errand),
       place: errand.pass.map(pass => pass_words(ground, pass)) else farm.gate.label,
       task: task_words(ground, errand),
@@ -57,6 +58,16 @@ pub fn lines_for(farm: Farm, plan: Plan, preview: Preview) -> List<Line> {
   }
 
   lines
+}
+
+// It's what the driver's rule goes by, to tell when a visit's time is up.
+fn booking(farm: Farm, plan: Plan, errand: Errand) -> Text {
+  :visit(id, _) = errand.job else return ""
+  visit = plan.find(id) else panic("the preview is of this plan")
+  "from {words.exact_time(farm, visit.start)} " + match farm.when_late {
+    :by_clock => "to {words.exact_time(farm, visit.end)}"
+    :in_order => "for {words.exact_duration(visit.ticks())}"
+  }
 }
 
 fn destination(errand: Errand) -> Text {

@@ -13,8 +13,9 @@ pub view OrderSheet(on.close) {
   live columns = [
     column("step", "Step", sortable: false, width: 56),
     column("time", "Time", sortable: false, width: 160),
+    column("booked", "Booked", sortable: false, width: 120),
     column("go_to", "Go to", sortable: false, width: 104),
-    column("place", "Where", sortable: false, width: 160),
+    column("place", "Where", sortable: false, width: 124),
     column("task", "What to do", sortable: false),
     column("bushels", "Bushels", sortable: false, width: 84, numeric: true),
     column("in_cart", "In the cart", sortable: false, width: 92, numeric: true),
@@ -35,7 +36,9 @@ pub view OrderSheet(on.close) {
           <data_table.TableRow table={@table} index={index} row={row}>
             view cell(line, field) {
               match field {
+                "booked" => <span class="booking">{line.booked}</span>
                 "go_to" => <b class.haul={line.is_haul}>{line.go_to}</b>
+                "place" => <span class="place">{line.place}</span>
                 "task" => <span class="task">{line.task}</span>
                 "bushels" => "{if line.is_haul { "−" } else { "+" }}{line.bushels.abs().with_commas()}"
                 "in_cart" => "{line.in_cart.with_commas()}"
@@ -68,7 +71,7 @@ view Briefing() {
     "Start at {words.time(farm, 0)} from the {farm.gate.label.lower_ascii()}. "
     if desk.preview.cut_at is some(tick) { "The field should be cut by {words.time(farm, tick)}. " }
     "Passes are counted from the north side. Keep to cut ground, and leave for each step as soon as "
-    "the last is done."
+    "the last is done. Time is when grain should move, and Booked is what the rule below goes by."
   </p>
   <p class="briefing if-late">
     <b>"If you're late, {farm.when_late.label.lower_ascii()}. "</b>

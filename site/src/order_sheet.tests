@@ -10,15 +10,18 @@ import ./samples { plain_farm, plan_of }
 
 with test_tabs
 
-fn row(tab: BrowserTab, step: Int) -> List<Text> {
-  tab.texts(css(".order tbody td"))[(step - 1) * 7..step * 7]
+// Each line's cells, apart from its booking.
+fn rows(tab: BrowserTab) -> List<List<Text>> {
+  tab.texts(css(".order tbody td:not(:nth-child(3))"))
+    .chunks(7)
+    .map(cells => cells.map(cell => "{cell}"))
 }
 
-// What each line has under the heading Booked.
+fn row(tab: BrowserTab, step: Int) -> List<Text> { rows(tab)[step - 1] }
+
 fn bookings(tab: BrowserTab) -> List<Text> {
-  headings = tab.texts(css(".order th"))
-  expect headings.has("Booked")
-  tab.texts(css(".order td:nth-child({(headings.find("Booked") else 0) + 1})"))
+  expect tab.texts(css(".order th"))[2] == "Booked"
+  tab.texts(css(".order td:nth-child(3)"))
 }
 
 test "the order says when, where and how much, and leaves out a missed visit" {
@@ -64,9 +67,9 @@ test "the example's order takes the whole crop to the trucks" {
   tab.click("Driver's order")
   expect not tab.overflows_horizontally(css(".order td", text: "9:03:05–9:03:50"))
   tab.set_printing(true)
-  amounts = tab.texts(css(".order td:nth-child(6)"))
+  amounts = tab.texts(css(".order td:nth-child(7)"))
   expect amounts.count(it => it.starts_with("+")) == 14 and tab.count(css(".order .alert")) == 0
-  expect tab.texts(css(".order td:nth-child(7)")).last() == "0"
+  expect tab.texts(css(".order td:nth-child(8)")).last() == "0"
   expect not tab.is_visible("Print") and not tab.is_visible("Play")
 }
 
@@ -96,6 +99,7 @@ fn expect_whole_print(tab: BrowserTab, project: Project) {
   tab.set_printing(true)
   expect tab.texts(css(".order td:nth-child(1)")) == List.filled_by(lines.size, n => "{n + 1}")
   expect tab.texts(css(".order td:nth-child(2)")) == lines.map(line => line.time)
+  expect bookings(tab) == lines.map(line => line.booked)
 
   // A box that scrolled would cut the print off at its own height.
   last = tab.bounding_boxes(css(".order td:nth-child(1)"))[lines.size - 1]
@@ -114,7 +118,7 @@ test "Home quarter's order prints whole, even after it's been scrolled" {
   tab.click("Driver's order")
   tab.scroll_by(css(".order tbody"), 0.0, each(0.0, 1500.0))
   expect_whole_print(tab, saved_project(tab))
-  expect tab.texts(css(".order td:nth-child(7)")).last() == "0"
+  expect tab.texts(css(".order td:nth-child(8)")).last() == "0"
   expect tab.count(css(".order tbody tr")) > 100
 }
 
@@ -153,10 +157,34 @@ test "a load for six trucks has a line for each, and leaves every column on the 
   expect tab.bounding_boxes(css(".order td")).all(cell => cell.x + cell.width <= 720.0)
 }
 
+test "the longest booking and the longest task fit across a letter sheet, and on the screen" {
+  when_late = each(LateRule.by_clock, LateRule.in_order)
+  combines: farm.CombineSetups = [CombineSetup { tank: 600, pattern: :middle_out }]
+  farm = Farm { ..plain_farm, starts_at: 10 * 60, combines, cart_capacity: 2500, when_late }
+  tab = open_with(farm, plan_of([(60, 90), (200, 9001)]))
+  tab.click("Driver's order")
+  for width in [1440, 900, 720, 360] {
+    tab.resize(width, 900)
+    expect not tab.overflows_horizontally(css(".order td"))
+  }
+
+  tab.resize(720, 900)
+  tab.set_printing(true)
+  expect bookings(tab)[1]
+    == if when_late == :by_clock {
+      "from 10:16:40 to 10:30:05"
+    } else {
+      "from 10:16:40 for 12 h 13 min 25 s"
+    }
+
+  expect not tab.overflows_horizontally(css(".order td"))
+  expect tab.bounding_boxes(css(".order td")).all(cell => cell.x + cell.width <= 720.0)
+}
+
 test "a truck that gets next to nothing still has a truck's line" {
   tab = open_with(Farm { truck_capacity: 358 }, plan_of([]))
   tab.click("Driver's order")
-  expect tab.texts(css(".order tr:has(.haul) td:nth-child(6)")).has("−0")
+  expect tab.texts(css(".order tr:has(.haul) td:nth-child(7)")).has("−0")
 }
 
 test "an order for more than a day says that it's cut short" {
@@ -165,11 +193,11 @@ test "an order for more than a day says that it's cut short" {
   expect tab.is_visible("This covers only the first 24 hours, and the harvest takes longer.")
 }
 
-test "where every visit is on time, keeping the order leaves the lines as they are" {
+test "where every visit is on time, keeping the order changes only how the bookings are put" {
   tab = open_tab("/")
-  by_clock = order_text(tab, ".order td")
+  by_clock = order_text(tab, ".order td:not(:nth-child(3))")
   choose_rule(tab, "Keep the order")
-  expect order_text(tab, ".order td") == by_clock and by_clock.size == 22 * 7
+  expect order_text(tab, ".order td:not(:nth-child(3))") == by_clock and by_clock.size == 22 * 7
 }
 
 test "a late visit's line has the times that really happen, beside its booking" {
@@ -223,8 +251,7 @@ test "of four combines, he answers the full one that has gone longest without cu
   tab.click(css("[role=tab]", text: "Combines"))
   for _ in 0..2 { tab.click("Add one") }
   tab.click("Driver's order")
-  calls =
-    tab.texts(css(".order tbody td")).chunks(7).filter(line => line[4].starts_with("When it calls"))
+  calls = rows(tab).filter(line => line[4].starts_with("When it calls"))
   expect calls[..3].map(line => line[..3].join(" ")) == [
     "18 10:01:50–10:04:10 Combine 3",
     "19 10:05:35–10:07:55 Combine 4",

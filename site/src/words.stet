@@ -41,6 +41,13 @@ pub fn duration(ticks: Int) -> Text {
   if minutes == 0 { "{seconds} s" } else { "{minutes} min {seconds} s" }
 }
 
+// This keeps the seconds, however long it is.
+pub fn exact_duration(ticks: Int) -> Text {
+  odd_ticks = ticks % ticks_per_minute
+  if odd_ticks == 0 or odd_ticks == ticks { return duration(ticks) }
+  "{duration(ticks - odd_ticks)} {duration(odd_ticks)}"
+}
+
 pub fn bushels(grain: Int) -> Text { "{units.bushels(grain).with_commas()} bu" }
 
 pub fn combine(number: Int) -> Text { "Combine {number + 1}" }
@@ -55,3 +62,4 @@ test "times go past noon and midnight" {
 }
 
 expect [0, 1, 12, 25, 781].map(duration) == ["0 min", "5 s", "1 min", "2 min 5 s", "1 h 05 min"]
+expect [1, 25, 720, 781].map(exact_duration) == ["5 s", "2 min 5 s", "1 h 00 min", "1 h 05 min 5 s"]
