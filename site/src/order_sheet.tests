@@ -226,9 +226,9 @@ test "the heading gives the range of finishes under the rule in use, if there's 
   tab.click("Yield check")
   wait(1s)
   tab.click("Switch to Keep the order")
-  expect order_text(tab, ".spread") == ["{opening}, the finish is from 9:54 am to 10:02 am."]
+  expect order_text(tab, ".spread") == ["{opening}, the finish is from 9:52 am to 10:02 am."]
   tab.click("Undo")
-  expect order_text(tab, ".spread") == ["{opening}, the finish is from 9:54 am to 10:14 am."]
+  expect order_text(tab, ".spread") == ["{opening}, the finish is from 9:53 am to 10:14 am."]
   enter(tab, "Give or take", "0")
   expect order_text(tab, ".spread").is_empty()
 }

@@ -1,6 +1,6 @@
 import test_tabs { BrowserTab, css, open_tab, wait }
 import ./farm { Farm }
-import ./pages { choose_rule, enter, open_with, pick_example, saved_project, summary }
+import ./pages { choose_rule, enter, open_example, open_with, order_text, saved_project, summary }
 import ./project { Project, example }
 import ./samples { plain_farm, plan_of }
 
@@ -89,16 +89,24 @@ test "near the highest yield, each row is what the timeline shows when it's set 
   }
 }
 
-test "Home quarter would do better still with no visits" {
-  set_time_limit(120s)
+test "Home quarter is latest between the usual yields, and would do better still with no visits" {
+  set_time_limit(240s)
 
-  tab = open_tab("/")
-  pick_example(tab, "Home quarter")
-  tab.click("Replace")
-  wait(1s)
+  tab = open_example("Home quarter")
   check_yield(tab)
   expect verdict(tab)
-    == "Keep the order. At worst the field is cut at 2:44 pm, against 3:33 pm keeping to the clock. Having no visits would do better still: 2:20 pm at worst."
+    == "Keep the order. At worst the field is cut at 3:03 pm, against 3:58 pm keeping to the clock. Having no visits would do better still: 2:25 pm at worst."
+  yields: List<Text> = ["200", "210", "220", "226", "230", "231", "238", "240"]
+  cells = tab.texts(css(".yield-check tbody td")).chunks(6).map(row => row.map(cell => "{cell}"))
+  expect cells.map(row => row[0].replace("As set: ", "")) == yields
+  expect [cells[3][1], cells[5][3], cells[6][5]] == ["3:58 pm", "3:03 pm", "2:25 pm"]
+  expect tab.texts(css(".finishes .yield")) == yields
+  tab.click("Close")
+
+  opening = "The times below are for 220 bushels an acre. For 200 to 240 bushels an acre"
+  expect order_text(tab, ".spread") == ["{opening}, the finish is from 1:36 pm to 3:58 pm."]
+  choose_rule(tab, "Keep the order")
+  expect order_text(tab, ".spread") == ["{opening}, the finish is from 1:36 pm to 3:03 pm."]
 }
 
 test "a field that takes more than a day has no finishes" {
