@@ -7,18 +7,18 @@ import ./dialog_header { DialogHeader }
 import ./farm { LateRule }
 import ./finishes { Finishes }
 import ./words
-import ./yields { Row, Verdict, rows_for }
+import ./yields { Check, Row }
 
 pub view YieldCheck(on.close) {
-  var rows: List<Row>? = none
+  var check: Check? = none
 
   task try_yields {
     restart on desk.project
 
-    @rows = none
+    @check = none
     (farm, plan) = (desk.farm, desk.project.plan)
-    found = await worker.run(() => rows_for(farm, plan))
-    @rows = found else rows_for(farm, plan)
+    found = await worker.run(() => Check(farm, plan))
+    @check = found else Check(farm, plan)
   }
 
   fn switch_to(rule: LateRule) {
@@ -28,8 +28,7 @@ pub view YieldCheck(on.close) {
 
   <dialog.Dialog class="yield-check" aria-label="Yield check" on.close={on.close()}>
     <DialogHeader title="What if the yield is off?" on.close={on.close()}/>
-    if @rows is some(rows) {
-      verdict = Verdict(rows, desk.farm.when_late)
+    if @check is some(Check { verdict, rows }) {
       <div class="advice">
         <p class="verdict" role="status">{verdict.sentences(desk.farm)}</p>
         if verdict.winner != desk.farm.when_late {

@@ -3,6 +3,7 @@ import ./farm { Farm }
 import ./pages { choose_rule, enter, open_example, open_with, order_text, saved_project, summary }
 import ./project { Project, example }
 import ./samples { plain_farm, plan_of }
+import ./yields { Check }
 
 with test_tabs
 
@@ -137,7 +138,7 @@ test "every finish is drawn at its time, on the one scale" {
   expect tab.texts(css(".times span")) == ["9:50", "10:00", "10:10", "10:20"]
   (left, right) =
     (middle_of(tab, css(".times span:first-child")), middle_of(tab, css(".times span:last-child")))
-  for n, row in rows_for(Farm {}, example().plan) {
+  for n, row in Check(Farm {}, example().plan).rows {
     for (way, finish) in [
       ("by_clock", row.by_clock),
       ("in_order", row.in_order),

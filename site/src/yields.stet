@@ -25,6 +25,10 @@ pub fn yields_for(farm: Farm) -> List<Yield> {
   yields
 }
 
+spec fn is_in_range(farm: Farm, yield: Int) -> Bool {
+  50 <= yield <= 350 and (yield - farm.yield).abs() <= farm.give_or_take
+}
+
 spec fn is_to_be_tried(farm: Farm, yield: Int) -> Bool {
   (set, whole) = (Int(farm.yield), Int(farm.give_or_take))
   yield == set
@@ -122,6 +126,10 @@ spec fn Row.finish(self, rule: LateRule) -> Int? {
   if rule == :by_clock { @by_clock } else { @in_order }
 }
 
+spec fn Verdict.worst(self, rule: LateRule) -> Int? {
+  if rule == @winner { @won_with } else { @lost_with }
+}
+
 pub fn Verdict.is_beaten_by_no_visits(self) -> Bool { rank(@no_visits) < rank(@won_with) }
 
 pub fn Verdict.sentences(self, farm: Farm) -> Text {
@@ -153,11 +161,42 @@ fn Verdict.time(self, farm: Farm, tick: Int) -> Text {
   "{clock}{no_break_space}{words.half_of_day(farm, tick)}"
 }
 
+// What the yield check shows.
+pub data Check { verdict: Verdict, rows: List<Row> }
+
+pub fn Check.new(farm: Farm, plan: Plan) -> Check {
+  // No whole yield in the range has the field cut later than any of the verdict's times.
+  claim every yield: Yield {
+    verdict = result.verdict
+    if is_in_range(farm, yield) {
+      not is_sooner(verdict.worst(:by_clock), cut_at(farm, plan, yield, :by_clock))
+        and not is_sooner(verdict.worst(:in_order), cut_at(farm, plan, yield, :in_order))
+        and not is_sooner(verdict.no_visits, cut_at(farm, Plan(), yield, farm.when_late))
+    }
+  }
+
+  rows = rows_for(farm, plan)
+  Check { verdict: Verdict(rows, farm.when_late), rows }
+}
+
 // The lowest and highest yields to try, and the earliest and latest finish over all of them.
 pub data Spread { lowest: Yield, highest: Yield, earliest: Int?, latest: Int? }
 
 // It's under the rule in use, and is none if there's just one yield.
 pub fn spread_of(farm: Farm, plan: Plan) -> Spread? {
+  claim (result is none) == (farm.give_or_take == 0)
+
+  // It names the whole range, and no whole yield in that finishes outside its times.
+  claim if result is some(spread) {
+    every yield: Yield {
+      finish = cut_at(farm, plan, yield, farm.when_late)
+      is_named = spread.lowest <= yield <= spread.highest
+      is_named == is_in_range(farm, yield)
+        and not (is_named
+          and (is_sooner(finish, spread.earliest) or is_sooner(spread.latest, finish)))
+    }
+  }
+
   yields = yields_for(farm)
   [lowest, .., highest] = yields else return none
   finishes = yields.map(yield => Preview(Farm { ..farm, yield }, plan).cut_at)
