@@ -207,7 +207,8 @@ has no overlapping visits, repeated ids or visits to a combine that it lacks.
 - Of the full combines he takes the one that has gone longest without cutting, a turn included, and
   on a tie the lowest number. Of those that are done he takes the lowest. He doesn't change his mind
   on the way.
-- A combine that fills just as its pass ends drives its turn first, and hasn't stopped until then.
+- A combine has stopped, for a call, once it's full or done. One that fills just as its pass ends
+  still drives its turn, so he may set off for it while it's shown as Turning.
 - A truck leaves when it's full, or with the last of the field, and delivers halfway through its trip.
 - An entry that's outside a setting's limits, or isn't a number, changes nothing, and the page says
   what the limits are. A Start that's left blank or half filled goes back to the time in use, and

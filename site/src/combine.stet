@@ -62,10 +62,8 @@ pub fn Combine.is_full(self, ground: Ground) -> Bool {
   @capacity - @tank < ground.passes[@pass()].grain_per_foot
 }
 
-// Whether it stands with a full tank and corn to cut. One that fills as a pass ends turns first.
-pub fn Combine.is_held_up(self, ground: Ground) -> Bool {
-  @turn_left == 0 and @is_full(ground) and not @is_done(ground)
-}
+// Whether it has corn to cut, and can cut none until the cart comes. It may still be turning.
+pub fn Combine.is_held_up(self, ground: Ground) -> Bool { @is_full(ground) and not @is_done(ground) }
 
 // It's 1 for east and -1 for west.
 pub fn Combine.heading(self, ground: Ground) -> Int {

@@ -167,15 +167,11 @@ spec fn is_first_in_line(harvest: Harvest, chosen: Int) -> Bool {
     }
 }
 
-// It's 2 for a combine that stands full with corn to cut, and 1 for one that's done and has grain.
+// It's 2 for a combine that's full with corn to cut, and 1 for one that's done and has grain.
 spec fn need_of(harvest: Harvest, number: Int) -> Int {
   Place { combine, ground, pass, .. } = place_of(harvest.combines[number], harvest.ground)
   if pass.feet_cut == ground.length { return min(combine.tank, 1) }
-  if combine.turn_left == 0 and combine.tank + pass.grain_per_foot > combine.capacity {
-    2
-  } else {
-    0
-  }
+  if combine.tank + pass.grain_per_foot > combine.capacity { 2 } else { 0 }
 }
 
 fn Driver.close_visits(edit self, plan: Plan, harvest: Harvest) {

@@ -52,12 +52,12 @@ test "he stays on a call until that tank is empty, though another combine has st
   expect callers == [3] and harvest.combines[0].activity == :full
 }
 
-test "a combine that fills as its pass ends hasn't stopped until it has turned" {
+test "a combine that fills as its pass ends calls at once, though it still drives its turn" {
   // The first pass just fills the tank in tick 30, and the turn takes 4.
   var harvest = Harvest(Farm { ..plain_farm, combines: [CombineSetup { tank: 165 }] })
   var driver = Driver(:by_clock)
   while driver.decide(plan_of([]), harvest).0 == :rest { harvest.step(:wait) }
-  expect harvest.tick == 34 and harvest.combines[0].turn_left == 0
+  expect harvest.tick == 30 and harvest.combines[0].turn_left > 0
 }
 
 // This goes by the ground and the tanks, from tick to tick. Returns how many calls he set off on.
@@ -70,7 +70,7 @@ fn expect_calls_in_turn(farm: Farm, plan: Plan) -> Int {
     for n, combine in harvest.combines {
       if harvest.ground.feet_left(combine.pass()) == 0 {
         if combine.tank > 0 { line.push((true, 0, n)) }
-      } else if combine.turn_left == 0 and combine.is_full(harvest.ground) {
+      } else if combine.is_full(harvest.ground) {
         line.push((false, cut_at[n], n))
       }
     }

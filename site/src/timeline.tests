@@ -109,7 +109,7 @@ test "a late visit's box stays where it's booked, and a second mark shows when i
 
 test "a visit that's missed by the clock runs late in order" {
   tab = open_with(Farm {}, plan_of([(0, 6)]))
-  expect tab.attribute("Visit 1", "data-manner") == "missed" and summary(tab)[0] == "10:15 am"
+  expect tab.attribute("Visit 1", "data-manner") == "missed" and summary(tab)[0] == "10:14 am"
   choose_rule(tab, "Keep the order")
   expect tab.attribute(css(".late-run"), "data-tip") == "Visit 1 really runs 9:01:55–9:02:25"
   expect tab.attribute("Visit 1", "aria-description")?.contains("Takes 110 bu") == true
