@@ -63,7 +63,9 @@ pub fn Combine.is_full(self, ground: Ground) -> Bool {
 }
 
 // Whether it has corn to cut, and can cut none until the cart comes. It may still be turning.
-pub fn Combine.is_held_up(self, ground: Ground) -> Bool { @is_full(ground) and not @is_done(ground) }
+pub fn Combine.is_held_up(self, ground: Ground) -> Bool {
+  @is_full(ground) and not @is_done(ground)
+}
 
 // It's 1 for east and -1 for west.
 pub fn Combine.heading(self, ground: Ground) -> Int {

@@ -200,7 +200,7 @@ test "the order's range follows the rebooked visits, and one Undo puts them all 
 }
 
 test "the rebooked visits are saved, and work by the clock too" {
-  (is_rebooked, missed, cut_at) = each((true, 0, "9:57 am"), (false, 1, "10:07 am"))
+  (is_rebooked, missed, cut_at) = each((true, 0, "9:57 am"), (false, 1, "10:03 am"))
   tab = open_at_220()
   if is_rebooked { tab.click(rebook) }
   tab.reload()

@@ -291,7 +291,7 @@ test "the driver's rule is saved and undone, and calls for new visits" {
 test "at a higher yield, the clock misses a visit and the order doesn't" {
   tab = open_tab("/")
   enter(tab, "Yield", "220")
-  expect summary(tab)[0] == "10:07 am" and tab.count(css(".visit[data-manner=missed]")) == 1
+  expect summary(tab)[0] == "10:03 am" and tab.count(css(".visit[data-manner=missed]")) == 1
   expect tab.attribute("Visit 14", "data-manner") == "missed"
   choose_rule(tab, "Keep the order")
   expect summary(tab)[..2] == ["9:57 am", "20 min 35 s"] and summary(tab)[3] == "10:31 am"

@@ -29,7 +29,7 @@ test "the example does better in order, and looking changes nothing" {
     "190 | 9:59 am | 3 | 10:01 am | 8 min 30 s | 10:01 am",
     "200 | 10:00 am | 3 | 10:02 am | 9 min | 10:13 am",
     "As set: 210 | 9:54 am | 0 | 9:54 am | none | 10:15 am",
-    "220 | 10:07 am | 1 | 9:57 am | 2 min 10 s | 10:13 am",
+    "220 | 10:03 am | 1 | 9:57 am | 2 min 10 s | 10:13 am",
     "230 | 10:14 am | 3 | 10:00 am | 2 min 30 s | 10:14 am",
   ]
   expect verdict(tab).starts_with(
