@@ -23,9 +23,11 @@ It's written in Stet, whose pages are experimental. It has only been tried in Ch
 5. Open the **Yield check** to see what a wrong yield would cost, and which rule for a late driver
    stands up to it better.
 6. Print the **Driver's order**. A visit's line gives the times when grain should move, and also its
-   booking: its start and end by the clock, or its start and length keeping the order. Each filling of a truck has its own line, which says how long
-   the driver first waits for that truck, if he does. Its heading says what to do when he's late,
-   and gives the earliest and latest finish over the yield check's yields, if there's more than one.
+   booking: its start and end by the clock, or its start and length keeping the order. Each filling
+   of a truck has its own line, which says how long the driver first waits for that truck, if he
+   does. Its heading says what to do when he's late, and gives the earliest and latest finish over
+   every whole yield in the range, if there's more than one. Until those are worked out, it shows
+   that it's working, and has no steps to print.
 
 The ? button lists the keys. On a visit, Enter goes to its controls and Escape comes back.
 Undo keeps 200 steps, until a reload or a change in another tab. A drag is one step, and so is all
@@ -69,9 +71,13 @@ The cart still can't be booked for two visits at once, or past the 24 hours, so:
 
 ### The yield check
 
-It tries the visits as they stand at the set yield, and at that plus and minus the Give or take and
-half of it, rounded down. A yield beyond 50 or 350 becomes that limit, and none is listed twice.
-Each figure is what you'd get by setting that yield and rule yourself.
+It tries the visits as they stand at every whole yield in the range, which is the set yield plus and
+minus the Give or take, as far as 50 and 350. The verdict covers them all.
+
+The table and the chart show the set yield, and that plus and minus the Give or take and half of it,
+rounded down. A yield beyond 50 or 350 becomes that limit. Where the latest finish by the clock, in
+order or with no visits falls at none of those, they also show the lowest yield that has it. None is
+listed twice, and each figure is what you'd get by setting that yield and rule yourself.
 
 The verdict names the rule whose latest finish is sooner, and a tie goes to the rule in use. Not
 being cut within 24 hours is later than any time. It also says if having no visits would beat both.
@@ -139,12 +145,13 @@ These are proved of the plan, the driver and the results.
   press checks that the harvest is the same and that no visit is late, and saves nothing otherwise.
   That this check always passes is only tested. So are a late visit's length, what becomes of visits
   that take no grain, and the counts that the page gives.
-- **The yield check tries just the yields above, lowest first, and each of its finishes is the
-  preview's own** with that yield and rule. The other rule wins just when its latest finish is
-  sooner, and having no visits counts as better just when its latest is sooner than the winner's.
-  (yields.stet) "Latest" and "at worst" cover just the yields that it tries, and **one between them
-  can finish later.** The Missed and Most late columns, the verdict's words, its times other than
-  the winner's, the chart and the range on the driver's order are only tested.
+- **No whole yield in the range finishes outside the order's range, or later than any of the
+  verdict's times,** going by the preview with that yield and rule. (yields.stet) The other rule wins
+  just when its latest finish is sooner, and having no visits counts as better just when its latest
+  is sooner than the winner's. The table has its usual yields, lowest first and each once, and a row
+  with each of the verdict's times. Each finish in it is the preview's own. Which other yields it
+  has, that the order's range is no wider than it need be, the Missed and Most late columns, the
+  chart, and the words of the verdict and the range are only tested.
 - **Asking for a suggestion never gets the field cut later** than it was, or than with no suggested
   visits, going by the preview. The best of three is chosen: the visits as they stand, the
   suggestion, and no visits, or for Replan after this the kept visits alone. Best means the field

@@ -40,6 +40,8 @@ body { background: var(--desk); }
   background: var(--card);
 }
 
+.working { display: grid; place-content: center; gap: 10px; min-height: 25rem; color: var(--muted-foreground); }
+
 .workspace {
   display: grid;
   flex: 1;

@@ -1,5 +1,4 @@
 .compare { width: 62rem; max-width: calc(100vw - 20px); }
-.working { display: grid; place-content: center; gap: 10px; min-height: 25rem; color: var(--muted-foreground); }
 .verdict { margin: 16px 0 12px; font-size: 1.25rem; font-weight: 600; }
 .cards { display: grid; grid-template-columns: repeat(auto-fit, minmax(16rem, 1fr)); gap: 12px; }
 

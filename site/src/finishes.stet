@@ -2,24 +2,10 @@
 import ./axis { Scale }
 import ./desk
 import ./words
-import ./yields { Row }
-
-table Way   | label: Str {
-  by_clock  | "By the clock"
-  in_order  | "In order"
-  no_visits | "No visits"
-}
-
-fn finish_of(row: Row, way: Way) -> Int? {
-  match way {
-    :by_clock => row.by_clock
-    :in_order => row.in_order
-    :no_visits => row.no_visits
-  }
-}
+import ./yields { Row, Way }
 
 pub view Finishes(rows: List<Row>) {
-  finishes = rows.flat_map(row => Way.all.map(way => finish_of(row, way)))
+  finishes = rows.flat_map(row => Way.all.map(way => row.finish_of(way)))
   scale = Scale(desk.farm, finishes.filter_map(finish => finish))
   has_uncut = finishes.has(none)
 
@@ -36,7 +22,7 @@ pub view Finishes(rows: List<Row>) {
             <span class="rule" style.left="{scale.percent(tick)}%"></span>
           }
           for way in Way.all {
-            finish = finish_of(row, way)
+            finish = row.finish_of(way)
             tip = "{row.yield} bu/ac, {way.label.lower_ascii()}: {words.finish(desk.farm, finish)}"
             <i
               data-way={way.name}

@@ -192,11 +192,11 @@ test "the order's range follows the rebooked visits, and one Undo puts them all 
   tab = open_at_220()
   before = saved_project(tab)
   tab.click(rebook)
-  expect order_text(tab, ".spread") == ["{opening}, the finish is from 9:57 am to 10:06 am."]
+  expect order_text(tab, ".spread") == ["{opening}, the finish is from 9:56 am to 10:07 am."]
   tab.click("Undo")
   expect saved_project(tab) == before and before.plan == example().plan
   expect tab.value("Yield") == "220" and tab.is_enabled(rebook)
-  expect order_text(tab, ".spread") == ["{opening}, the finish is from 9:54 am to 10:06 am."]
+  expect order_text(tab, ".spread") == ["{opening}, the finish is from 9:53 am to 10:06 am."]
 }
 
 test "the rebooked visits are saved, and work by the clock too" {

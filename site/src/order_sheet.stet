@@ -1,15 +1,56 @@
 // The dialog that shows the cart driver's order, and prints it.
 import icons { Icon }
+import worker
 import extra/data_table { column }
 import widgets/dialog
 import ./desk
 import ./dialog_header { DialogHeader }
-import ./farm { LateRule }
+import ./farm { Farm, LateRule }
 import ./instructions { lines_for }
+import ./plan { Plan }
 import ./words
-import ./yields { spread_of }
+import ./yields { Spread, spread_of }
+
+// The range of finishes, and the farm and the visits that it was worked out for.
+data Range { farm: Farm, plan: Plan, spread: Spread? }
 
 pub view OrderSheet(on.close) {
+  var found: Range? = none
+  live is_ready = @found is some(range) and range.farm == desk.farm and range.plan == desk.plan
+
+  task try_yields {
+    restart on desk.farm, desk.plan
+
+    (farm, plan) = (desk.farm, desk.plan)
+    spread = await worker.run(() => spread_of(farm, plan))
+    @found = Range { farm, plan, spread: spread else spread_of(farm, plan) }
+  }
+
+  <dialog.Dialog class="order" aria-label="Driver's order" on.close={on.close()}>
+    <DialogHeader title="Cart driver's order" on.close={on.close()}>
+      // If it were disabled outright, it couldn't take the focus as the dialog opens.
+      <button
+        class="primary"
+        aria-disabled={not @is_ready}
+        on.click={if @is_ready { Window.print() }}
+      >
+        <Icon name={icons.printer}/>"Print"
+      </button>
+    </DialogHeader>
+    // None of the order is drawn before its range, so that no print can go without it.
+    if @is_ready {
+      <Briefing spread={@found?.spread}/>
+      <Steps/>
+    } else {
+      <div class="working">
+        <progress aria-label="Progress"></progress>
+        "Harvesting the field at each yield…"
+      </div>
+    }
+  </dialog.Dialog>
+}
+
+view Steps() {
   live columns = [
     column("step", "Step", sortable: false, width: 56),
     column("time", "Time", sortable: false, width: 160),
@@ -23,33 +64,27 @@ pub view OrderSheet(on.close) {
   live lines = lines_for(desk.farm, desk.plan, desk.preview)
   live table = data_table.table(@lines, line => line.step, @columns, is_paged: false)
 
-  <dialog.Dialog class="order" aria-label="Driver's order" on.close={on.close()}>
-    <DialogHeader title="Cart driver's order" on.close={on.close()}>
-      <button class="primary" on.click={Window.print()}><Icon name={icons.printer}/>"Print"</button>
-    </DialogHeader>
-    <Briefing/>
-    <data_table.Table table={@table} label="Steps">
-      // The table's own body draws just the rows in view, and printing it when it had been scrolled
-      // sometimes left those out.
-      view body() {
-        for index, row in @table.page key row.id {
-          <data_table.TableRow table={@table} index={index} row={row}>
-            view cell(line, field) {
-              match field {
-                "booked" => <span class="booking">{line.booked}</span>
-                "go_to" => <b class.haul={line.is_haul}>{line.go_to}</b>
-                "place" => <span class="place">{line.place}</span>
-                "task" => <span class="task">{line.task}</span>
-                "bushels" => "{if line.is_haul { "−" } else { "+" }}{line.bushels.abs().with_commas()}"
-                "in_cart" => "{line.in_cart.with_commas()}"
-                else => "{@table.cell_text(line, field)}"
-              }
+  <data_table.Table table={@table} label="Steps">
+    // The table's own body draws just the rows in view, and printing it when it had been scrolled
+    // sometimes left those out.
+    view body() {
+      for index, row in @table.page key row.id {
+        <data_table.TableRow table={@table} index={index} row={row}>
+          view cell(line, field) {
+            match field {
+              "booked" => <span class="booking">{line.booked}</span>
+              "go_to" => <b class.haul={line.is_haul}>{line.go_to}</b>
+              "place" => <span class="place">{line.place}</span>
+              "task" => <span class="task">{line.task}</span>
+              "bushels" => "{if line.is_haul { "−" } else { "+" }}{line.bushels.abs().with_commas()}"
+              "in_cart" => "{line.in_cart.with_commas()}"
+              else => "{@table.cell_text(line, field)}"
             }
-          </data_table.TableRow>
-        }
+          }
+        </data_table.TableRow>
       }
-    </data_table.Table>
-  </dialog.Dialog>
+    }
+  </data_table.Table>
 }
 
 table what_to_do_if_late(rule: LateRule) -> Str {
@@ -57,9 +92,7 @@ table what_to_do_if_late(rule: LateRule) -> Str {
   :in_order => "Make every visit in turn, and none early. It has its whole length from its first grain, unless the tank empties or the cart fills. Skip one only if its combine is done and empty."
 }
 
-view Briefing() {
-  // This isn't left to a worker, so that a print can never go without it.
-  live spread = spread_of(desk.farm, desk.plan)
+view Briefing(spread: Spread?) {
   live idle_visits = desk.plan.visits.count(visit => {
     not desk.preview.errands.any(errand => errand.job == :visit(visit.id, visit.combine))
   })
@@ -77,9 +110,9 @@ view Briefing() {
     <b>"If you're late, {farm.when_late.label.lower_ascii()}. "</b>
     {what_to_do_if_late(farm.when_late)}
   </p>
-  if @spread is some(spread) {
+  if spread is some(finishes) {
     <p class="briefing spread">
-      "The times below are for {farm.yield} bushels an acre. {spread.sentence(farm)}"
+      "The times below are for {farm.yield} bushels an acre. {finishes.sentence(farm)}"
     </p>
   }
   if desk.preview.delivered_at is none {

@@ -1,8 +1,8 @@
 import test_tabs { BrowserTab, css, open_tab, wait }
 import ./farm { CombineSetup, Farm }
 import ./pages {
-  choose_rule, enter, open_example, open_smooth_day, open_with, order_text, pick_example,
-  saved_project,
+  choose_rule, enter, open_example, open_order, open_smooth_day, open_with, order_text,
+  pick_example, saved_project,
 }
 import ./preview { Preview }
 import ./project { Project, example }
@@ -28,7 +28,7 @@ test "the order says when, where and how much, and leaves out a missed visit" {
   var plan = plan_of([(20, 25), (70, 90), (91, 93)])
   plan.set_then_to_trucks(2, true)
   tab = open_with(plain_farm, plan)
-  tab.click("Driver's order")
+  open_order(tab)
   expect row(tab, 1) == [
     "1",
     "9:01:40–9:02:05",
@@ -50,7 +50,7 @@ test "the order says when, where and how much, and leaves out a missed visit" {
 
 test "the briefing says where and when to start, and when the field should be cut" {
   tab = open_smooth_day()
-  tab.click("Driver's order")
+  open_order(tab)
   expect tab.texts(css(".briefing"))[0].starts_with(
     "Test plot. Start at 9:00 am from the northwest gate. The field should be cut by 9:16 am. "
   )
@@ -58,13 +58,13 @@ test "the briefing says where and when to start, and when the field should be cu
 
 test "beside standing corn, the order says that the combine will stop" {
   tab = open_with(plain_farm, plan_of([(70, 90)]))
-  tab.click("Driver's order")
+  open_order(tab)
   expect row(tab, 1)[3..] == ["Pass 2, westbound", "It stops: pull in behind", "+275", "275"]
 }
 
 test "the example's order takes the whole crop to the trucks" {
   tab = open_tab("/")
-  tab.click("Driver's order")
+  open_order(tab)
   expect not tab.overflows_horizontally(css(".order td", text: "9:03:05–9:03:50"))
   tab.set_printing(true)
   amounts = tab.texts(css(".order td:nth-child(7)"))
@@ -75,7 +75,7 @@ test "the example's order takes the whole crop to the trucks" {
 
 test "each truck has its own line, which says how long the driver first waits for it" {
   tab = open_tab("/")
-  tab.click("Driver's order")
+  open_order(tab)
   expect tab.count(css(".order tbody tr")) == 22
   for (step, time, truck, task, bushels, in_cart) in [
     (6, "9:15:15–9:16:00", "Truck 1", "Unload", "−420", "188"),
@@ -115,7 +115,7 @@ test "Home quarter's order prints whole, even after it's been scrolled" {
   pick_example(tab, "Home quarter")
   tab.click("Replace")
   wait(1s)
-  tab.click("Driver's order")
+  open_order(tab)
   tab.scroll_by(css(".order tbody"), 0.0, each(0.0, 1500.0))
   expect_whole_print(tab, saved_project(tab))
   expect tab.texts(css(".order td:nth-child(8)")).last() == "0"
@@ -139,14 +139,14 @@ test "an order that fills the day with the smallest loads prints whole" {
   }
 
   tab = open_with(farm, plan_of([]))
-  tab.click("Driver's order")
+  open_order(tab)
   expect_whole_print(tab, Project { farm, plan: plan_of([]) })
   expect tab.count(css(".order tbody tr")) > 600
 }
 
 test "a load for six trucks has a line for each, and leaves every column on the paper" {
   tab = open_with(Farm { cart_capacity: 2500, truck_capacity: 300, trucks: 6 }, plan_of([]))
-  tab.click("Driver's order")
+  open_order(tab)
   expect tab.texts(css(".order .haul"))[..6] == List.filled_by(6, n => "Truck {n + 1}")
   expect not tab.overflows_horizontally(css(".order td"))
 
@@ -162,7 +162,7 @@ test "the longest booking and the longest task fit across a letter sheet, and on
   combines: farm.CombineSetups = [CombineSetup { tank: 600, pattern: :middle_out }]
   farm = Farm { ..plain_farm, starts_at: 10 * 60, combines, cart_capacity: 2500, when_late }
   tab = open_with(farm, plan_of([(60, 90), (200, 9001)]))
-  tab.click("Driver's order")
+  open_order(tab)
   for width in [1440, 900, 720, 360] {
     tab.resize(width, 900)
     expect not tab.overflows_horizontally(css(".order td"))
@@ -183,13 +183,13 @@ test "the longest booking and the longest task fit across a letter sheet, and on
 
 test "a truck that gets next to nothing still has a truck's line" {
   tab = open_with(Farm { truck_capacity: 358 }, plan_of([]))
-  tab.click("Driver's order")
+  open_order(tab)
   expect tab.texts(css(".order tr:has(.haul) td:nth-child(7)")).has("−0")
 }
 
 test "an order for more than a day says that it's cut short" {
   tab = open_with(Farm { ..plain_farm, rows: 1056, round_trip: 180 }, plan_of([]))
-  tab.click("Driver's order")
+  open_order(tab)
   expect tab.is_visible("This covers only the first 24 hours, and the harvest takes longer.")
 }
 
@@ -202,7 +202,7 @@ test "where every visit is on time, keeping the order changes only how the booki
 
 test "a late visit's line has the times that really happen, beside its booking" {
   tab = open_with(Farm { yield: 220, when_late: :in_order }, example().plan)
-  tab.click("Driver's order")
+  open_order(tab)
   expect tab.count(css(".order tbody tr")) == 24 and tab.count(css(".order .alert")) == 0
   expect row(tab, 13)[..3] == ["13", "9:34:05–9:35:15", "Combine 2"] and row(tab, 13)[5] == "+265"
   expect row(tab, 14)[2] == "Truck 1"
@@ -215,7 +215,7 @@ test "the printed heading says what to do when he's late" {
     (LateRule.in_order, "If you're late, keep the order. Make every visit in turn"),
   )
   tab = open_with(Farm { when_late }, example().plan)
-  tab.click("Driver's order")
+  open_order(tab)
   tab.set_printing(true)
   expect tab.texts(css(".if-late"))[0].starts_with(text) and tab.is_visible(css(".spread"))
 }
@@ -236,7 +236,7 @@ test "the heading gives the range of finishes under the rule in use, if there's 
 test "back from the trucks, he answers the combine that's full, and not the one he left" {
   tab = open_tab("/")
   enter(tab, "Rows", "576")
-  tab.click("Driver's order")
+  open_order(tab)
   expect row(tab, 28)[1].ends_with("–10:23:00")
   expect row(tab, 29)[1..3] == ["10:24:15–10:26:10", "Combine 2"]
   expect row(tab, 30)[1..3] == ["10:28:15–10:31:40", "Combine 1"]
@@ -250,7 +250,7 @@ test "of four combines, he answers the full one that has gone longest without cu
   enter(tab, "Rows", "1056")
   tab.click(css("[role=tab]", text: "Combines"))
   for _ in 0..2 { tab.click("Add one") }
-  tab.click("Driver's order")
+  open_order(tab)
   calls = rows(tab).filter(line => line[4].starts_with("When it calls"))
   expect calls[..3].map(line => line[..3].join(" ")) == [
     "18 10:01:50–10:04:10 Combine 3",
@@ -269,9 +269,39 @@ test "a visit's line gives its booked start and end, or keeping the order its st
     ("Keep the order", "8:08:35 for 2 min 15 s"),
   ] {
     choose_rule(tab, rule)
-    tab.click("Driver's order")
+    open_order(tab)
     expect row(tab, 2)[1] == "8:08:35–8:10:10" and row(tab, 2)[5] == "+506"
     expect bookings(tab)[1] == "from {booking}"
     tab.click("Close")
   }
+}
+
+// Either it's working, and has nothing to print, or its steps are headed by their own range.
+fn is_whole_or_working(tab: BrowserTab) -> Bool {
+  if tab.count(css(".order")) == 0 { return true }
+  steps = tab.count(css(".order tbody tr"))
+  if tab.is_visible(css(".order .working progress")) {
+    return steps == 0 and tab.is_disabled("Print")
+  }
+
+  steps > 0 and tab.texts(css(".spread")).any(text => {
+    text.contains("for 210 bushels an acre. For 190 to 230")
+      or text.contains("for 220 bushels an acre. For 200 to 240")
+  })
+}
+
+test "the order never has steps without their range, even when another tab changes the yield" {
+  (tab, other) = (open_tab("/"), open_tab("/"))
+  always(
+    () => is_whole_or_working(tab),
+    () => {
+      open_order(tab)
+      enter(other, "Yield", "220")
+      wait(1s)
+    },
+  )
+
+  expect tab.has_text(css(".spread"), "For 200 to 240")
+    and tab.is_enabled("Print")
+    and tab.is_focused("Print")
 }

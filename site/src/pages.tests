@@ -45,8 +45,13 @@ pub fn clock(tab: BrowserTab) -> Text { tab.texts(css(".clock")).join("") }
 // delivery.
 pub fn summary(tab: BrowserTab) -> List<Text> { tab.texts(css(".summary dd")) }
 
-pub fn order_text(tab: BrowserTab, part: Str) -> List<Text> {
+pub fn open_order(tab: BrowserTab) {
   tab.click("Driver's order")
+  wait(1s)
+}
+
+pub fn order_text(tab: BrowserTab, part: Str) -> List<Text> {
+  open_order(tab)
   texts = tab.texts(css(part))
   tab.click("Close")
   texts

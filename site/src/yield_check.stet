@@ -40,7 +40,9 @@ pub view YieldCheck(on.close) {
       <Figures rows={rows}/>
       <p class="caution">
         "The times are when the field is cut. Missed counts your visits by the clock, and Most late "
-        "is the most that any starts late in order. The rule in use is {desk.farm.when_late.label}."
+        "is the most that any starts late in order. The rule in use is {desk.farm.when_late.label}. "
+        "The verdict covers every whole yield in the range, and the table has a row for each "
+        "column's latest finish."
       </p>
       <Finishes rows={rows}/>
     } else {

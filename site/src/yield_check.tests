@@ -28,6 +28,7 @@ test "the example does better in order, and looking changes nothing" {
   expect rows_shown(tab) == [
     "190 | 9:59 am | 3 | 10:01 am | 8 min 30 s | 10:01 am",
     "200 | 10:00 am | 3 | 10:02 am | 9 min | 10:13 am",
+    "209 | 9:54 am | 0 | 9:54 am | 20 s | 10:15 am",
     "As set: 210 | 9:54 am | 0 | 9:54 am | none | 10:15 am",
     "220 | 10:03 am | 1 | 9:57 am | 2 min 10 s | 10:13 am",
     "230 | 10:14 am | 3 | 10:00 am | 2 min 30 s | 10:14 am",
@@ -78,7 +79,7 @@ test "near the highest yield, each row is what the timeline shows when it's set 
   tab = open_with(Farm { yield: 345, give_or_take: 15 }, example().plan)
   check_yield(tab)
   cells = tab.texts(css(".yield-check tbody td")).chunks(6).map(row => row.map(cell => "{cell}"))
-  expect cells.map(row => row[0]) == ["330", "338", "As set: 345", "350"]
+  expect cells.map(row => row[0]) == ["330", "337", "338", "As set: 345", "349", "350"]
   tab.click("Close")
   for row in cells {
     tab.click("Field")
@@ -168,7 +169,7 @@ test "a finish that isn't within the day is drawn past the scale's end, even on 
 test "a finish on the next day isn't cut short" {
   tab = open_with(Farm { starts_at: 23 * 60 + 30 }, example().plan)
   check_yield(tab)
-  expect rows_shown(tab)[2].starts_with("As set: 210 | 12:24 am next day | 0 | 12:24 am next day")
+  expect rows_shown(tab)[3].starts_with("As set: 210 | 12:24 am next day | 0 | 12:24 am next day")
   for width in [1440, 720, 360] {
     tab.resize(width, 900)
     expect not tab.overflows_horizontally(css(".yield-check td"))

@@ -10,26 +10,31 @@ import ./words
 // This keeps a time on the same line as its am or pm.
 const no_break_space = "\u{a0}"
 
-// The yields to try, lowest first.
+// The yields to try, lowest first. A finish doesn't rise steadily with the yield, so it takes all.
 pub fn yields_for(farm: Farm) -> List<Yield> {
   claim every n in 1..result.size { result[n - 1] < result[n] }
-  claim every yield: Yield { result.has(yield) == is_to_be_tried(farm, yield) }
+  claim every yield: Yield { result.has(yield) == is_in_range(farm, yield) }
 
-  (whole, half) = (Int(farm.give_or_take), farm.give_or_take / 2)
-  var yields = List<Yield>()
-  for off in [-whole, -half, 0, half, whole] {
-    yield = (farm.yield + off).clamp(least_yield, most_yield)
-    if yields.last() != yield { yields.push(yield) }
-  }
-
-  yields
+  lowest = max(least_yield, farm.yield - farm.give_or_take)
+  highest = min(most_yield, farm.yield + farm.give_or_take)
+  List.filled_by(highest - lowest + 1, n => lowest + n)
 }
 
 spec fn is_in_range(farm: Farm, yield: Int) -> Bool {
   50 <= yield <= 350 and (yield - farm.yield).abs() <= farm.give_or_take
 }
 
-spec fn is_to_be_tried(farm: Farm, yield: Int) -> Bool {
+// Whether a yield has a row in the table, whatever its finishes are.
+fn is_usual(farm: Farm, yield: Yield) -> Bool {
+  claim result == is_always_listed(farm, yield)
+
+  (whole, half) = (Int(farm.give_or_take), farm.give_or_take / 2)
+  [-whole, -half, 0, half, whole].any(
+    off => (farm.yield + off).clamp(least_yield, most_yield) == yield
+  )
+}
+
+spec fn is_always_listed(farm: Farm, yield: Int) -> Bool {
   (set, whole) = (Int(farm.yield), Int(farm.give_or_take))
   yield == set
     or yield == max(50, set - whole)
@@ -67,17 +72,46 @@ pub fn Row.new(farm: Farm, plan: Plan, yield: Yield) -> Row {
   }
 }
 
-pub fn rows_for(farm: Farm, plan: Plan) -> List<Row> {
-  claim result.map(row => row.yield) == yields_for(farm)
+pub table Way | label: Str {
+  by_clock    | "By the clock"
+  in_order    | "In order"
+  no_visits   | "No visits"
+}
 
-  // Each finish is the preview's own, with just the yield and the rule changed.
+pub fn Row.finish_of(self, way: Way) -> Int? {
+  match way {
+    :by_clock => @by_clock
+    :in_order => @in_order
+    :no_visits => @no_visits
+  }
+}
+
+fn rows_for(farm: Farm, plan: Plan) -> List<Row> {
+  claim result.map(row => row.yield) == yields_for(farm)
   claim every row in result {
-    row.by_clock == cut_at(farm, plan, row.yield, :by_clock)
-      and row.in_order == cut_at(farm, plan, row.yield, :in_order)
-      and row.no_visits == cut_at(farm, Plan(), row.yield, farm.when_late)
+    is_in_range(farm, row.yield) and row.is_previewed(farm, plan)
   }
 
+  claim every yield: Yield {
+    not is_in_range(farm, yield) or any row in result { row.yield == yield }
+  }
+
+  claim is_lowest_first(result)
+
   yields_for(farm).map(yield => Row(farm, plan, yield))
+}
+
+spec fn is_lowest_first(rows: [Row]) -> Bool {
+  every later in 0..rows.size {
+    every earlier in 0..later { rows[earlier].yield < rows[later].yield }
+  }
+}
+
+// Each finish is the preview's own, with just the yield and the rule changed.
+spec fn Row.is_previewed(self, farm: Farm, plan: Plan) -> Bool {
+  @by_clock == cut_at(farm, plan, @yield, :by_clock)
+    and @in_order == cut_at(farm, plan, @yield, :in_order)
+    and @no_visits == cut_at(farm, Plan(), @yield, farm.when_late)
 }
 
 spec fn cut_at(farm: Farm, plan: Plan, yield: Yield, when_late: LateRule) -> Int? {
@@ -95,6 +129,33 @@ fn latest(finishes: [Int?]) -> Int? {
   finishes.max_by(rank) else panic("the set yield is always tried")
 }
 
+// The rows of the usual yields, and any that it takes to show each way's latest finish.
+fn rows_to_show(farm: Farm, rows: [Row]) -> List<Row> {
+  claim every row in result { rows.has(row) }
+  claim every row in rows { not is_always_listed(farm, row.yield) or result.has(row) }
+  claim if is_lowest_first(rows) { is_lowest_first(result) }
+  claim every way: Way {
+    any shown in result {
+      every row in rows { not is_sooner(shown.finish_of(way), row.finish_of(way)) }
+    }
+  }
+
+  added = Way.all.map(way => yield_to_add(farm, rows, way))
+  rows.filter(row => is_usual(farm, row.yield) or added.has(row.yield))
+}
+
+// The lowest yield with a way's latest finish, unless one of the usual yields has it.
+fn yield_to_add(farm: Farm, rows: [Row], way: Way) -> Yield? {
+  claim any shown in rows {
+    (is_always_listed(farm, shown.yield) or result == shown.yield)
+      and every row in rows { not is_sooner(shown.finish_of(way), row.finish_of(way)) }
+  }
+
+  worst = latest(rows.map(row => row.finish_of(way)))
+  if rows.any(row => is_usual(farm, row.yield) and row.finish_of(way) == worst) { return none }
+  rows.first_where(row => row.finish_of(way) == worst)?.yield
+}
+
 // The finishes are each the latest over all the rows.
 pub data Verdict { winner: LateRule, won_with: Int?, lost_with: Int?, no_visits: Int? }
 
@@ -105,9 +166,14 @@ pub fn Verdict.new(rows: [Row], in_use: LateRule) -> Verdict {
     every row in rows { is_sooner(row.finish(other), worst.finish(in_use)) }
   }
 
-  // No yield that was tried has the field cut later than the verdict promises, and one does then.
-  claim every row in rows { not is_sooner(result.won_with, row.finish(result.winner)) }
-  claim any row in rows { row.finish(result.winner) == result.won_with }
+  // No row has the field cut later than any of the verdict's times, and some row has each of them.
+  claim every rule: LateRule {
+    every row in rows { not is_sooner(result.worst(rule), row.finish(rule)) }
+      and any row in rows { row.finish(rule) == result.worst(rule) }
+  }
+
+  claim every row in rows { not is_sooner(result.no_visits, row.no_visits) }
+  claim any row in rows { row.no_visits == result.no_visits }
 
   claim result.is_beaten_by_no_visits()
     == every row in rows { is_sooner(row.no_visits, result.won_with) }
@@ -175,8 +241,21 @@ pub fn Check.new(farm: Farm, plan: Plan) -> Check {
     }
   }
 
+  // The table has the usual yields, lowest first and each once, and the verdict's times are in it.
+  claim is_lowest_first(result.rows)
+  claim every yield: Yield {
+    not is_always_listed(farm, yield) or any row in result.rows { row.yield == yield }
+  }
+
+  claim any row in result.rows { row.by_clock == result.verdict.worst(:by_clock) }
+  claim any row in result.rows { row.in_order == result.verdict.worst(:in_order) }
+  claim any row in result.rows { row.no_visits == result.verdict.no_visits }
+  claim every row in result.rows {
+    is_in_range(farm, row.yield) and row.is_previewed(farm, plan)
+  }
+
   rows = rows_for(farm, plan)
-  Check { verdict: Verdict(rows, farm.when_late), rows }
+  Check { verdict: Verdict(rows, farm.when_late), rows: rows_to_show(farm, rows) }
 }
 
 // The lowest and highest yields to try, and the earliest and latest finish over all of them.
