@@ -83,6 +83,18 @@ The verdict names the rule whose latest finish is sooner, and a tie goes to the 
 being cut within 24 hours is later than any time. It also says if having no visits would beat both.
 Changing the Give or take doesn't raise the notice that the settings have changed.
 
+### Limits
+
+- Settings take whole numbers, or tenths for a combine's speed. Anything finer is refused, and the
+  page gives only the setting's limits.
+- "Empty it" in the order lasts only as long as the booking. A short visit leaves grain in the tank,
+  and a later line sends him back for it.
+- Compare's search can make an extra truck look slower, though the same visits with that truck
+  might finish no later.
+- Rebooking doesn't announce that it shortened a visit.
+- A visit that takes no grain at the set yield has no line in the order, so its booking isn't
+  printed. The order's range still counts on it at other yields.
+
 ## The rules, and what's proved
 
 The preview works out a harvest in steps of five seconds. The proofs cover each step, each of the
@@ -107,7 +119,7 @@ claims are in harvest.stet, and rules.stet spells them out.
 - **A full combine stops harvesting** until grain leaves it. Full means that its tank has no room
   for another foot of corn. One with room cuts at its own speed, unless it's turning, done, or
   unloading beside standing corn. It drives the whole of each turn. It's marked as stopped just when
-  it stands with corn to cut.
+  it stands with corn to cut, and its time without cutting is counted from the last step that it cut.
 - **A combine unloads on the move only into a cart that's under its spout,** on its left, and that
   keeps pace with it over ground that was already cut.
 - **The cart has to get there.** Grain leaves a combine just when the cart has been sent for it and
@@ -130,10 +142,11 @@ These are proved of the plan, the driver and the results.
   (`Driver.decide_by_plan`) Telling that he has emptied a tank or filled the cart, and when a haul
   is over, are only tested.
 - **He never sets off on a call to a combine that hasn't stopped, or passes over a full one that has
-  gone longer without cutting.** A tie goes to the lowest number, and one that's full comes before
-  one that's done. He chooses afresh after a trip to the trucks, rests only if none has stopped, and
-  leaves one call for another only when the tank is drained. (`Driver.decide`) When he goes to make
-  room in the cart instead is only tested.
+  gone longer without cutting.** Stopped means full, or done with grain in its tank. A tie goes to
+  the lowest number, and one that's full comes before one that's done. He chooses afresh after a trip
+  to the trucks, rests only if none has stopped, and goes straight from one call to another only when
+  he takes the first tank to be empty. (`Driver.decide`) When he goes to make room in the cart
+  instead is only tested.
 - **Keeping the order, he takes the visits in turn, and gives up none before its first grain,**
   unless its combine is done and empty. From then it has its booked length and no more, unless he
   empties the tank or fills the cart. (`Driver.decide_by_plan`) That he does reach each combine, and
@@ -214,8 +227,8 @@ has no overlapping visits, repeated ids or visits to a combine that it lacks.
 - Of the full combines he takes the one that has gone longest without cutting, a turn included, and
   on a tie the lowest number. Of those that are done he takes the lowest. He doesn't change his mind
   on the way.
-- A combine has stopped, for a call, once it's full or done. One that fills just as its pass ends
-  still drives its turn, so he may set off for it while it's shown as Turning.
+- A combine that fills just as its pass ends calls at once, since it can cut no more. It still drives
+  its turn, so he may set off for it while it's shown as Turning.
 - A truck leaves when it's full, or with the last of the field, and delivers halfway through its trip.
 - An entry that's outside a setting's limits, or isn't a number, changes nothing, and the page says
   what the limits are. A Start that's left blank or half filled goes back to the time in use, and
