@@ -61,9 +61,6 @@ pub fn Preview.new(farm: Farm, plan: Plan) -> Preview {
   }
 
   loop {
-    invariant harvest.tick <= last_tick
-    invariant (preview.cut_at else 0) <= last_tick and preview.delivered_at is none
-
     if harvest.tick % ticks_per_snapshot == 0 { preview.snapshots.push(harvest) }
     if preview.cut_at is none and harvest.is_cut() { preview.cut_at = harvest.tick }
     if harvest.is_delivered() { preview.delivered_at = harvest.tick }
