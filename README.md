@@ -92,6 +92,7 @@ Changing the Give or take doesn't raise the notice that the settings have change
 - Compare's search can make an extra truck look slower, though the same visits with that truck
   might finish no later.
 - Rebooking doesn't announce that it shortened a visit.
+- Rebooking can change the finish at yields other than the set one.
 - A visit that takes no grain at the set yield has no line in the order, so its booking isn't
   printed. The order's range still counts on it at other yields.
 
