@@ -1,6 +1,6 @@
 import test_tabs { BrowserTab, css, open_tab, wait }
 import ./farm
-import ./pages { open_smooth_day, open_with, saved_project, summary }
+import ./pages { enter, open_example, open_smooth_day, open_with, saved_project, summary }
 import ./plan { Plan }
 import ./project { example }
 import ./samples { plain_farm, plan_of, roomy_farm }
@@ -101,4 +101,20 @@ test "the cards go by the driver's rule, and taking one keeps it" {
   expect figures(tab, "No change")[..2] == ["9:57 am", "20 min 35 s"]
   tab.click("Add the truck")
   expect saved_project(tab).farm == farm.Farm { yield: 220, when_late: :in_order, trucks: 3 }
+}
+
+test "where only the extra truck gets the field cut within the day, it wins by no margin" {
+  set_time_limit(120s)
+
+  tab = open_example("Home quarter")
+  tab.click("Trucks")
+  enter(tab, "How many", "1")
+  enter(tab, "Round trip", "45")
+  tab.click("Compare")
+  tab.click("Replan the visits for each, where that beats mine")
+  wait(1s)
+  expect tab.texts(css(".option .finish b")) == ["Not in 24 h", "9:29 pm", "Not in 24 h"]
+  expect tab.count(css(".option option"), showing: "Not in 24 h") == 4
+  expect tab.texts(css(".option .finish"))[1] == "Field cut 9:29 pm"
+  expect tab.texts(css(".verdict")) == ["An extra truck beats parking at the northwest gate."]
 }

@@ -2,7 +2,8 @@ import test_tabs { BrowserTab, css, open_tab, wait }
 import ./farm
 import ./outcome { Manner }
 import ./pages {
-  choose_rule, enter, open_smooth_day, open_with, order_text, saved_project, saved_visits, summary,
+  choose_rule, enter, open_example, open_smooth_day, open_with, order_text, saved_project,
+  saved_visits, summary,
 }
 import ./planner
 import ./project { example }
@@ -242,6 +243,20 @@ test "the page says when rebooking leaves no time for a missed visit" {
   expect tab.is_visible(
     "1 visit that takes no grain was removed, for lack of time in the 24 hours."
   )
+}
+
+test "the page doesn't say when rebooking shortens visits" {
+  set_time_limit(120s)
+
+  tab = open_example("Home quarter")
+  tab.click("Trucks")
+  enter(tab, "How many", "1")
+  enter(tab, "Round trip", "60")
+  choose_rule(tab, "Keep the order")
+  tab.click(rebook)
+  expect tab.is_visible("56 visits were rebooked.") and tab.count(css(".toast")) == 1
+  visits = saved_project(tab).plan.visits
+  expect visits.size == 87 and visits.count(visit => visit.ticks() == 1) == 19
 }
 
 test "the keys still undo, once the button that had the focus can't be pressed" {

@@ -2,7 +2,7 @@ import test_tabs { BrowserTab, css, open_tab, wait }
 import ./farm { CombineSetup, Farm }
 import ./pages {
   choose_rule, enter, open_example, open_order, open_smooth_day, open_with, order_text,
-  pick_example, saved_project,
+  pick_example, saved_project, summary,
 }
 import ./preview { Preview }
 import ./project { Project, example }
@@ -274,6 +274,27 @@ test "a visit's line gives its booked start and end, or keeping the order its st
     expect bookings(tab)[1] == "from {booking}"
     tab.click("Close")
   }
+}
+
+test "at 220 by the clock, the missed visit has no line, and calls take its place" {
+  tab = open_tab("/")
+  enter(tab, "Yield", "220")
+  open_order(tab)
+  expect rows(tab).size == 27 and bookings(tab).count(it => not it.is_empty()) == 13
+  expect tab.is_visible("Left out, since no grain would move: 1 visit.")
+}
+
+test "a short visit to a combine that's done leaves grain, and a call sends him back for it" {
+  var plan = example().plan
+  plan.trim_end(14, 670)
+  tab = open_with(Farm {}, plan)
+  expect summary(tab)[0] == "9:54 am"
+  open_order(tab)
+  expect bookings(tab)[19] == "from 9:55:20 to 9:55:50" and bookings(tab)[22] == ""
+  expect row(tab, 20)[2] == "Combine 2"
+    and row(tab, 20)[4..6] == ["It's done cutting: empty it", "+120"]
+  expect row(tab, 23)[1..3] == ["10:03:25–10:04:00", "Combine 2"]
+  expect row(tab, 23)[4..6] == ["When it calls. It's done cutting: empty it", "+123"]
 }
 
 // Either it's working, and has nothing to print, or its steps are headed by their own range.

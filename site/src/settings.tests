@@ -83,6 +83,17 @@ test "an entry that's out of range, or isn't a number, changes nothing" {
   }
 }
 
+test "an entry that's too fine is refused, and the page gives just the limits" {
+  (part, field, entry, was, sentence) = each(
+    ("Field", "Yield", "212.5", "210", "Enter 50 to 350 bushels an acre."),
+    ("Combines", "Combine 1 speed", "4.25", "4.5", "Enter 2.0 to 7.0 mph."),
+  )
+  tab = open_tab("/")
+  tab.click(css("[role=tab]", text: part))
+  enter(tab, field, entry)
+  expect tab.value(field) == was and tab.is_visible("{field}: {sentence}")
+}
+
 test "after many refused entries, the newest refusal isn't among stale ones" {
   tab = open_smooth_day()
   for _ in 0..20 { enter(tab, "Rows", "0") }

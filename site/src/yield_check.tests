@@ -175,3 +175,33 @@ test "a finish on the next day isn't cut short" {
     expect not tab.overflows_horizontally(css(".yield-check td"))
   }
 }
+
+test "North eighty is latest at the usual yields, and does no better with no visits" {
+  set_time_limit(240s)
+
+  tab = open_example("North eighty")
+  check_yield(tab)
+  expect tab.texts(css(".yield-check td:first-child"))
+    == ["175", "185", "As set: 195", "205", "215"]
+  expect verdict(tab)
+    == "Keep the order. At worst the field is cut at 2:13 pm, against 3:26 pm keeping to the clock."
+  tab.click("Close")
+  expect order_text(tab, ".spread") == [
+    "The times below are for 195 bushels an acre. For 175 to 215 bushels an acre, the finish is from 1:29 pm to 3:26 pm.",
+  ]
+}
+
+test "near the lowest yield the range stops at 50, and every finish in it is the same" {
+  tab = open_tab("/")
+  enter(tab, "Yield", "52")
+  enter(tab, "Give or take", "5")
+  check_yield(tab)
+  expect tab.texts(css(".yield-check td:first-child")) == ["50", "51", "As set: 52", "54", "57"]
+  expect verdict(tab)
+    == "Keep to the clock. It's a tie: at worst, the field is cut at 9:47 am under either rule."
+  tab.click("Close")
+  expect order_text(tab, ".spread, .order .alert") == [
+    "The times below are for 52 bushels an acre. For 50 to 57 bushels an acre, the finish is at 9:47 am.",
+    "Left out, since no grain would move: 2 visits.",
+  ]
+}
