@@ -3,7 +3,7 @@ import ./farm { Farm }
 import ./plan { Plan }
 import ./planner
 import ./preview { Preview }
-import ./units { last_tick }
+import ./ranking { HarvestRank, harvest_rank, is_sooner }
 import ./words
 
 pub data Candidate { plan: Plan, preview: Preview }
@@ -12,12 +12,7 @@ fn Candidate.new(farm: Farm, plan: Plan) -> Candidate {
   Candidate { plan, preview: Preview(farm, plan) }
 }
 
-fn Candidate.rank(self) -> (Int, Int) { rank_of(@preview.cut_at, @preview.delivered_at) }
-
-// Lower is better.
-pub fn rank_of(cut_at: Int?, delivered_at: Int?) -> (Int, Int) {
-  (cut_at else last_tick + 1, delivered_at else last_tick + 1)
-}
+fn Candidate.rank(self) -> HarvestRank { harvest_rank(@preview.cut_at, @preview.delivered_at) }
 
 pub data Choice { best: Candidate, suggested: Candidate }
 
@@ -52,12 +47,6 @@ spec fn beats(farm: Farm, plan: Plan, other: Plan) -> Bool {
     or (a.cut_at == b.cut_at and is_sooner(a.delivered_at, b.delivered_at))
 }
 
-// What happens within the day is sooner than what doesn't.
-pub spec fn is_sooner(tick: Int?, other: Int?) -> Bool {
-  at = tick else return false
-  if other is some(other_at) { at < other_at } else { true }
-}
-
 // What the manager is told, unless his visits have just given way to the suggestion.
 pub fn Choice.remark(self, own: Plan) -> Text? {
   if @suggested.plan == own and @best.plan == own {
@@ -76,16 +65,17 @@ pub fn Choice.remark(self, own: Plan) -> Text? {
   "Found nothing better than {winner}. The suggestion {@shortfall()}."
 }
 
+// How a suggestion that has lost falls short of the best.
 fn Choice.shortfall(self) -> Text {
-  (best, suggested) = (@best.rank(), @suggested.rank())
-  if suggested.0 > last_tick { return "wouldn't get the field cut within 24 hours" }
-  if suggested.0 > best.0 {
-    return "would get the field cut {words.duration(suggested.0 - best.0)} later"
+  cut_at = @suggested.preview.cut_at else return "wouldn't get the field cut within 24 hours"
+  if @best.preview.cut_at is some(best) and best < cut_at {
+    return "would get the field cut {words.duration(cut_at - best)} later"
   }
 
-  if suggested.1 > last_tick { return "wouldn't deliver the last load within 24 hours" }
-  if suggested.1 > best.1 {
-    return "would deliver the last load {words.duration(suggested.1 - best.1)} later"
+  delivered_at =
+    @suggested.preview.delivered_at else return "wouldn't deliver the last load within 24 hours"
+  if @best.preview.delivered_at is some(best) and best < delivered_at {
+    return "would deliver the last load {words.duration(delivered_at - best)} later"
   }
 
   "would finish no sooner"

@@ -135,7 +135,7 @@ view Card(
       <small>"Field cut"</small>
       <b>{words.finish(desk.farm, trial.cut_at)}</b>
       if trial.change != :nothing {
-        <span class="badge" class.success={trial.rank().0 < base.rank().0}>
+        <span class="badge" class.success={trial.is_cut_sooner_than(base)}>
           {difference(trial.cut_at, base.cut_at)}
         </span>
       }

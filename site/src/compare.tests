@@ -41,6 +41,7 @@ test "the example's best gate is offered first, and another can be picked" {
   expect tab.texts(css(".verdict"))
     == ["An extra truck beats parking at the west gate by 3 min 40 s."]
   expect tab.texts(css(".option .badge")) == ["6 min 5 s sooner", "2 min 25 s sooner"]
+  expect tab.count(css(".option .badge.success")) == 2
   tab.type("Parking spot", "Northwest gate, 9:53 am")
   expect tab.texts(css(".verdict"))
     == ["An extra truck beats parking at the northwest gate by 4 min 20 s."]

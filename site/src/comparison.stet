@@ -1,11 +1,11 @@
 // What an extra truck or another parking spot would do for a project.
-import ./choice { Choice, rank_of }
+import ./choice { Choice }
 import ./farm { Farm, Gate, most_trucks }
 import ./plan { Plan }
 import ./preview { Preview }
 import ./project { Project }
+import ./ranking { HarvestRank, harvest_rank, rank }
 import ./track { Span }
-import ./units { last_tick }
 import ./words
 
 pub type Change = nothing | extra_truck | park(Gate)
@@ -61,7 +61,9 @@ fn trial_of(change: Change, project: Project, preview: Preview) -> Trial {
   }
 }
 
-pub fn Trial.rank(self) -> (Int, Int) { rank_of(@cut_at, @delivered_at) }
+pub fn Trial.rank(self) -> HarvestRank { harvest_rank(@cut_at, @delivered_at) }
+
+pub fn Trial.is_cut_sooner_than(self, other: Trial) -> Bool { rank(@cut_at) < rank(other.cut_at) }
 
 // How a trial's finish differs from another's, such as "2 min sooner".
 pub fn difference(cut_at: Int?, before: Int?) -> Text {
@@ -72,20 +74,18 @@ pub fn difference(cut_at: Int?, before: Int?) -> Text {
 
 // Says which cuts the field soonest, from the ticks at which each does.
 pub fn verdict(as_it_is: Int?, with_truck: Int?, at_gate: Int?, gate: Gate) -> Text {
-  never_cut = last_tick + 1
-  (before, truck, parked) =
-    (as_it_is else never_cut, with_truck else never_cut, at_gate else never_cut)
+  (before, truck, parked) = (rank(as_it_is), rank(with_truck), rank(at_gate))
   place = "the {gate.label.lower_ascii()}"
-  if min(before, min(truck, parked)) == never_cut {
+  if as_it_is is none and with_truck is none and at_gate is none {
     return "Neither change gets the field cut within 24 hours."
   }
 
   if min(truck, parked) >= before { return "Neither change gets the field cut any sooner." }
   if truck == parked { return "Parking at {place} does as much as an extra truck." }
-  margin = if max(truck, parked) == never_cut {
-    ""
+  margin = if (with_truck, at_gate) is (some(one), some(other)) {
+    " by {words.duration((one - other).abs())}"
   } else {
-    " by {words.duration((truck - parked).abs())}"
+    ""
   }
 
   if truck < parked {

@@ -1,6 +1,7 @@
 import ./planner
 import ./project { example }
 import ./samples { RandomVisit, small_project, soonest_of }
+import ./units { last_tick }
 
 test "the verdict names the winner, and its margin" {
   expect verdict(600, 560, 584, :west) == "An extra truck beats parking at the west gate by 2 min."
@@ -56,7 +57,9 @@ test "a trial that isn't cut or delivered within the day ranks after one that is
   delivered = Trial { ..trial, cut_at: last_tick, delivered_at: last_tick }
   only_cut = Trial { ..delivered, delivered_at: none }
   expect trial.rank() < delivered.rank() < only_cut.rank()
-  expect only_cut.rank() < Trial { ..only_cut, cut_at: none }.rank()
+  uncut = Trial { ..only_cut, cut_at: none }
+  expect only_cut.rank() < uncut.rank()
+  expect only_cut.is_cut_sooner_than(uncut) and not delivered.is_cut_sooner_than(only_cut)
 }
 
 test "a replanned option has the best of the manager's visits, the suggestion and no visits" (

@@ -1,10 +1,10 @@
 // What becomes of a plan if the yield is off, under each rule for a late driver.
 import fields
-import ./choice { is_sooner }
 import ./farm { Farm, LateRule, Yield, least_yield, most_yield }
 import ./outcome { Outcome }
 import ./plan { Plan }
 import ./preview { Preview }
+import ./ranking { earliest, is_sooner, latest, rank }
 import ./words
 
 // This keeps a time on the same line as its am or pm.
@@ -116,17 +116,6 @@ spec fn Row.is_previewed(self, farm: Farm, plan: Plan) -> Bool {
 
 spec fn cut_at(farm: Farm, plan: Plan, yield: Yield, when_late: LateRule) -> Int? {
   Preview(Farm { ..farm, yield, when_late }, plan).cut_at
-}
-
-// Not being cut within the day is later than any time.
-fn rank(finish: Int?) -> (Bool, Int) { (finish is none, finish else 0) }
-
-fn earliest(finishes: [Int?]) -> Int? {
-  finishes.min_by(rank) else panic("the set yield is always tried")
-}
-
-fn latest(finishes: [Int?]) -> Int? {
-  finishes.max_by(rank) else panic("the set yield is always tried")
 }
 
 // The rows of the usual yields, and any that it takes to show each way's latest finish.

@@ -171,5 +171,3 @@ test range_words {
   120, none  => "the finish is from 9:10 am to more than 24 hours after the start."
   none, none => "the field isn't cut within 24 hours."
 }
-
-expect earliest([none, 500, 400]) == 400 and latest([500, none, 400]) is none
