@@ -2,7 +2,7 @@
 import ./axis { Scale }
 import ./desk
 import ./words
-import ./yields { Row, Way }
+import ./yield_table { Row, Way }
 
 pub view Finishes(rows: List<Row>) {
   finishes = rows.flat_map(row => Way.all.map(way => row.finish_of(way)))

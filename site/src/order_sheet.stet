@@ -8,8 +8,9 @@ import ./dialog_header { DialogHeader }
 import ./farm { Farm, LateRule }
 import ./instructions { lines_for }
 import ./plan { Plan }
+import ./spread { Spread, spread_of }
 import ./words
-import ./yields { Spread, spread_of }
+import ./yield_words { spread_words }
 
 // The range of finishes, and the farm and the visits that it was worked out for.
 data Range { farm: Farm, plan: Plan, spread: Spread? }
@@ -112,7 +113,7 @@ view Briefing(spread: Spread?) {
   </p>
   if spread is some(finishes) {
     <p class="briefing spread">
-      "The times below are for {farm.yield} bushels an acre. {finishes.sentence(farm)}"
+      "The times below are for {farm.yield} bushels an acre. {spread_words(farm, finishes)}"
     </p>
   }
   if desk.preview.delivered_at is none {

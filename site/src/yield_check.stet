@@ -7,7 +7,9 @@ import ./dialog_header { DialogHeader }
 import ./farm { LateRule }
 import ./finishes { Finishes }
 import ./words
-import ./yields { Check, Row }
+import ./yield_table { Row }
+import ./yield_verdict { Check }
+import ./yield_words { verdict_words }
 
 pub view YieldCheck(on.close) {
   var check: Check? = none
@@ -30,7 +32,7 @@ pub view YieldCheck(on.close) {
     <DialogHeader title="What if the yield is off?" on.close={on.close()}/>
     if @check is some(Check { verdict, rows }) {
       <div class="advice">
-        <p class="verdict" role="status">{verdict.sentences(desk.farm)}</p>
+        <p class="verdict" role="status">{verdict_words(desk.farm, verdict)}</p>
         if verdict.winner != desk.farm.when_late {
           <button class="primary" on.click={switch_to(verdict.winner)}>
             "Switch to {verdict.winner.label}"

@@ -3,7 +3,7 @@ import ./farm { Farm }
 import ./pages { choose_rule, enter, open_example, open_with, order_text, saved_project, summary }
 import ./project { Project, example }
 import ./samples { plain_farm, plan_of }
-import ./yields { Check }
+import ./yield_verdict { Check }
 
 with test_tabs
 
