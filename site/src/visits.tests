@@ -183,6 +183,25 @@ test "where thin boxes overlap, the middle of each takes that visit, and gives i
   }
 }
 
+test "a thin box lights up under the pointer, though the next one lies across it" {
+  tab = open_with(mixed_farm, plan_of([(200, 201), (201, 300), (4000, 4010)]))
+  boxes = boxes_in(tab)
+  (x, y) = middle_of(boxes[0])
+  expect is_in(boxes[1], x, y)
+  tab.point_at(lanes, x, y)
+  expect tab.attribute(css(".visit:hover"), "aria-label") == "Visit 1"
+}
+
+test "a finger that just misses a box takes the visit that the browser sends it to" {
+  tab = open_with(mixed_farm, plan_of([(100, 140)]))
+  box = boxes_in(tab)[0]
+  (x, y) = (middle_of(box).0, box.y + box.height + 1.0)
+  tab.finger_down(lanes, x, y)
+  tab.finger_move(lanes, x + box.width, y)
+  tab.finger_up()
+  expect saved_visits(tab) == [(0, 140, 180)]
+}
+
 test "a stop's tooltip doesn't keep a press from the visit under it" {
   var plan = Plan()
   expect plan.book(Visit { id: 1, combine: 1, start: 70, end: 80 })
