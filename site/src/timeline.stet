@@ -3,11 +3,12 @@ import icons { Icon }
 import page
 import ./axis { Axis }
 import ./desk
-import ./editing { Grip }
+import ./editing
 import ./playback
+import ./pressing
 import ./tracks { CartTrack, CombineTrack, TruckTrack }
 import ./units { ticks_per_minute }
-import ./visits { Visits, visit_under }
+import ./visits { Visits }
 import ./words
 
 // These are in pixels. The style sheets get them as variables.
@@ -92,35 +93,6 @@ view Names() {
 
 // All of a drag is heard here, since a visit's own element moves about while it's held.
 view Lanes() {
-  var pressed: (Int, Grip)? = none
-
-  fn begin(event: PointerEvent) {
-    target = @pressed.take()
-    visit = visit_under(event) else target
-    is_second_finger = @press is not none and not is_held(event)
-
-    // On a Mac, a press with Ctrl opens a menu, and is never heard to end.
-    if event.button != 0 or event.ctrl or is_second_finger { return }
-
-    // A finger on an empty part of a track is there to scroll.
-    if event.touch and visit is none and event.y > F64(ruler_height) { return editing.select(none) }
-    @press = Press {
-      pointer: event.id,
-      x: event.x,
-      y: event.y,
-      axis: @axis,
-      is_on_visit: visit is not none,
-    }
-
-    tick = @axis.tick_at(event.x, event.width)
-    if visit is some((id, grip)) {
-      editing.grab(id, grip, tick)
-    } else {
-      if event.y > F64(ruler_height) { editing.select(none) }
-      playback.seek(tick)
-    }
-  }
-
   <div
     id="lanes"
     style.--zoom={@zoom}
@@ -137,9 +109,33 @@ view Lanes() {
     if desk.preview.cut_at is some(tick) {
       <div class="finish" style.left="{@axis.percent(tick)}%"><span>"Field cut"</span></div>
     }
-    <Visits axis={@axis} on.press={@pressed = value}/>
+    <Visits axis={@axis}/>
     <div class="playhead" style.left="{playback.position * 100.0 / F64(@axis.ticks)}%"></div>
   </div>
+}
+
+fn begin(event: PointerEvent) {
+  visit = pressing.visit_taken(event)
+  is_second_finger = @press is not none and not is_held(event)
+  if not pressing.can_drag(event) or is_second_finger { return }
+
+  // A finger on an empty part of a track is there to scroll.
+  if event.touch and visit is none and event.y > F64(ruler_height) { return editing.select(none) }
+  @press = Press {
+    pointer: event.id,
+    x: event.x,
+    y: event.y,
+    axis: @axis,
+    is_on_visit: visit is not none,
+  }
+
+  tick = @axis.tick_at(event.x, event.width)
+  if visit is some((id, grip)) {
+    editing.grab(id, grip, tick)
+  } else {
+    if event.y > F64(ruler_height) { editing.select(none) }
+    playback.seek(tick)
+  }
 }
 
 fn is_held(event: PointerEvent) -> Bool { @press?.pointer == event.id }

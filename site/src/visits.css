@@ -40,9 +40,12 @@
 .visit { cursor: grab; touch-action: none; }
 .visit:hover { background: color-mix(in srgb, var(--tone) 28%, transparent); }
 
-/* This has the pointer while it's in the box, and lies over every visit's handles. So the visit
-   itself can have no z-index or opacity, which would stack the two together. A thin box is drawn
-   past its end, so it lies over the later ones. */
+/* The stacking settles which visit lights up under the pointer and shows its handles. A press inside
+   a box doesn't go by it (pressing.stet).
+
+   This layer covers the box, and lies over every visit's handles. So the visit itself can have no
+   z-index or opacity, which would stack the two together. A thin box is drawn past its end, so it
+   lies over the later ones, or it could hardly be pointed at. */
 .visit::before { content: ""; position: absolute; inset: -1px; z-index: calc(3 + var(--later-visits)); }
 .visit[aria-pressed="true"] { outline: none; }
 .visit[aria-pressed="true"]::before { border-radius: inherit; outline: 2px solid var(--foreground); }

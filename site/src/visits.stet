@@ -1,30 +1,16 @@
 // The cart's visits, as blocks that lie over the combines' tracks.
 import icons { Icon }
-import page
-import ./aim { box_at }
 import ./axis { Axis }
 import ./desk
 import ./editing { Grip }
 import ./outcome { Outcome }
 import ./plan { Visit }
 import ./playback
+import ./pressing
 import ./units
 import ./words
 
-// The visit whose box a press is in. The browser may send that press to another, since it moves a
-// finger's to whatever nearby it thinks was meant.
-pub fn visit_under(press: PointerEvent) -> (Int, Grip)? {
-  visits = desk.plan.visits
-  boxes = visits.map(visit => page.rect("#visit-{visit.id}") else panic("every visit is drawn"))
-  (visits[try box_at(boxes, press.client_x, press.client_y)].id, grip_of_box(press))
-}
-
-fn grip_of_box(press: PointerEvent) -> Grip {
-  if press.shift { :onward } else { :middle }
-}
-
-// `on.press` says which part of which visit the browser has sent a press to.
-pub view Visits(axis: Axis, on.press: (Int, Grip)) {
+pub view Visits(axis: Axis) {
   for errand in desk.preview.errands key errand.start {
     if errand.job is :call(number) {
       <div
@@ -39,16 +25,11 @@ pub view Visits(axis: Axis, on.press: (Int, Grip)) {
     }
   }
   for position, visit in desk.plan.visits {
-    <VisitBlock
-      axis={axis}
-      visit={visit}
-      position={position}
-      on.press={on.press((visit.id, value))}
-    />
+    <VisitBlock axis={axis} visit={visit} position={position}/>
   }
 }
 
-view VisitBlock(axis: Axis, visit: Visit, position: Int, on.press: Grip) {
+view VisitBlock(axis: Axis, visit: Visit, position: Int) {
   live outcome = Outcome(desk.preview, visit)
   live is_selected = editing.selected?.id == visit.id
 
@@ -78,23 +59,18 @@ view VisitBlock(axis: Axis, visit: Visit, position: Int, on.press: Grip) {
     aria-label="Visit {position + 1}"
     aria-description="{words.combine(visit.combine)} at {words.exact_time(desk.farm, visit.start)}. {@outcome.story}"
     on.focus={editing.select(visit.id)}
-    on.pointerdown={if event.target_is_self { on.press(grip_of_box(event)) }}
-    on.mousedown={focus_held_visit(event, visit)}
+    on.pointerdown={if event.target_is_self { pressing.note_target(visit.id, :box) }}
+    on.mousedown={pressing.focus_visit_taken(event, visit.id)}
     on.keydown={use_key(event, visit)}
   >
     <span class="tab"><span class="amount">"{units.bushels(@outcome.grain)}"</span></span>
     if visit.then_to_trucks { <Icon class="then" name={icons.truck}/> }
-    <span class="handle start" on.pointerdown={on.press(:start)}></span>
-    <span class="handle end" on.pointerdown={on.press(:end)}></span>
+    <span
+      class="handle start"
+      on.pointerdown={pressing.note_target(visit.id, :start_handle)}
+    ></span>
+    <span class="handle end" on.pointerdown={pressing.note_target(visit.id, :end_handle)}></span>
   </button>
-}
-
-// If the press took another visit, the focus would select this one in its place.
-fn focus_held_visit(press: PointerEvent, target: Visit) {
-  held = editing.selected else return
-  if held.id == target.id or press.button != 0 or press.ctrl { return }
-  press.prevent_default()
-  Window.focus("visit-{held.id}")
 }
 
 fn use_key(key: KeyEvent, visit: Visit) {
