@@ -1,6 +1,6 @@
 // The dialog that sets an extra truck beside a different parking spot.
-import worker
 import widgets/dialog
+import ./background
 import ./comparison { Change, Trial, changes_for, difference, verdict }
 import ./desk
 import ./dialog_header { DialogHeader }
@@ -16,8 +16,8 @@ pub view Compare(on.close) {
     @trials = []
     (project, is_replanned) = (desk.project, @replans)
     for change in changes_for(project.farm) {
-      trial = await worker.run(() => Trial(project, change, is_replanned))
-      @trials.push(trial else Trial(project, change, is_replanned))
+      trial = await background.run(() => Trial(project, change, is_replanned))
+      @trials.push(trial)
     }
   }
 

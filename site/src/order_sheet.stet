@@ -1,8 +1,8 @@
 // The dialog that shows the cart driver's order, and prints it.
 import icons { Icon }
-import worker
 import extra/data_table { column }
 import widgets/dialog
+import ./background
 import ./desk
 import ./dialog_header { DialogHeader }
 import ./farm { Farm, LateRule }
@@ -23,8 +23,8 @@ pub view OrderSheet(on.close) {
     restart on desk.farm, desk.plan
 
     (farm, plan) = (desk.farm, desk.plan)
-    spread = await worker.run(() => spread_of(farm, plan))
-    @found = Range { farm, plan, spread: spread else spread_of(farm, plan) }
+    spread = await background.run(() => spread_of(farm, plan))
+    @found = Range { farm, plan, spread }
   }
 
   <dialog.Dialog class="order" aria-label="Driver's order" on.close={on.close()}>

@@ -1,7 +1,7 @@
 // Asks the planner for visits, off the page's own thread.
-import worker
 import widgets/dialog
 import widgets/toasts
+import ./background
 import ./choice { Choice }
 import ./desk
 import ./farm { Farm }
@@ -14,8 +14,7 @@ pub action replan(kept: Plan) {
   restart if running
 
   before = desk.project
-  found = await worker.run(() => best_with_remark(before, kept))
-  (plan, remark) = found else best_with_remark(before, kept)
+  (plan, remark) = await background.run(() => best_with_remark(before, kept))
   if desk.project != before {
     toasts.show("The plan changed meanwhile, so the suggestion was dropped.", kind: :warning)
     return
@@ -49,8 +48,7 @@ pub action offer_example(farm: Farm) {
 action open_example(farm: Farm, given_up: Project) {
   restart if running
 
-  found = await worker.run(() => planner.suggest(farm, Plan()))
-  plan = found else planner.suggest(farm, Plan())
+  plan = await background.run(() => planner.suggest(farm, Plan()))
   if desk.project != given_up {
     toasts.show("The plan changed meanwhile, so the example wasn't opened.", kind: :warning)
     return

@@ -1,7 +1,7 @@
 // The dialog that shows what a wrong yield would cost, under each rule for a late driver.
-import worker
 import extra/data_table { column }
 import widgets/dialog
+import ./background
 import ./desk
 import ./dialog_header { DialogHeader }
 import ./farm { LateRule }
@@ -19,8 +19,7 @@ pub view YieldCheck(on.close) {
 
     @check = none
     (farm, plan) = (desk.farm, desk.project.plan)
-    found = await worker.run(() => Check(farm, plan))
-    @check = found else Check(farm, plan)
+    @check = await background.run(() => Check(farm, plan))
   }
 
   fn switch_to(rule: LateRule) {
