@@ -40,7 +40,8 @@ body { background: var(--desk); }
   background: var(--card);
 }
 
-.working { display: grid; place-content: center; gap: 10px; min-height: 25rem; color: var(--muted-foreground); }
+/* A dialog's small print, under its figures. */
+.caution { margin: 12px 0 0; color: var(--muted-foreground); font-size: 0.9rem; }
 
 .workspace {
   display: grid;

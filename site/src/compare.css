@@ -24,4 +24,3 @@ dl { display: grid; grid-template-columns: 1fr auto; gap: 4px 8px; }
 dt { color: var(--muted-foreground); font-weight: 400; }
 dd { font-variant-numeric: tabular-nums; text-align: right; }
 .option > button { margin-top: auto; }
-.caution { margin: 12px 0 0; color: var(--muted-foreground); font-size: 0.9rem; }

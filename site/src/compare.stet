@@ -5,6 +5,7 @@ import ./comparison { Change, Trial, changes_for, difference, verdict }
 import ./desk
 import ./dialog_header { DialogHeader }
 import ./words
+import ./working { Working }
 
 pub view Compare(on.close) {
   var replans = true
@@ -34,10 +35,7 @@ pub view Compare(on.close) {
     </label>
     count = changes_for(desk.farm).size
     if @trials.size < count {
-      <div class="working">
-        <progress aria-label="Progress" max={count} value={@trials.size}></progress>
-        "Harvesting the field {count} ways…"
-      </div>
+      <Working doing="Harvesting the field {count} ways…" max={count} value={@trials.size}/>
     } else {
       <Results trials={@trials} on.adopt={adopt(value)}/>
       if @replans {

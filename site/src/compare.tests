@@ -59,6 +59,17 @@ test "without replanning, every card has the manager's own visits" {
   expect tab.texts(css(".option dd:last-child")) == ["As they are", "As they are", "As they are"]
 }
 
+test "its bar counts the ways that it has tried, and starts again if another tab changes the farm" {
+  (tab, other) = (open_with(plain_farm, Plan()), open_tab("/"))
+  compare(tab)
+  expect tab.count(css(".working")) == 0
+  enter(other, "Yield", "220")
+  expect tab.texts(css(".working")) == ["Harvesting the field 6 ways…"]
+  expect tab.attribute(css("progress"), "max") == "6" and tab.count(css(".option")) == 0
+  wait(25ms)
+  expect tab.attribute(css("progress"), "value") == "2"
+}
+
 test "with six trucks, only the parking is compared" {
   tab = open_with(farm.Farm { ..plain_farm, trucks: 6 }, Plan())
   compare(tab)

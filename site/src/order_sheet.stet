@@ -5,26 +5,24 @@ import widgets/dialog
 import ./background
 import ./desk
 import ./dialog_header { DialogHeader }
-import ./farm { Farm, LateRule }
+import ./farm { LateRule }
 import ./instructions { lines_for }
-import ./plan { Plan }
 import ./spread { Spread, spread_of }
 import ./words
+import ./working { Working }
 import ./yield_words { spread_words }
 
-// The range of finishes, and the farm and the visits that it was worked out for.
-data Range { farm: Farm, plan: Plan, spread: Spread? }
-
 pub view OrderSheet(on.close) {
-  var found: Range? = none
-  live is_ready = @found is some(range) and range.farm == desk.farm and range.plan == desk.plan
+  var is_ready = false
+  var spread: Spread? = none
 
   task try_yields {
     restart on desk.farm, desk.plan
 
+    @is_ready = false
     (farm, plan) = (desk.farm, desk.plan)
-    spread = await background.run(() => spread_of(farm, plan))
-    @found = Range { farm, plan, spread }
+    @spread = await background.run(() => spread_of(farm, plan))
+    @is_ready = true
   }
 
   <dialog.Dialog class="order" aria-label="Driver's order" on.close={on.close()}>
@@ -40,13 +38,10 @@ pub view OrderSheet(on.close) {
     </DialogHeader>
     // None of the order is drawn before its range, so that no print can go without it.
     if @is_ready {
-      <Briefing spread={@found?.spread}/>
+      <Briefing spread={@spread}/>
       <Steps/>
     } else {
-      <div class="working">
-        <progress aria-label="Progress"></progress>
-        "Harvesting the field at each yield…"
-      </div>
+      <Working doing="Harvesting the field at each yield…"/>
     }
   </dialog.Dialog>
 }

@@ -4,4 +4,3 @@
 .yield-check :global(:is(td, th)) { font-variant-numeric: tabular-nums; white-space: normal; }
 .yield-check :global(tr:has(.set)) { --row-background: var(--muted); font-weight: 600; }
 .set { color: var(--primary-text); }
-.caution { margin: 12px 0 0; color: var(--muted-foreground); font-size: 0.9rem; }

@@ -7,6 +7,7 @@ import ./dialog_header { DialogHeader }
 import ./farm { LateRule }
 import ./finishes { Finishes }
 import ./words
+import ./working { Working }
 import ./yield_table { Row }
 import ./yield_verdict { Check }
 import ./yield_words { verdict_words }
@@ -47,10 +48,7 @@ pub view YieldCheck(on.close) {
       </p>
       <Finishes rows={rows}/>
     } else {
-      <div class="working">
-        <progress aria-label="Progress"></progress>
-        "Harvesting the field at each yield…"
-      </div>
+      <Working doing="Harvesting the field at each yield…"/>
     }
   </dialog.Dialog>
 }

@@ -124,6 +124,7 @@ test "it follows a change that another tab makes" {
   (tab, other) = (open_tab("/"), open_tab("/"))
   check_yield(tab)
   enter(other, "Give or take", "1")
+  expect tab.texts(css(".working")) == ["Harvesting the field at each yield…"]
   wait(1s)
   expect tab.texts(css(".yield-check td:first-child")) == ["209", "As set: 210", "211"]
 }
