@@ -7,6 +7,7 @@ import ./outcome { Manner, Outcome }
 import ./plan { Plan, Visit }
 import ./playback
 import ./rebooking { is_late }
+import ./story { story_of }
 import ./suggesting
 import ./words
 
@@ -58,7 +59,7 @@ view VisitDetails(visit: Visit) {
 
   <p id="visit-story" class="story" role="status" tabindex="-1">
     <b>"Visit {@number}, {words.combine(visit.combine)}. "</b>
-    {Outcome(desk.preview, visit).story}
+    {story_of(Outcome(desk.preview, visit), desk.preview, visit)}
   </p>
   <Edge name="Start" grip={:start} tick={visit.start}/>
   <Edge name="End" grip={:end} tick={visit.end}/>

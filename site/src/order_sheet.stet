@@ -7,6 +7,7 @@ import ./desk
 import ./dialog_header { DialogHeader }
 import ./farm { LateRule }
 import ./instructions { lines_for }
+import ./outcome { count_without_grain }
 import ./spread { Spread, spread_of }
 import ./words
 import ./working { Working }
@@ -89,9 +90,7 @@ table what_to_do_if_late(rule: LateRule) -> Str {
 }
 
 view Briefing(spread: Spread?) {
-  live idle_visits = desk.plan.visits.count(visit => {
-    not desk.preview.errands.any(errand => errand.job == :visit(visit.id, visit.combine))
-  })
+  live left_out = count_without_grain(desk.preview, desk.plan)
 
   farm = desk.farm
 
@@ -116,9 +115,9 @@ view Briefing(spread: Spread?) {
       "This covers only the first 24 hours, and the harvest takes longer."
     </p>
   }
-  if @idle_visits > 0 {
+  if @left_out > 0 {
     <p class="alert warning">
-      "Left out, since no grain would move: {@idle_visits.with_noun("visit", "visits")}."
+      "Left out, since no grain would move: {@left_out.with_noun("visit", "visits")}."
     </p>
   }
 }

@@ -1,8 +1,9 @@
 // Books each late visit for when it really starts, and leaves the harvest just as it was.
 import ./farm { Farm }
-import ./outcome { Outcome, at }
+import ./outcome { Outcome, Stretch }
 import ./plan { Plan, Visit }
 import ./preview { Preview }
+import ./track { what_at }
 import ./units { last_tick }
 
 pub fn is_late(preview: Preview, visit: Visit) -> Bool {
@@ -50,10 +51,10 @@ spec fn is_rebooked(visit: Visit, preview: Preview, plan: Plan) -> Bool {
   any moved in plan.visits { moved == Visit { ..visit, start, end: moved.end } }
 }
 
-// The time that a visit has to be booked for, from start to end. It's none if it takes no grain.
-fn time_needed(preview: Preview, visit: Visit) -> (Int, Int)? {
+// The time that a visit has to be booked for. It's none if it takes no grain.
+fn time_needed(preview: Preview, visit: Visit) -> Stretch? {
   claim (result is none) == (first_grain(preview, visit) is none)
-  claim if result is some((start, end)) and first_grain(preview, visit) is some(first) {
+  claim if result is some(Stretch { start, end }) and first_grain(preview, visit) is some(first) {
     if first > visit.start and preview.rule == :in_order {
       start == first
     } else {
@@ -62,18 +63,15 @@ fn time_needed(preview: Preview, visit: Visit) -> (Int, Int)? {
   }
 
   outcome = Outcome(preview, visit)
-  if outcome.manner is :missed | :unneeded {
-    none
-  } else {
-    outcome.late_run else (visit.start, visit.end)
-  }
+  if not outcome.takes_grain() { return none }
+  outcome.late_run else Stretch { start: visit.start, end: visit.end }
 }
 
 // The latest that each visit can end, and leave a tick for each later one that takes no grain.
-fn latest_ends(needs: [(Int, Int)?]) -> List<Int> {
+fn latest_ends(needs: [Stretch?]) -> List<Int> {
   var ends = List.filled(needs.size, last_tick)
   for n in reverse 1..needs.size {
-    ends[n - 1] = if needs[n] is some((start, _)) { start } else { ends[n] - 1 }
+    ends[n - 1] = if needs[n] is some(need) { need.start } else { ends[n] - 1 }
   }
 
   ends
@@ -88,8 +86,9 @@ fn retime(plan: Plan, preview: Preview) -> Plan {
   for n, visit in plan.visits {
     invariant every done in plan.visits[..n] { is_rebooked(done, preview, retimed) }
 
-    (start, least_end) = needs[n] else turn_of(preview, visit, retimed.end())
-    end = max(least_end, min(start + visit.ticks(), limits[n]))
+    least = needs[n] else turn_of(preview, visit, retimed.end())
+    start = least.start
+    end = max(least.end, min(start + visit.ticks(), limits[n]))
     if needs[n] is none and end == start {
       // Out of its turn, a trip to the trucks would change the harvest.
       crowded_out.push(Visit { ..visit, start, end: start + visit.ticks(), then_to_trucks: false })
@@ -104,11 +103,11 @@ fn retime(plan: Plan, preview: Preview) -> Plan {
   retimed
 }
 
-// The start and least end of a visit that takes no grain. It needs a tick only if it still steers
+// The least time for a visit that takes no grain. It needs a tick only if it still steers
 // the driver, by sending him to the trucks or by being where he's heading when the day ends.
-fn turn_of(preview: Preview, visit: Visit, free_from: Int) -> (Int, Int) {
+fn turn_of(preview: Preview, visit: Visit, free_from: Int) -> Stretch {
   start = max(visit.start, free_from)
-  steers_him = (visit.then_to_trucks and at(preview.jobs, start) == :haul)
+  steers_him = (visit.then_to_trucks and what_at(preview.jobs, start) == :haul)
     or preview.jobs.last()?.what == :visit(visit.id, visit.combine)
-  (start, if steers_him { start + 1 } else { start })
+  Stretch { start, end: if steers_him { start + 1 } else { start } }
 }

@@ -4,6 +4,11 @@ pub data Span<T> { what: T, start: Int, end: Int }
 
 pub fn Span.ticks(self) -> Int { @end - @start }
 
+// What was going on in a tick, or none if that's after the last span.
+pub fn what_at<T: Copy + Owned>(spans: [Span<T>], tick: Int) -> T? {
+  spans.first_where(span => tick < span.end)?.what
+}
+
 // Adds a tick to the last span, or starts another if this tick is different.
 pub fn extend<T: Equal + Copy + Owned>(edit spans: List<Span<T>>, what: T) {
   if edit spans.last() is some(last) and last.what == what {

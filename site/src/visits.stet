@@ -3,10 +3,11 @@ import icons { Icon }
 import ./axis { Axis }
 import ./desk
 import ./editing { Grip }
-import ./outcome { Outcome }
+import ./outcome { Outcome, Stretch }
 import ./plan { Visit }
 import ./playback
 import ./pressing
+import ./story { story_of }
 import ./units
 import ./words
 
@@ -31,10 +32,11 @@ pub view Visits(axis: Axis) {
 
 view VisitBlock(axis: Axis, visit: Visit, position: Int) {
   live outcome = Outcome(desk.preview, visit)
+  live story = story_of(@outcome, desk.preview, visit)
   live is_selected = editing.selected?.id == visit.id
 
   // It's drawn first, so that it never keeps the pointer from a box.
-  if @outcome.late_run is some((start, end)) {
+  if @outcome.late_run is some(Stretch { start, end }) {
     tip = "Visit {position + 1} really runs {words.exact_times(desk.farm, start, end)}"
     <div
       class="late-run"
@@ -57,7 +59,7 @@ view VisitBlock(axis: Axis, visit: Visit, position: Int) {
     style.--row={visit.combine}
     style.--later-visits={desk.plan.visits.size - 1 - position}
     aria-label="Visit {position + 1}"
-    aria-description="{words.combine(visit.combine)} at {words.exact_time(desk.farm, visit.start)}. {@outcome.story}"
+    aria-description="{words.combine(visit.combine)} at {words.exact_time(desk.farm, visit.start)}. {@story}"
     on.focus={editing.select(visit.id)}
     on.pointerdown={if event.target_is_self { pressing.note_target(visit.id, :box) }}
     on.mousedown={pressing.focus_visit_taken(event, visit.id)}

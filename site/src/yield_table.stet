@@ -23,15 +23,12 @@ pub Row is fields.Fields
 pub fn Row.new(farm: Farm, plan: Plan, yield: Yield) -> Row {
   by_clock = Preview(Farm { ..farm, yield, when_late: :by_clock }, plan)
   in_order = Preview(Farm { ..farm, yield, when_late: :in_order }, plan)
-  delays = plan.visits.filter_map(
-    visit => Outcome(in_order, visit).late_run.map(run => run.0 - visit.start)
-  )
   Row {
     yield,
     by_clock: by_clock.cut_at,
     missed: plan.visits.count(visit => Outcome(by_clock, visit).manner == :missed),
     in_order: in_order.cut_at,
-    most_late: delays.max() else 0,
+    most_late: plan.visits.map(visit => Outcome(in_order, visit).late_ticks).max() else 0,
     no_visits: Preview(Farm { ..farm, yield }, Plan()).cut_at,
   }
 }
