@@ -2,7 +2,7 @@
 import ./farm { Farm, LateRule, Yield }
 import ./plan { Plan }
 import ./ranking { is_sooner, latest, rank }
-import ./yield_table { Row, is_lowest_first, rows_for, rows_to_show }
+import ./yield_table { Row, Way, is_lowest_first, rows_for, rows_to_show }
 import ./yields { cut_at, is_always_listed, is_in_range }
 
 // The finishes are each the latest over all the rows.
@@ -71,5 +71,21 @@ pub fn Check.new(farm: Farm, plan: Plan) -> Check {
   }
 
   rows = rows_for(farm, plan)
-  Check { verdict: Verdict(rows, farm.when_late), rows: rows_to_show(farm, rows) }
+  (verdict, shown) = (Verdict(rows, farm.when_late), rows_to_show(farm, rows))
+  proof latest_is_shown(rows, shown, :by_clock, verdict.worst(:by_clock))
+  proof latest_is_shown(rows, shown, :in_order, verdict.worst(:in_order))
+  proof latest_is_shown(rows, shown, :no_visits, verdict.no_visits)
+  Check { verdict, rows: shown }
+}
+
+// The verdict and the table each find a way's latest finish, so it's the same one.
+proof fn latest_is_shown(rows: [Row], shown: [Row], way: Way, worst: Int?) {
+  require every row in rows { not is_sooner(worst, row.finish_of(way)) }
+  require any row in rows { row.finish_of(way) == worst }
+  require every row in shown { rows.has(row) }
+  require any last in shown {
+    every row in rows { not is_sooner(last.finish_of(way), row.finish_of(way)) }
+  }
+
+  claim any row in shown { row.finish_of(way) == worst }
 }
