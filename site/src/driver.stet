@@ -5,11 +5,12 @@
 // he goes to whichever combine has stopped, so that any plan finishes the field.
 //
 // His rule for being late settles just one thing, which is when a visit is over.
+//
+// driver_rules.stet spells out what's claimed of him here.
+import ./driver_rules { decision_of, has_closed_visits, has_left }
 import ./farm { LateRule }
 import ./harvest { Harvest, Order }
 import ./plan { Plan, Visit }
-import ./rules { Place, place_of }
-import ./step_lemmas
 import ./units { ticks_per_minute }
 
 // He always waits for a truck that's due back within this long.
@@ -26,30 +27,28 @@ pub fn Job.combine(self) -> Int? {
 }
 
 pub type Driver {
-  rule: LateRule,
-  visits_behind: Size = 0,
+  pub readonly rule: LateRule,
+  pub readonly visits_behind: Size = 0,
   // The tick of the first grain in the visit that he's on.
-  started_at: Int? = none,
-  is_hauling: Bool = false,
-  caller: Int? = none,
+  pub readonly started_at: Int? = none,
+  pub readonly is_hauling: Bool = false,
+  pub readonly caller: Int? = none,
 }
 
 pub fn Driver.new(rule: LateRule) -> Driver { Driver { rule } }
 
+pub fn Driver.with_rule(self, rule: LateRule) -> Driver {
+  // Otherwise `do_rules_agree` might compare a rule with itself.
+  claim result.rule == rule
+
+  Driver { ..self, rule }
+}
+
 pub fn Driver.decide(edit self, plan: Plan, harvest: Harvest) -> (Job, Order) {
   // He remembers a call only while he's on it, so a call after anything else is a new one.
   claim @caller == if result.0 is :call(number) { some(number) } else { none }
-
-  // He sets off only for a combine that has stopped, and rests only if none has.
-  claim if result.0 is :call(number) and old @caller != number { is_first_in_line(harvest, number) }
-  claim if result.0 == :rest {
-    every n in 0..harvest.combines.size { need_of(harvest, n) == 0 }
-  }
-
-  // He leaves a call for no other until its tank is drained.
-  claim if old @caller is some(number) and result.0 is :call(other) and other != number {
-    is_drained(harvest, number)
-  }
+  claim driver_rules.answers_the_first_in_line(harvest, old @caller, result.0)
+  claim driver_rules.finishes_his_call(harvest, old @caller, result.0)
 
   (job, order) = @decide_by_plan(plan, harvest) else @decide_on_call(harvest)
   @caller = if job is :call(number) { some(number) } else { none }
@@ -58,61 +57,13 @@ pub fn Driver.decide(edit self, plan: Plan, harvest: Harvest) -> (Job, Order) {
 
 // This is none once the visits have run out, and he isn't hauling.
 pub fn Driver.decide_by_plan(edit self, plan: Plan, harvest: Harvest) -> (Job, Order)? {
-  // He takes grain only during a visit, from the combine that it's to. Until it's time he follows.
-  claim if result is some((:visit(id, number), order)) {
-    any visit in plan.visits {
-      visit.id == id
-        and visit.combine == number
-        and (@rule == :in_order or harvest.tick < visit.end)
-        and order == if harvest.tick < visit.start { :follow(number) } else { :unload(number) }
-    }
-  }
-
-  claim if result is some((job, order)) {
-    job is :visit(_, _) or (job, order) == (:haul, :fill_truck)
-  }
-
-  // He takes the visits in their booked order, and answers no call while there's one left.
-  claim @rule == old @rule and @visits_behind >= old @visits_behind
-  claim if result is some((:visit(id, _), _)) { plan.visits.get(@visits_behind)?.id == id }
-  claim if result is none { @visits_behind >= plan.visits.size }
-
-  // Keeping the order, he gives up no visit before its first grain, unless its combine is done and
-  // empty.
-  claim if @rule == :in_order {
-    every n in old @visits_behind..@visits_behind {
-      (n == old @visits_behind and old @started_at is not none)
-        or is_done_and_empty(harvest, plan.visits[n].combine)
-    }
-  }
-
-  // From then it has its whole booked length and no more, unless the tank empties or the cart
-  // fills.
-  claim if @rule == :in_order
-      and old @started_at is some(start)
-      and plan.visits.get(old @visits_behind) is some(visit) {
-    (@visits_behind > old @visits_behind) == has_ended(visit, start, harvest)
-  }
-
-  // A visit starts just when he first unloads a combine that he has reached and that has grain.
-  claim @started_at
-    == if @visits_behind == old @visits_behind and old @started_at is not none {
-      old @started_at
-    } else if result is some((_, :unload(number))) and step_lemmas.can_unload(harvest, number) {
-      some(harvest.tick)
-    } else {
-      none
-    }
-
-  // Any visit's "Then to the trucks" counts, even if it was skipped.
-  claim if not is_haul_over(harvest) {
-    every n in old @visits_behind..@visits_behind {
-      not plan.visits[n].then_to_trucks or result == some((:haul, :fill_truck))
-    }
-  }
-
-  // A full cart goes to the trucks, or waits at the gate for one.
-  claim if harvest.cart.load == harvest.cart.capacity { result == some((:haul, :fill_truck)) }
+  claim decision_of(old self, self, plan, harvest, result).takes_grain_only_on_a_visit()
+  claim decision_of(old self, self, plan, harvest, result).takes_the_visits_in_turn()
+  claim decision_of(old self, self, plan, harvest, result).gives_up_no_visit_early()
+  claim decision_of(old self, self, plan, harvest, result).gives_a_visit_its_length()
+  claim decision_of(old self, self, plan, harvest, result).starts_a_visit_at_its_first_grain()
+  claim decision_of(old self, self, plan, harvest, result).hauls_when_sent()
+  claim decision_of(old self, self, plan, harvest, result).hauls_when_full()
 
   @close_visits(plan, harvest)
   @is_hauling = (@is_hauling or harvest.cart_room() == 0) and not is_haul_over(harvest)
@@ -138,14 +89,15 @@ fn Driver.decide_on_call(edit self, harvest: Harvest) -> (Job, Order) {
   needs_room = not has_room_for_a_tank(harvest) or harvest.is_all_emptied()
   @is_hauling = needs_room and not is_haul_over(harvest)
   if @is_hauling { return (:haul, :fill_truck) }
-  number = first_stopped(harvest) else return (:rest, :wait)
+  number = first_in_line(harvest) else return (:rest, :wait)
   (:call(number), :unload(number))
 }
 
-// A combine that's full is losing time, and one that's done isn't.
-fn first_stopped(harvest: Harvest) -> Int? {
-  claim (result is none) == every n in 0..harvest.combines.size { need_of(harvest, n) == 0 }
-  claim if result is some(chosen) { is_first_in_line(harvest, chosen) }
+// The full combine that has gone longest without cutting, since it's losing time, or else one
+// that's done and has grain. A tie goes to the lowest number.
+fn first_in_line(harvest: Harvest) -> Int? {
+  claim (result is none) == driver_rules.has_none_stopped(harvest)
+  claim if result is some(chosen) { driver_rules.is_first_in_line(harvest, chosen) }
 
   (combines, ground) = (harvest.combines, harvest.ground)
   longest = combines.filter(it => it.is_held_up(ground)).map(it => it.idle_ticks).max()
@@ -153,39 +105,18 @@ fn first_stopped(harvest: Harvest) -> Int? {
     else combines.find_where(it => it.tank > 0 and it.is_done(ground))
 }
 
-// No combine has more need, and any other that's full has been idle for less long, or for as long
-// and has a higher number.
-spec fn is_first_in_line(harvest: Harvest, chosen: Int) -> Bool {
-  0 <= chosen < harvest.combines.size
-    and need_of(harvest, chosen) > 0
-    and every n in 0..harvest.combines.size { need_of(harvest, n) <= need_of(harvest, chosen) }
-    and every n, other in harvest.combines {
-      idle_ticks = harvest.combines[chosen].idle_ticks
-      need_of(harvest, n) < 2
-        or other.idle_ticks < idle_ticks
-        or (other.idle_ticks == idle_ticks and n >= chosen)
-    }
-}
-
-// It's 2 for a combine that's full with corn to cut, and 1 for one that's done and has grain.
-spec fn need_of(harvest: Harvest, number: Int) -> Int {
-  Place { combine, ground, pass, .. } = place_of(harvest.combines[number], harvest.ground)
-  if pass.feet_cut == ground.length { return min(combine.tank, 1) }
-  if combine.tank + pass.grain_per_foot > combine.capacity { 2 } else { 0 }
-}
-
 fn Driver.close_visits(edit self, plan: Plan, harvest: Harvest) {
   claim if @rule == :by_clock and plan.visits.get(@visits_behind) is some(next) {
     harvest.tick < next.end
   }
 
-  claim @has_closed_visits(old self, plan, harvest)
+  claim has_closed_visits(old self, self, plan, harvest)
   claim if plan.visits.get(@visits_behind) is some(next) {
-    not @has_left(next, @started_at, harvest)
+    not has_left(@rule, next, @started_at, harvest)
   }
 
   while plan.visits.get(@visits_behind) is some(visit) and @is_visit_over(visit, harvest) {
-    invariant @has_closed_visits(old self, plan, harvest)
+    invariant has_closed_visits(old self, self, plan, harvest)
 
     if visit.then_to_trucks { @is_hauling = true }
     @visits_behind += 1
@@ -200,68 +131,13 @@ fn Driver.is_visit_over(self, visit: Visit, harvest: Harvest) -> Bool {
     or (harvest.tick > start and has_taken_all(harvest, visit.combine))
 }
 
-// Whether all that he has done since `before` is to put visits that are over behind him.
-spec fn Driver.has_closed_visits(self, before: Driver, plan: Plan, harvest: Harvest) -> Bool {
-  (from, to) = (before.visits_behind, @visits_behind)
-  @rule == before.rule
-    and @caller == before.caller
-    and (from == to or from < to <= plan.visits.size)
-    and @started_at == (if from == to { before.started_at } else { none })
-    and @is_hauling == (before.is_hauling or any n in from..to { plan.visits[n].then_to_trucks })
-    and every n in from..to {
-      @has_left(plan.visits[n], if n == from { before.started_at } else { none }, harvest)
-    }
-}
-
-spec fn Driver.has_left(self, visit: Visit, started_at: Int?, harvest: Harvest) -> Bool {
-  match (@rule, started_at) {
-    (:by_clock, _) => has_ended(visit, visit.start, harvest)
-    (:in_order, some(start)) => has_ended(visit, start, harvest)
-    (:in_order, none) => is_done_and_empty(harvest, visit.combine)
-  }
-}
-
-// Whether a visit whose length is counted from `start` is over.
-spec fn has_ended(visit: Visit, start: Int, harvest: Harvest) -> Bool {
-  harvest.tick - start >= visit.end - visit.start
-    or is_done_and_empty(harvest, visit.combine)
-    or (harvest.tick > start and has_taken_all(harvest, visit.combine))
-}
-
-spec fn is_done_and_empty(harvest: Harvest, number: Int) -> Bool {
-  Place { combine, ground, pass, .. } = place_of(harvest.combines[number], harvest.ground)
-  combine.tank == 0 and pass.feet_cut == ground.length
-}
-
-// Whether the visit that he's on started when it was booked to, or still can.
-spec fn Driver.is_on_time(self, plan: Plan, harvest: Harvest) -> Bool {
-  visit = plan.visits.get(@visits_behind) else return true
-  if @started_at is some(start) {
-    start == visit.start and harvest.tick <= visit.end
-  } else {
-    harvest.tick <= visit.start
-  }
-}
-
-// For as long as he's on time, both rules give the same order and leave him remembering the same.
-// This is here for its claim. It isn't a lemma, since those can't assume that `decide` returns.
-pub fn do_rules_agree(driver: Driver, plan: Plan, harvest: Harvest) -> Bool {
-  proved require driver.is_on_time(plan, harvest)
-  claim result
-
-  var by_clock = Driver { ..driver, rule: :by_clock }
-  var in_order = Driver { ..driver, rule: :in_order }
-  by_clock.decide(plan, harvest) == in_order.decide(plan, harvest)
-    and by_clock == Driver { ..in_order, rule: :by_clock }
-}
-
 // He pulls away before a visit's time is up if he has just emptied the tank or filled the cart.
 pub fn has_taken_all(harvest: Harvest, number: Int) -> Bool {
   harvest.cart_activity == :loading and (is_drained(harvest, number) or harvest.cart_room() == 0)
 }
 
 // On the move a tank is never quite empty, since it keeps what was cut in the latest tick.
-fn is_drained(harvest: Harvest, number: Int) -> Bool {
+pub fn is_drained(harvest: Harvest, number: Int) -> Bool {
   combine = harvest.combines[number]
   one_tick = combine.feet_per_tick * harvest.ground.passes[combine.pass()].grain_per_foot
   combine.tank <= if combine.activity == :unloading_on_the_move { one_tick } else { 0 }
