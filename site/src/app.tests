@@ -1,6 +1,6 @@
 import test_tabs { css, open_tab, wait }
 import ./farm { Farm }
-import ./pages { clock, enter, open_with, pick_example, saved_project, summary }
+import ./pages { click_and_wait, clock, enter, open_with, pick_example, saved_project, summary }
 import ./samples { plain_farm, plan_of }
 
 with test_tabs
@@ -48,8 +48,7 @@ test "an example replaces the project, and Undo brings that back" {
 
   tab = open_with(plain_farm, plan_of([(20, 25)]))
   pick_example(tab, "Home quarter: 160 acres, 3 combines")
-  tab.click("Replace")
-  wait(1s)
+  click_and_wait(tab, "Replace")
   expect tab.texts(css(".note b")) == ["160.0 acres, 35,200 bu, 88 passes."]
   expect tab.count(css(".visit")) > 50 and tab.count(css(".call")) == 0
   tab.click("Undo")
@@ -104,8 +103,7 @@ test "an example asks first, and names the field that it would replace" {
   expect tab.value("Name") == "Miller place" and tab.count(css(".visit")) == 14
 
   pick_example(tab, "North eighty")
-  tab.click("Replace")
-  wait(1s)
+  click_and_wait(tab, "Replace")
   expect tab.value("Name") == "North eighty" and summary(tab)[0] == "1:29 pm"
   tab.click("Undo")
   expect tab.value("Name") == "Miller place" and tab.count(css(".visit")) == 14
@@ -147,8 +145,7 @@ test "a yes doesn't cover what another tab saved after the question was asked" {
   other = open_tab("/")
   pick_example(tab, "Creek field")
   enter(other, "Name", "Miller place")
-  tab.click("Replace")
-  wait(1s)
+  click_and_wait(tab, "Replace")
   expect saved_project(tab).farm == Farm { ..plain_farm, field_name: "Miller place" }
   expect tab.is_visible("The plan changed meanwhile, so the example wasn't opened.")
 }

@@ -2,8 +2,8 @@ import test_tabs { BrowserTab, css, open_tab, wait }
 import ./farm
 import ./outcome { Manner }
 import ./pages {
-  choose_rule, enter, open_example, open_smooth_day, open_with, order_text, saved_project,
-  saved_visits, summary,
+  choose_rule, click_and_wait, enter, open_example, open_smooth_day, open_with, order_text,
+  saved_project, saved_visits, summary,
 }
 import ./planner
 import ./project { example }
@@ -46,11 +46,9 @@ test "a new visit is long enough for its own combine's tank" {
 
 test "suggesting replaces the visits, and can be undone" {
   tab = open_with(plain_farm, plan_of([(20, 25)]))
-  tab.click("Suggest visits")
-  wait(1s)
+  click_and_wait(tab, "Suggest visits")
   expect saved_project(tab).plan == planner.suggest(plain_farm, Plan())
-  tab.click("Suggest visits")
-  wait(1s)
+  click_and_wait(tab, "Suggest visits")
   expect tab.is_visible("These are already the suggested visits.")
   tab.click("Undo")
   expect saved_visits(tab) == [(0, 20, 25)]
@@ -59,8 +57,7 @@ test "suggesting replaces the visits, and can be undone" {
 test "replanning keeps the visits up to the selected one" {
   tab = open_with(plain_farm, plan_of([(5, 15), (20, 25), (900, 910)]))
   tab.focus("Visit 2")
-  tab.click("Replan after this")
-  wait(1s)
+  click_and_wait(tab, "Replan after this")
   visits = saved_visits(tab)
   expect visits[..2] == [(0, 5, 15), (0, 20, 25)]
     and visits.size > 3
@@ -275,8 +272,7 @@ test "the keys still undo, once the button that had the focus can't be pressed" 
 test "a suggestion that's under way doesn't overwrite the rebooked visits" {
   tab = open_at_220()
   tab.click("Suggest visits")
-  tab.click(rebook)
-  wait(1s)
+  click_and_wait(tab, rebook)
   expect saved_visits(tab)[8] == (1, 409, 427)
 }
 

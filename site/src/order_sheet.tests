@@ -1,7 +1,7 @@
 import test_tabs { BrowserTab, css, open_tab, wait }
 import ./farm { CombineSetup, Farm }
 import ./pages {
-  choose_rule, enter, open_example, open_order, open_smooth_day, open_with, order_text,
+  choose_rule, click_and_wait, enter, open_example, open_smooth_day, open_with, order_text,
   pick_example, saved_project, summary,
 }
 import ./preview { Preview }
@@ -28,7 +28,7 @@ test "the order says when, where and how much, and leaves out a missed visit" {
   var plan = plan_of([(20, 25), (70, 90), (91, 93)])
   plan.set_then_to_trucks(2, true)
   tab = open_with(plain_farm, plan)
-  open_order(tab)
+  click_and_wait(tab, "Driver's order")
   expect row(tab, 1) == [
     "1",
     "9:01:40–9:02:05",
@@ -50,7 +50,7 @@ test "the order says when, where and how much, and leaves out a missed visit" {
 
 test "the briefing says where and when to start, and when the field should be cut" {
   tab = open_smooth_day()
-  open_order(tab)
+  click_and_wait(tab, "Driver's order")
   expect tab.texts(css(".briefing"))[0].starts_with(
     "Test plot. Start at 9:00 am from the northwest gate. The field should be cut by 9:16 am. "
   )
@@ -58,13 +58,13 @@ test "the briefing says where and when to start, and when the field should be cu
 
 test "beside standing corn, the order says that the combine will stop" {
   tab = open_with(plain_farm, plan_of([(70, 90)]))
-  open_order(tab)
+  click_and_wait(tab, "Driver's order")
   expect row(tab, 1)[3..] == ["Pass 2, westbound", "It stops: pull in behind", "+275", "275"]
 }
 
 test "the example's order takes the whole crop to the trucks" {
   tab = open_tab("/")
-  open_order(tab)
+  click_and_wait(tab, "Driver's order")
   expect not tab.overflows_horizontally(css(".order td", text: "9:03:05–9:03:50"))
   tab.set_printing(true)
   amounts = tab.texts(css(".order td:nth-child(7)"))
@@ -75,7 +75,7 @@ test "the example's order takes the whole crop to the trucks" {
 
 test "each truck has its own line, which says how long the driver first waits for it" {
   tab = open_tab("/")
-  open_order(tab)
+  click_and_wait(tab, "Driver's order")
   expect tab.count(css(".order tbody tr")) == 22
   for (step, time, truck, task, bushels, in_cart) in [
     (6, "9:15:15–9:16:00", "Truck 1", "Unload", "−420", "188"),
@@ -113,9 +113,8 @@ test "Home quarter's order prints whole, even after it's been scrolled" {
 
   tab = open_tab("/")
   pick_example(tab, "Home quarter")
-  tab.click("Replace")
-  wait(1s)
-  open_order(tab)
+  click_and_wait(tab, "Replace")
+  click_and_wait(tab, "Driver's order")
   tab.scroll_by(css(".order tbody"), 0.0, each(0.0, 1500.0))
   expect_whole_print(tab, saved_project(tab))
   expect tab.texts(css(".order td:nth-child(8)")).last() == "0"
@@ -139,14 +138,14 @@ test "an order that fills the day with the smallest loads prints whole" {
   }
 
   tab = open_with(farm, plan_of([]))
-  open_order(tab)
+  click_and_wait(tab, "Driver's order")
   expect_whole_print(tab, Project { farm, plan: plan_of([]) })
   expect tab.count(css(".order tbody tr")) > 600
 }
 
 test "a load for six trucks has a line for each, and leaves every column on the paper" {
   tab = open_with(Farm { cart_capacity: 2500, truck_capacity: 300, trucks: 6 }, plan_of([]))
-  open_order(tab)
+  click_and_wait(tab, "Driver's order")
   expect tab.texts(css(".order .haul"))[..6] == List.filled_by(6, n => "Truck {n + 1}")
   expect not tab.overflows_horizontally(css(".order td"))
 
@@ -162,7 +161,7 @@ test "the longest booking and the longest task fit across a letter sheet, and on
   combines: farm.CombineSetups = [CombineSetup { tank: 600, pattern: :middle_out }]
   farm = Farm { ..plain_farm, starts_at: 10 * 60, combines, cart_capacity: 2500, when_late }
   tab = open_with(farm, plan_of([(60, 90), (200, 9001)]))
-  open_order(tab)
+  click_and_wait(tab, "Driver's order")
   for width in [1440, 900, 720, 360] {
     tab.resize(width, 900)
     expect not tab.overflows_horizontally(css(".order td"))
@@ -183,13 +182,13 @@ test "the longest booking and the longest task fit across a letter sheet, and on
 
 test "a truck that gets next to nothing still has a truck's line" {
   tab = open_with(Farm { truck_capacity: 358 }, plan_of([]))
-  open_order(tab)
+  click_and_wait(tab, "Driver's order")
   expect tab.texts(css(".order tr:has(.haul) td:nth-child(7)")).has("−0")
 }
 
 test "an order for more than a day says that it's cut short" {
   tab = open_with(Farm { ..plain_farm, rows: 1056, round_trip: 180 }, plan_of([]))
-  open_order(tab)
+  click_and_wait(tab, "Driver's order")
   expect tab.is_visible("This covers only the first 24 hours, and the harvest takes longer.")
 }
 
@@ -202,7 +201,7 @@ test "where every visit is on time, keeping the order changes only how the booki
 
 test "a late visit's line has the times that really happen, beside its booking" {
   tab = open_with(Farm { yield: 220, when_late: :in_order }, example().plan)
-  open_order(tab)
+  click_and_wait(tab, "Driver's order")
   expect tab.count(css(".order tbody tr")) == 24 and tab.count(css(".order .alert")) == 0
   expect row(tab, 13)[..3] == ["13", "9:34:05–9:35:15", "Combine 2"] and row(tab, 13)[5] == "+265"
   expect row(tab, 14)[2] == "Truck 1"
@@ -215,7 +214,7 @@ test "the printed heading says what to do when he's late" {
     (LateRule.in_order, "If you're late, keep the order. Make every visit in turn"),
   )
   tab = open_with(Farm { when_late }, example().plan)
-  open_order(tab)
+  click_and_wait(tab, "Driver's order")
   tab.set_printing(true)
   expect tab.texts(css(".if-late"))[0].starts_with(text) and tab.is_visible(css(".spread"))
 }
@@ -223,8 +222,7 @@ test "the printed heading says what to do when he's late" {
 test "the heading gives the range of finishes under the rule in use, if there's a range of yields" {
   opening = "The times below are for 210 bushels an acre. For 190 to 230 bushels an acre"
   tab = open_tab("/")
-  tab.click("Yield check")
-  wait(1s)
+  click_and_wait(tab, "Yield check")
   tab.click("Switch to Keep the order")
   expect order_text(tab, ".spread") == ["{opening}, the finish is from 9:52 am to 10:02 am."]
   tab.click("Undo")
@@ -236,7 +234,7 @@ test "the heading gives the range of finishes under the rule in use, if there's 
 test "back from the trucks, he answers the combine that's full, and not the one he left" {
   tab = open_tab("/")
   enter(tab, "Rows", "576")
-  open_order(tab)
+  click_and_wait(tab, "Driver's order")
   expect row(tab, 28)[1].ends_with("–10:23:00")
   expect row(tab, 29)[1..3] == ["10:24:15–10:26:10", "Combine 2"]
   expect row(tab, 30)[1..3] == ["10:28:15–10:31:40", "Combine 1"]
@@ -250,7 +248,7 @@ test "of four combines, he answers the full one that has gone longest without cu
   enter(tab, "Rows", "1056")
   tab.click(css("[role=tab]", text: "Combines"))
   for _ in 0..2 { tab.click("Add one") }
-  open_order(tab)
+  click_and_wait(tab, "Driver's order")
   calls = rows(tab).filter(line => line[4].starts_with("When it calls"))
   expect calls[..3].map(line => line[..3].join(" ")) == [
     "18 10:01:50–10:04:10 Combine 3",
@@ -269,7 +267,7 @@ test "a visit's line gives its booked start and end, or keeping the order its st
     ("Keep the order", "8:08:35 for 2 min 15 s"),
   ] {
     choose_rule(tab, rule)
-    open_order(tab)
+    click_and_wait(tab, "Driver's order")
     expect row(tab, 2)[1] == "8:08:35–8:10:10" and row(tab, 2)[5] == "+506"
     expect bookings(tab)[1] == "from {booking}"
     tab.click("Close")
@@ -279,7 +277,7 @@ test "a visit's line gives its booked start and end, or keeping the order its st
 test "at 220 by the clock, the missed visit has no line, and calls take its place" {
   tab = open_tab("/")
   enter(tab, "Yield", "220")
-  open_order(tab)
+  click_and_wait(tab, "Driver's order")
   expect rows(tab).size == 27 and bookings(tab).count(it => not it.is_empty()) == 13
   expect tab.is_visible("Left out, since no grain would move: 1 visit.")
 }
@@ -289,7 +287,7 @@ test "a short visit to a combine that's done leaves grain, and a call sends him 
   plan.trim_end(14, 670)
   tab = open_with(Farm {}, plan)
   expect summary(tab)[0] == "9:54 am"
-  open_order(tab)
+  click_and_wait(tab, "Driver's order")
   expect bookings(tab)[19] == "from 9:55:20 to 9:55:50" and bookings(tab)[22] == ""
   expect row(tab, 20)[2] == "Combine 2"
     and row(tab, 20)[4..6] == ["It's done cutting: empty it", "+120"]
@@ -316,7 +314,7 @@ test "the order never has steps without their range, even when another tab chang
   always(
     () => is_whole_or_working(tab),
     () => {
-      open_order(tab)
+      click_and_wait(tab, "Driver's order")
       enter(other, "Yield", "220")
       wait(1s)
     },

@@ -13,6 +13,12 @@ pub fn open_with(farm: Farm, plan: Plan) -> BrowserTab {
   tab
 }
 
+// For a button that starts work in the background, which a second is enough for.
+pub fn click_and_wait(tab: BrowserTab, target: Str) {
+  tab.click(target)
+  wait(1s)
+}
+
 pub fn enter(tab: BrowserTab, field: Str, text: Str) {
   tab.type(field, text)
   tab.press("enter")
@@ -25,8 +31,7 @@ pub fn choose_rule(tab: BrowserTab, label: Str) {
 
 pub fn pick_example(tab: BrowserTab, name: Str) {
   tab.click("Examples")
-  tab.click(css("[role=menuitem]", showing: name))
-  wait(1s)
+  click_and_wait(tab, css("[role=menuitem]", showing: name))
 }
 
 // The named Example as it first opens, in a window 1,440 by 900.
@@ -34,8 +39,7 @@ pub fn open_example(name: Str) -> BrowserTab {
   tab = open_tab("/")
   tab.resize(1440, 900)
   pick_example(tab, name)
-  tab.click("Replace")
-  wait(1s)
+  click_and_wait(tab, "Replace")
   tab
 }
 
@@ -45,13 +49,8 @@ pub fn clock(tab: BrowserTab) -> Text { tab.texts(css(".clock")).join("") }
 // delivery.
 pub fn summary(tab: BrowserTab) -> List<Text> { tab.texts(css(".summary dd")) }
 
-pub fn open_order(tab: BrowserTab) {
-  tab.click("Driver's order")
-  wait(1s)
-}
-
 pub fn order_text(tab: BrowserTab, part: Str) -> List<Text> {
-  open_order(tab)
+  click_and_wait(tab, "Driver's order")
   texts = tab.texts(css(part))
   tab.click("Close")
   texts

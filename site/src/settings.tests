@@ -1,7 +1,8 @@
 import test_tabs { BrowserTab, css, open_tab, wait }
 import ./farm { Farm, Gate, Header, LateRule, Pattern }
 import ./pages {
-  choose_rule, clock, enter, open_smooth_day, open_with, saved_project, saved_visits, summary,
+  choose_rule, click_and_wait, clock, enter, open_smooth_day, open_with, saved_project,
+  saved_visits, summary,
 }
 import ./project { Project, example }
 import ./samples { plain_farm, plan_of }
@@ -196,8 +197,7 @@ test "a smaller tank adds stops to the same visits, until new ones are suggested
   tab.click("Combines")
   enter(tab, "Combine 1 tank", "200")
   expect summary(tab)[1] != "0 min" and saved_visits(tab).size == 4 and tab.is_visible(notice)
-  tab.click("Suggest visits")
-  wait(1s)
+  click_and_wait(tab, "Suggest visits")
   expect not tab.is_visible(notice)
 }
 

@@ -1,5 +1,7 @@
-import test_tabs { BrowserTab, css, open_tab, wait }
-import ./pages { choose_rule, enter, open_with, saved_project, saved_visits, summary }
+import test_tabs { BrowserTab, css, open_tab }
+import ./pages {
+  choose_rule, click_and_wait, enter, open_with, saved_project, saved_visits, summary,
+}
 import ./plan { Plan }
 import ./planner
 import ./project { example }
@@ -8,11 +10,6 @@ import ./samples { mixed_farm, plain_farm, plan_of, roomy_farm, soonest_of }
 with test_tabs
 
 const stale_notice = "The settings have changed since visits were last suggested."
-
-fn ask(tab: BrowserTab, button: Str) {
-  tab.click(button)
-  wait(1s)
-}
 
 fn open_with_bigger_cart() -> BrowserTab {
   tab = open_tab("/")
@@ -24,7 +21,7 @@ fn open_with_bigger_cart() -> BrowserTab {
 
 test "visits that beat the suggestion stay, and the page says why" {
   tab = open_with_bigger_cart()
-  ask(tab, "Suggest visits")
+  click_and_wait(tab, "Suggest visits")
   expect saved_project(tab).plan == example().plan and summary(tab)[..2] == ["9:54 am", "16 min"]
   expect tab.has_text(css(".toast"), "Found nothing better than your visits, so they stay.")
   expect not tab.is_visible(stale_notice)
@@ -35,7 +32,7 @@ test "a suggestion that's better is taken, as one step to undo" {
   tab.click("Trucks")
   enter(tab, "How many", "3")
   expect summary(tab)[0] == "9:54 am"
-  ask(tab, "Suggest visits")
+  click_and_wait(tab, "Suggest visits")
   expect summary(tab)[0] == "9:48 am" and tab.count(css(".toast")) == 0
   expect not tab.is_visible(stale_notice)
   tab.click("Undo")
@@ -45,7 +42,7 @@ test "a suggestion that's better is taken, as one step to undo" {
 test "where having no visits is best, none are suggested" {
   // The visit would stop the first combine beside standing corn.
   tab = open_with(roomy_farm, if each(false, true) { plan_of([(80, 100)]) } else { plan_of([]) })
-  ask(tab, "Suggest visits")
+  click_and_wait(tab, "Suggest visits")
   expect saved_visits(tab).is_empty() and summary(tab)[..2] == ["9:20 am", "0 min"]
   expect tab.has_text(css(".toast"), "Found nothing better than having no visits")
 }
@@ -53,7 +50,7 @@ test "where having no visits is best, none are suggested" {
 test "Replan after this keeps later visits that beat its suggestion" {
   tab = open_with_bigger_cart()
   tab.focus("Visit 1")
-  ask(tab, "Replan after this")
+  click_and_wait(tab, "Replan after this")
   expect saved_project(tab).plan == example().plan and not saved_project(tab).is_stale
   expect tab.has_text(css(".toast"), "Found nothing better than your visits, so they stay.")
 }
@@ -62,14 +59,14 @@ test "the reason doesn't cover the visit's controls" {
   tab = open_with_bigger_cart()
   tab.resize(1440, 900)
   tab.focus("Visit 1")
-  ask(tab, "Replan after this")
+  click_and_wait(tab, "Replan after this")
   expect not tab.bounding_box(css(".toast")).overlaps(tab.bounding_box(css(".inspector")))
 }
 
 test "Replan after this leaves just the kept visits, where that's best" {
   tab = open_with(roomy_farm, plan_of([(20, 25), (80, 100)]))
   tab.focus("Visit 1")
-  ask(tab, "Replan after this")
+  click_and_wait(tab, "Replan after this")
   expect saved_visits(tab) == [(0, 20, 25)] and summary(tab)[..2] == ["9:20 am", "0 min"]
   expect tab.has_text(css(".toast"), "Found nothing better than ending with the visits you kept")
 }
@@ -91,7 +88,7 @@ test "either button leaves the best of the three, and says why if that isn't its
 
   tab = open_with(farm, plan)
   if count > 0 { tab.focus("Visit {count}") }
-  ask(tab, if count == 0 { "Suggest visits" } else { "Replan after this" })
+  click_and_wait(tab, if count == 0 { "Suggest visits" } else { "Replan after this" })
   expect saved_project(tab).plan == best
   expect tab.count(css(".toast"), showing: "Found nothing better")
     == if best == suggested { 0 } else { 1 }
@@ -102,16 +99,16 @@ test "a suggestion is judged by the driver's rule" {
   tab.click(css("[role=tab]", text: "Cart"))
   enter(tab, "Unloads at", "500")
   expect summary(tab)[0] == "10:08 am"
-  ask(tab, "Suggest visits")
+  click_and_wait(tab, "Suggest visits")
   expect summary(tab)[0] == "9:56 am"
   tab.click("Undo")
   choose_rule(tab, "Keep the order")
   expect summary(tab)[0] == "9:55 am"
   if each(false, true) {
     tab.focus("Visit 1")
-    ask(tab, "Replan after this")
+    click_and_wait(tab, "Replan after this")
   } else {
-    ask(tab, "Suggest visits")
+    click_and_wait(tab, "Suggest visits")
   }
 
   expect saved_project(tab).plan == example().plan and summary(tab)[0] == "9:55 am"

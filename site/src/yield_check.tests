@@ -1,16 +1,13 @@
 import test_tabs { BrowserTab, css, open_tab, wait }
 import ./farm { Farm }
-import ./pages { choose_rule, enter, open_example, open_with, order_text, saved_project, summary }
+import ./pages {
+  choose_rule, click_and_wait, enter, open_example, open_with, order_text, saved_project, summary,
+}
 import ./project { Project, example }
 import ./samples { plain_farm, plan_of }
 import ./yield_verdict { Check }
 
 with test_tabs
-
-fn check_yield(tab: BrowserTab) {
-  tab.click("Yield check")
-  wait(1s)
-}
 
 fn rows_shown(tab: BrowserTab) -> List<Text> {
   tab.texts(css(".yield-check tbody td")).chunks(6).map(cells => cells.join(" | "))
@@ -22,7 +19,7 @@ fn switch_buttons(tab: BrowserTab) -> List<Text> { tab.texts(css(".advice button
 
 test "the example does better in order, and looking changes nothing" {
   tab = open_tab("/")
-  check_yield(tab)
+  click_and_wait(tab, "Yield check")
   expect tab.texts(css(".yield-check th"))
     == ["Yield", "By the clock", "Missed", "In order", "Most late", "No visits"]
   expect rows_shown(tab) == [
@@ -43,11 +40,11 @@ test "the example does better in order, and looking changes nothing" {
 
 test "its button switches the rule, as one step to undo" {
   tab = open_tab("/")
-  check_yield(tab)
+  click_and_wait(tab, "Yield check")
   tab.click("Switch to Keep the order")
   expect saved_project(tab)
     == Project { ..example(), farm: Farm { when_late: :in_order }, is_stale: true }
-  check_yield(tab)
+  click_and_wait(tab, "Yield check")
   expect verdict(tab).starts_with("Keep the order.") and switch_buttons(tab).is_empty()
   tab.click("Close")
   tab.click("Undo")
@@ -57,7 +54,7 @@ test "its button switches the rule, as one step to undo" {
 test "there's a button just when the other rule wins" {
   when_late = each(LateRule.by_clock, LateRule.in_order)
   tab = open_with(Farm { yield: 200, give_or_take: 10, when_late }, example().plan)
-  check_yield(tab)
+  click_and_wait(tab, "Yield check")
   expect verdict(tab)
     .starts_with("Keep to the clock. At worst the field is cut at 10:00 am, against 10:02 am")
   expect switch_buttons(tab)
@@ -67,7 +64,7 @@ test "there's a button just when the other rule wins" {
 test "with nothing to give or take there's one row, and the rule in use wins the tie" {
   when_late = each(LateRule.by_clock, LateRule.in_order)
   tab = open_with(Farm { give_or_take: 0, when_late }, example().plan)
-  check_yield(tab)
+  click_and_wait(tab, "Yield check")
   expect rows_shown(tab) == ["As set: 210 | 9:54 am | 0 | 9:54 am | none | 10:15 am"]
   expect verdict(tab).starts_with("{when_late.label}. It's a tie")
     and switch_buttons(tab).is_empty()
@@ -77,7 +74,7 @@ test "near the highest yield, each row is what the timeline shows when it's set 
   set_time_limit(120s)
 
   tab = open_with(Farm { yield: 345, give_or_take: 15 }, example().plan)
-  check_yield(tab)
+  click_and_wait(tab, "Yield check")
   cells = tab.texts(css(".yield-check tbody td")).chunks(6).map(row => row.map(cell => "{cell}"))
   expect cells.map(row => row[0]) == ["330", "337", "338", "As set: 345", "349", "350"]
   tab.click("Close")
@@ -95,7 +92,7 @@ test "Home quarter is latest between the usual yields, and would do better still
   set_time_limit(240s)
 
   tab = open_example("Home quarter")
-  check_yield(tab)
+  click_and_wait(tab, "Yield check")
   expect verdict(tab)
     == "Keep the order. At worst the field is cut at 3:03 pm, against 3:58 pm keeping to the clock. Having no visits would do better still: 2:25 pm at worst."
   yields: List<Text> = ["200", "210", "220", "226", "230", "231", "238", "240"]
@@ -116,13 +113,13 @@ test "a field that takes more than a day has no finishes" {
 
   farm = Farm { ..plain_farm, rows: 1056, row_feet: 2640, round_trip: 180, give_or_take: 0 }
   tab = open_with(farm, plan_of([(20, 25)]))
-  check_yield(tab)
+  click_and_wait(tab, "Yield check")
   expect rows_shown(tab) == ["As set: 242 | Not in 24 h | 0 | Not in 24 h | none | Not in 24 h"]
 }
 
 test "it follows a change that another tab makes" {
   (tab, other) = (open_tab("/"), open_tab("/"))
-  check_yield(tab)
+  click_and_wait(tab, "Yield check")
   enter(other, "Give or take", "1")
   expect tab.texts(css(".working")) == ["Harvesting the field at each yield…"]
   wait(1s)
@@ -136,7 +133,7 @@ fn middle_of(tab: BrowserTab, target: Str) -> F64 {
 
 test "every finish is drawn at its time, on the one scale" {
   tab = open_tab("/")
-  check_yield(tab)
+  click_and_wait(tab, "Yield check")
   expect tab.texts(css(".times span")) == ["9:50", "10:00", "10:10", "10:20"]
   (left, right) =
     (middle_of(tab, css(".times span:first-child")), middle_of(tab, css(".times span:last-child")))
@@ -159,7 +156,7 @@ test "a finish that isn't within the day is drawn past the scale's end, even on 
   farm = Farm { ..plain_farm, rows: 360, round_trip: 180, give_or_take: 50 }
   tab = open_with(farm, plan_of([(20, 25)]))
   tab.resize(360, 740)
-  check_yield(tab)
+  click_and_wait(tab, "Yield check")
   uncut = tab.bounding_boxes(css(".finishes i.uncut"))
   expect 0 < uncut.size < 15
   expect uncut.size == tab.texts(css(".yield-check td")).count(cell => cell == "Not in 24 h")
@@ -169,7 +166,7 @@ test "a finish that isn't within the day is drawn past the scale's end, even on 
 
 test "a finish on the next day isn't cut short" {
   tab = open_with(Farm { starts_at: 23 * 60 + 30 }, example().plan)
-  check_yield(tab)
+  click_and_wait(tab, "Yield check")
   expect rows_shown(tab)[3].starts_with("As set: 210 | 12:24 am next day | 0 | 12:24 am next day")
   for width in [1440, 720, 360] {
     tab.resize(width, 900)
@@ -181,7 +178,7 @@ test "North eighty is latest at the usual yields, and does no better with no vis
   set_time_limit(240s)
 
   tab = open_example("North eighty")
-  check_yield(tab)
+  click_and_wait(tab, "Yield check")
   expect tab.texts(css(".yield-check td:first-child"))
     == ["175", "185", "As set: 195", "205", "215"]
   expect verdict(tab)
@@ -196,7 +193,7 @@ test "near the lowest yield the range stops at 50, and every finish in it is the
   tab = open_tab("/")
   enter(tab, "Yield", "52")
   enter(tab, "Give or take", "5")
-  check_yield(tab)
+  click_and_wait(tab, "Yield check")
   expect tab.texts(css(".yield-check td:first-child")) == ["50", "51", "As set: 52", "54", "57"]
   expect verdict(tab)
     == "Keep to the clock. It's a tie: at worst, the field is cut at 9:47 am under either rule."
