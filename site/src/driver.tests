@@ -1,7 +1,9 @@
 import ./farm { CombineSetup, Farm }
 import ./preview { Preview }
 import ./project { example }
-import ./samples { RandomVisit, mixed_farm, plain_farm, plan_of, small_project }
+import ./samples {
+  RandomVisit, mixed_farm, orderly_farm, plain_farm, plan_of, small_project, uneven_farm,
+}
 
 // The cart came to the gate full, and has just filled the only truck. The tank holds 275 bushels.
 fn after_filling_the_truck(farm: Farm) -> Harvest {
@@ -30,9 +32,7 @@ test "without that room, he waits however long it takes" {
 
 test "with no visits left, he goes to a combine that's full before one that's done" {
   // The first combine has room for both of its passes. Of the others, the fourth fills first.
-  var farm = mixed_farm
-  farm.combines[0].tank = 400
-  var harvest = Harvest(farm), driver = Driver(farm.when_late)
+  var harvest = Harvest(uneven_farm), driver = Driver(uneven_farm.when_late)
   expect driver.decide(plan_of([]), harvest) == (:rest, :wait)
   for _ in 0..100 { harvest.step(:wait) }
   expect harvest.combines.map(it => it.activity.name) == ["done", "full", "full", "full"]
@@ -180,8 +180,6 @@ test "he skips the visits to a combine that's done and empty, and waits at the g
   expect Preview(farm, plan).truck_wait_ticks() == 120
 }
 
-const orderly_farm = Farm { ..plain_farm, when_late: :in_order }
-
 // The id of each visit that takes grain, and when its first and last grain move.
 fn visit_times(farm: Farm, plan: Plan) -> List<(Int, Int, Int)> {
   Preview(farm, plan).errands.filter_map(errand => {
@@ -212,8 +210,8 @@ test "a late visit isn't over because the one before it has just emptied the tan
 
 test "a visit that's skipped still sends him to the trucks" {
   // The first combine is done by tick 100, and the first visit empties it.
-  var farm = Farm { ..mixed_farm, when_late: :in_order }, plan = plan_of([(100, 140), (140, 150)])
-  farm.combines[0].tank = 400
+  farm = Farm { ..uneven_farm, when_late: :in_order }
+  var plan = plan_of([(100, 140), (140, 150)])
   expect plan.book(Visit { id: 3, combine: 1, start: 150, end: 155 })
   expect jobs_of(farm, plan)[..2] == [:visit(1, 0), :visit(3, 1)]
   plan.set_then_to_trucks(2, true)

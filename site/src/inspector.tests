@@ -7,7 +7,7 @@ import ./pages {
 }
 import ./planner
 import ./project { example }
-import ./samples { mixed_farm, plain_farm, plan_of }
+import ./samples { mixed_farm, orderly_farm, plain_farm, plan_of }
 
 with test_tabs
 
@@ -234,7 +234,7 @@ test "the page says when rebooking leaves no time for a missed visit" {
   // The second visit starts late, and runs until the 24 hours are up.
   var plan = plan_of([(17_260, 17_261), (17_261, 17_271), (17_271, 17_280)])
   plan.set_then_to_trucks(1, true)
-  tab = open_with(farm.Farm { ..plain_farm, when_late: :in_order }, plan)
+  tab = open_with(orderly_farm, plan)
   tab.click(rebook)
   expect tab.is_visible("1 visit was rebooked.") and tab.count(css(".visit")) == 2
   expect tab.is_visible(

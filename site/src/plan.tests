@@ -1,3 +1,5 @@
+import ./samples { times }
+
 // Visits 1, 2 and 3 are to combines 0, 1 and 0.
 fn three_visits() -> Plan {
   var plan = Plan()
@@ -6,10 +8,6 @@ fn three_visits() -> Plan {
   }
 
   plan
-}
-
-fn times(plan: Plan) -> List<(Int, Int, Int)> {
-  plan.visits.map(visit => (Int(visit.id), visit.start, visit.end))
 }
 
 test "a visit can touch another, but not overlap it" {

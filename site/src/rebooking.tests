@@ -1,10 +1,7 @@
 import ./instructions { Line, lines_for }
 import ./project { example }
-import ./samples { RandomVisit, mixed_farm, plain_farm, small_project }
-
-// Each visit's id, start and end.
-fn times(plan: Plan) -> List<(Int, Int, Int)> {
-  plan.visits.map(visit => (Int(visit.id), visit.start, visit.end))
+import ./samples {
+  Booking, RandomVisit, orderly_farm, plan_from, small_project, times, uneven_farm,
 }
 
 // These are the rules in the manager's terms, read from the errands and not from `Outcome`.
@@ -40,24 +37,7 @@ fn checked_rebooking(farm: Farm, plan: Plan) -> Plan {
   rebooked
 }
 
-// Each has a combine, a start, an end, and whether the cart then goes to the trucks.
-fn plan_from(visits: [(Int, Int, Int, Bool)]) -> Plan {
-  var plan = Plan()
-  for (combine, start, end, then_to_trucks) in visits {
-    expect plan.book(Visit { id: plan.unused_id(), combine, start, end, then_to_trucks })
-  }
-
-  plan
-}
-
-const orderly_farm = Farm { ..plain_farm, when_late: :in_order }
-
-// The first combine is done by tick 100, with 330 bushels that take 17 ticks to unload.
-fn uneven_farm() -> Farm {
-  var farm = Farm { ..mixed_farm, cart_capacity: 1000, when_late: :in_order }
-  farm.combines[0].tank = 400
-  farm
-}
+const uneven_in_order = Farm { ..uneven_farm, cart_capacity: 1000, when_late: :in_order }
 
 test "a late visit keeps its length, and gives up only the unused time that runs into the next" {
   // The second visit empties the tank ten ticks after its first grain, and the third is on time.
@@ -84,19 +64,19 @@ test "visits that aren't needed are pushed along in their turn" {
 }
 
 // The first visit empties its combine, and the second then runs late, from tick 125 to 130.
-fn after_a_late_visit(later: [(Int, Int, Int, Bool)]) -> Plan {
+fn after_a_late_visit(later: [Booking]) -> Plan {
   plan_from([(0, 100, 117, false), (3, 117, 122, false)] + later)
 }
 
 test "a skipped visit whose turn has no time goes to the next free time" {
   plan = after_a_late_visit([(0, 122, 126, false), (3, 126, 129, false)])
-  expect times(checked_rebooking(uneven_farm(), plan))
+  expect times(checked_rebooking(uneven_in_order, plan))
     == [(1, 100, 117), (2, 125, 130), (4, 130, 133), (3, 133, 137)]
 }
 
 test "a skipped visit still sends him to the trucks in its turn" {
   plan = after_a_late_visit([(0, 122, 126, true), (3, 126, 129, false)])
-  expect checked_rebooking(uneven_farm(), plan).visits[2]
+  expect checked_rebooking(uneven_in_order, plan).visits[2]
     == Visit { id: 3, combine: 0, start: 130, end: 134, then_to_trucks: true }
 }
 
@@ -108,12 +88,12 @@ test "that's so wherever it is among more skipped visits than there's time for" 
   visits.extend([(0, 25, 45, false), (3, 45, 46, false)])
   for n in 0..40 { visits.push((0, 46 + n, 47 + n, from <= n < to)) }
   visits.push((3, 86, 87, false))
-  rebooked = checked_rebooking(uneven_farm(), plan_from(visits))
+  rebooked = checked_rebooking(uneven_in_order, plan_from(visits))
   expect rebooked.visits.size == 48 and rebooked.visits.last()?.id != 48
 }
 
 // Visits whose times are counted from `ticks_left` before the 24 hours run out.
-fn at_the_days_end(ticks_left: Int, visits: [(Int, Int, Int, Bool)]) -> Plan {
+fn at_the_days_end(ticks_left: Int, visits: [Booking]) -> Plan {
   var plan = plan_from(visits)
   plan.slide_onward(1, last_tick - ticks_left)
   plan
@@ -136,11 +116,9 @@ test "a late visit that runs to the day's end stops there, and leaves no time fo
 }
 
 test "the visit that he's heading for when the day ends isn't the one that's removed" {
-  var visits: List<(Int, Int, Int, Bool)> = [
-    (3, 0, 1, false), (0, 1, 21, false), (3, 21, 22, false),
-  ]
+  var visits: List<Booking> = [(3, 0, 1, false), (0, 1, 21, false), (3, 21, 22, false)]
   for start in 22..26 { visits.push((1, start, start + 1, false)) }
-  expect from_the_days_end(checked_rebooking(uneven_farm(), at_the_days_end(30, visits)))
+  expect from_the_days_end(checked_rebooking(uneven_in_order, at_the_days_end(30, visits)))
     == [(1, -30, -29), (2, -21, -4), (3, -4, -3), (5, -3, -2), (6, -2, -1), (7, -1, 0)]
 }
 
@@ -193,7 +171,7 @@ test "so can visits that are packed together, and that he's skipping" (
 test "the 24 hours can run out anywhere in such a plan" {
   set_time_limit(120s)
 
-  farm = uneven_farm()
+  farm = uneven_in_order
   var plan = packed(farm, List.filled_by(14, n => (u8(n * n / 3), u8(n % 3), u8(n * 5), n > 3)))
   plan.slide_onward(1, last_tick - plan.end() - 4 * each(0..20))
   _ = checked_rebooking(farm, plan)

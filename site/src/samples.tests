@@ -18,6 +18,8 @@ pub const plain_farm = Farm {
   gate: :northwest,
 }
 
+pub const orderly_farm = Farm { ..plain_farm, when_late: :in_order }
+
 // Four unlike combines have two of those passes each. They cut 5.5, 5.5, 3.67 and 7.33 bushels in a
 // tick, and each tank holds more than one pass and less than two.
 pub const mixed_farm = Farm {
@@ -29,6 +31,13 @@ pub const mixed_farm = Farm {
     CombineSetup { tank: 176, speed: 3.0, pattern: :back_and_forth },
     CombineSetup { tank: 264, speed: 6.0, pattern: :middle_out },
   ],
+}
+
+// Here the first combine's tank has room for both of its passes. So it's done by tick 100, with 330
+// bushels that take 17 ticks to unload.
+pub const uneven_farm = Farm {
+  ..mixed_farm,
+  combines: [CombineSetup { ..mixed_farm.combines[0], tank: 400 }] + mixed_farm.combines[1..],
 }
 
 // No tank here fills before its combine is done, and the planner's visits only stop the combines.
@@ -68,14 +77,27 @@ pub fn small_project(any_farm: Farm, visits: [RandomVisit]) -> (Farm, Plan) {
   (farm, plan)
 }
 
-// Visits to the first combine, from their starts and ends. Their ids count from 1.
-pub fn plan_of(times: [(Int, Int)]) -> Plan {
+// A visit's combine, start and end, and whether the cart then goes to the trucks.
+pub type Booking = (Int, Int, Int, Bool)
+
+// The visits' ids count from 1.
+pub fn plan_from(bookings: [Booking]) -> Plan {
   var plan = Plan()
-  for (start, end) in times {
-    expect plan.book(Visit { id: plan.unused_id(), combine: 0, start, end })
+  for (combine, start, end, then_to_trucks) in bookings {
+    expect plan.book(Visit { id: plan.unused_id(), combine, start, end, then_to_trucks })
   }
 
   plan
+}
+
+// Visits to the first combine, from their starts and ends.
+pub fn plan_of(visits: [(Int, Int)]) -> Plan {
+  plan_from(visits.map(((start, end)) => (0, start, end, false)))
+}
+
+// Each visit's id, start and end.
+pub fn times(plan: Plan) -> List<(Int, Int, Int)> {
+  plan.visits.map(visit => (Int(visit.id), visit.start, visit.end))
 }
 
 // The plan that gets the field cut soonest, then the last load delivered soonest, then comes first.

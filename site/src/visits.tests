@@ -1,7 +1,7 @@
 import test_tabs { BoundingBox, BrowserTab, css, wait }
 import ./pages { open_example, open_with, saved_project, saved_visits }
 import ./plan { Plan, Visit }
-import ./samples { mixed_farm, plan_of }
+import ./samples { mixed_farm, plan_of, uneven_farm }
 
 with test_tabs
 
@@ -70,15 +70,14 @@ data Crowded { is_needed: Bool, gap: Ticks, length: Ticks }
 
 // The first visit empties the first combine for good, and the last makes the scale coarse.
 fn open_crowd(crowd: [Crowded]) -> BrowserTab {
-  var farm = mixed_farm, plan = plan_of([(100, 140)])
-  farm.combines[0].tank = 400
+  var plan = plan_of([(100, 140)])
   for Crowded { is_needed, gap, length } in crowd {
     (combine, start) = (if is_needed { 1 } else { 0 }, plan.end() + gap)
     expect plan.book(Visit { id: plan.unused_id(), combine, start, end: start + 1 + length })
   }
 
   expect plan.book(Visit { id: plan.unused_id(), combine: 2, start: 4000, end: 4010 })
-  open_with(farm, plan)
+  open_with(uneven_farm, plan)
 }
 
 fn is_in(box: BoundingBox, x: F64, y: F64) -> Bool {
