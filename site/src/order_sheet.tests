@@ -10,18 +10,29 @@ import ./samples { plain_farm, plan_of }
 
 with test_tabs
 
-// Each line's cells, apart from its booking.
-fn rows(tab: BrowserTab) -> List<List<Text>> {
-  tab.texts(css(".order tbody td:not(:nth-child(3))"))
-    .chunks(7)
-    .map(cells => cells.map(cell => "{cell}"))
+const headings: List<Text> = [
+  "Step", "Time", "Booked", "Go to", "Where", "What to do", "Bushels", "In the cart",
+]
+
+// A selector for the cells under a heading.
+fn under(heading: Str) -> Text {
+  "td:nth-child({(headings.find(heading) else panic("the order has that heading")) + 1})"
 }
 
-fn row(tab: BrowserTab, step: Int) -> List<Text> { rows(tab)[step - 1] }
+fn column_of(tab: BrowserTab, heading: Str) -> List<Text> {
+  expect tab.texts(css(".order th")) == headings
+  tab.texts(css(".order {under(heading)}"))
+}
 
-fn bookings(tab: BrowserTab) -> List<Text> {
-  expect tab.texts(css(".order th"))[2] == "Booked"
-  tab.texts(css(".order td:nth-child(3)"))
+fn cell_of(tab: BrowserTab, step: Int, heading: Str) -> Text { column_of(tab, heading)[step - 1] }
+
+fn cells_of(tab: BrowserTab, step: Int, chosen: [Str]) -> List<Text> {
+  chosen.map(heading => cell_of(tab, step, heading))
+}
+
+// A step's whole line, under each of the headings.
+fn line_of(tab: BrowserTab, step: Int) -> List<Text> {
+  tab.texts(css(".order tbody td")).chunks(headings.size).list()[step - 1].map(cell => "{cell}")
 }
 
 test "the order says when, where and how much, and leaves out a missed visit" {
@@ -29,9 +40,10 @@ test "the order says when, where and how much, and leaves out a missed visit" {
   plan.set_then_to_trucks(2, true)
   tab = open_with(plain_farm, plan)
   click_and_wait(tab, "Driver's order")
-  expect row(tab, 1) == [
+  expect line_of(tab, 1) == [
     "1",
     "9:01:40–9:02:05",
+    "from 9:01:40 to 9:02:05",
     "Combine 1",
     "Pass 1, eastbound",
     "On the move, north side",
@@ -40,11 +52,13 @@ test "the order says when, where and how much, and leaves out a missed visit" {
   ]
 
   // The second visit empties the tank in its 17th tick. By then 78 ticks have cut 429 bushels.
-  expect row(tab, 2)[1..5]
+  expect cells_of(tab, 2, ["Time", "Go to", "Where", "What to do"])
     == ["9:05:50–9:07:15", "Combine 1", "Pass 3, eastbound", "On the move, north side"]
-  expect row(tab, 2)[5..] == ["+329", "429"]
-  expect row(tab, 3)[2..] == ["Truck 1", "Northwest gate", "Unload", "−429", "0"]
-  expect row(tab, 4)[3..5] == ["Pass 5, eastbound", "When it calls. On the move, north side"]
+  expect cells_of(tab, 2, ["Bushels", "In the cart"]) == ["+329", "429"]
+  expect cells_of(tab, 3, ["Go to", "Where", "What to do", "Bushels", "In the cart"])
+    == ["Truck 1", "Northwest gate", "Unload", "−429", "0"]
+  expect cells_of(tab, 4, ["Where", "What to do"])
+    == ["Pass 5, eastbound", "When it calls. On the move, north side"]
   expect tab.is_visible("Left out, since no grain would move: 1 visit.")
 }
 
@@ -59,7 +73,8 @@ test "the briefing says where and when to start, and when the field should be cu
 test "beside standing corn, the order says that the combine will stop" {
   tab = open_with(plain_farm, plan_of([(70, 90)]))
   click_and_wait(tab, "Driver's order")
-  expect row(tab, 1)[3..] == ["Pass 2, westbound", "It stops: pull in behind", "+275", "275"]
+  expect cells_of(tab, 1, ["Where", "What to do", "Bushels", "In the cart"])
+    == ["Pass 2, westbound", "It stops: pull in behind", "+275", "275"]
 }
 
 test "the example's order takes the whole crop to the trucks" {
@@ -67,9 +82,9 @@ test "the example's order takes the whole crop to the trucks" {
   click_and_wait(tab, "Driver's order")
   expect not tab.overflows_horizontally(css(".order td", text: "9:03:05–9:03:50"))
   tab.set_printing(true)
-  amounts = tab.texts(css(".order td:nth-child(7)"))
+  amounts = column_of(tab, "Bushels")
   expect amounts.count(it => it.starts_with("+")) == 14 and tab.count(css(".order .alert")) == 0
-  expect tab.texts(css(".order td:nth-child(8)")).last() == "0"
+  expect column_of(tab, "In the cart").last() == "0"
   expect not tab.is_visible("Print") and not tab.is_visible("Play")
 }
 
@@ -84,7 +99,7 @@ test "each truck has its own line, which says how long the driver first waits fo
     (21, "9:57:05–9:57:15", "Truck 2", "Unload", "−95", "782"),
     (22, "10:01:35–10:02:55", "Truck 1", "Wait 4 min 20 s for it first, then unload", "−782", "0"),
   ] {
-    expect row(tab, step) == ["{step}", time, truck, "South gate", task, bushels, in_cart]
+    expect line_of(tab, step) == ["{step}", time, "", truck, "South gate", task, bushels, in_cart]
   }
 
   expect tab.count(css(".order tbody tr"), showing: "Wait") == 2
@@ -97,12 +112,12 @@ fn expect_whole_print(tab: BrowserTab, project: Project) {
   // They're all drawn beforehand, so the print doesn't depend on which were in view.
   expect tab.count(css(".order tbody tr")) == lines.size
   tab.set_printing(true)
-  expect tab.texts(css(".order td:nth-child(1)")) == List.filled_by(lines.size, n => "{n + 1}")
-  expect tab.texts(css(".order td:nth-child(2)")) == lines.map(line => line.time)
-  expect bookings(tab) == lines.map(line => line.booked)
+  expect column_of(tab, "Step") == List.filled_by(lines.size, n => "{n + 1}")
+  expect column_of(tab, "Time") == lines.map(line => line.time)
+  expect column_of(tab, "Booked") == lines.map(line => line.booked)
 
   // A box that scrolled would cut the print off at its own height.
-  last = tab.bounding_boxes(css(".order td:nth-child(1)"))[lines.size - 1]
+  last = tab.bounding_boxes(css(".order {under("Step")}"))[lines.size - 1]
   for frame in tab.bounding_boxes(css(".order, .order :has(tbody)")) {
     expect last.y + last.height <= frame.y + frame.height + 1.0
   }
@@ -117,7 +132,7 @@ test "Home quarter's order prints whole, even after it's been scrolled" {
   click_and_wait(tab, "Driver's order")
   tab.scroll_by(css(".order tbody"), 0.0, each(0.0, 1500.0))
   expect_whole_print(tab, saved_project(tab))
-  expect tab.texts(css(".order td:nth-child(8)")).last() == "0"
+  expect column_of(tab, "In the cart").last() == "0"
   expect tab.count(css(".order tbody tr")) > 100
 }
 
@@ -169,7 +184,7 @@ test "the longest booking and the longest task fit across a letter sheet, and on
 
   tab.resize(720, 900)
   tab.set_printing(true)
-  expect bookings(tab)[1]
+  expect cell_of(tab, 2, "Booked")
     == if when_late == :by_clock {
       "from 10:16:40 to 10:30:05"
     } else {
@@ -183,7 +198,7 @@ test "the longest booking and the longest task fit across a letter sheet, and on
 test "a truck that gets next to nothing still has a truck's line" {
   tab = open_with(Farm { truck_capacity: 358 }, plan_of([]))
   click_and_wait(tab, "Driver's order")
-  expect tab.texts(css(".order tr:has(.haul) td:nth-child(7)")).has("−0")
+  expect tab.texts(css(".order tr:has(.haul) {under("Bushels")}")).has("−0")
 }
 
 test "an order for more than a day says that it's cut short" {
@@ -194,18 +209,20 @@ test "an order for more than a day says that it's cut short" {
 
 test "where every visit is on time, keeping the order changes only how the bookings are put" {
   tab = open_tab("/")
-  by_clock = order_text(tab, ".order td:not(:nth-child(3))")
+  unbooked_cells = ".order td:not({under("Booked")})"
+  by_clock = order_text(tab, unbooked_cells)
   choose_rule(tab, "Keep the order")
-  expect order_text(tab, ".order td:not(:nth-child(3))") == by_clock and by_clock.size == 22 * 7
+  expect order_text(tab, unbooked_cells) == by_clock and by_clock.size == 22 * 7
 }
 
 test "a late visit's line has the times that really happen, beside its booking" {
   tab = open_with(Farm { yield: 220, when_late: :in_order }, example().plan)
   click_and_wait(tab, "Driver's order")
   expect tab.count(css(".order tbody tr")) == 24 and tab.count(css(".order .alert")) == 0
-  expect row(tab, 13)[..3] == ["13", "9:34:05–9:35:15", "Combine 2"] and row(tab, 13)[5] == "+265"
-  expect row(tab, 14)[2] == "Truck 1"
-  expect bookings(tab)[12..14] == ["from 9:31:55 for 1 min 30 s", ""]
+  expect cells_of(tab, 13, ["Step", "Time", "Go to", "Bushels"])
+    == ["13", "9:34:05–9:35:15", "Combine 2", "+265"]
+  expect cell_of(tab, 14, "Go to") == "Truck 1"
+  expect [13, 14].map(step => cell_of(tab, step, "Booked")) == ["from 9:31:55 for 1 min 30 s", ""]
 }
 
 test "the printed heading says what to do when he's late" {
@@ -235,11 +252,11 @@ test "back from the trucks, he answers the combine that's full, and not the one 
   tab = open_tab("/")
   enter(tab, "Rows", "576")
   click_and_wait(tab, "Driver's order")
-  expect row(tab, 28)[1].ends_with("–10:23:00")
-  expect row(tab, 29)[1..3] == ["10:24:15–10:26:10", "Combine 2"]
-  expect row(tab, 30)[1..3] == ["10:28:15–10:31:40", "Combine 1"]
-  expect [29, 30].all(step => row(tab, step)[4].starts_with("When it calls"))
-  expect bookings(tab)[28..30] == ["", ""]
+  expect cell_of(tab, 28, "Time").ends_with("–10:23:00")
+  expect cells_of(tab, 29, ["Time", "Go to"]) == ["10:24:15–10:26:10", "Combine 2"]
+  expect cells_of(tab, 30, ["Time", "Go to"]) == ["10:28:15–10:31:40", "Combine 1"]
+  expect [29, 30].all(step => cell_of(tab, step, "What to do").starts_with("When it calls"))
+  expect [29, 30].all(step => cell_of(tab, step, "Booked").is_empty())
   expect tab.has_text(css(".order"), "The field should be cut by 11:30 am.")
 }
 
@@ -249,8 +266,12 @@ test "of four combines, he answers the full one that has gone longest without cu
   tab.click(css("[role=tab]", text: "Combines"))
   for _ in 0..2 { tab.click("Add one") }
   click_and_wait(tab, "Driver's order")
-  calls = rows(tab).filter(line => line[4].starts_with("When it calls"))
-  expect calls[..3].map(line => line[..3].join(" ")) == [
+  var calls = List<Int>()
+  for n, task in column_of(tab, "What to do") {
+    if task.starts_with("When it calls") { calls.push(n + 1) }
+  }
+
+  expect calls[..3].map(step => cells_of(tab, step, ["Step", "Time", "Go to"]).join(" ")) == [
     "18 10:01:50–10:04:10 Combine 3",
     "19 10:05:35–10:07:55 Combine 4",
     "22 10:16:30–10:18:25 Combine 1",
@@ -268,8 +289,8 @@ test "a visit's line gives its booked start and end, or keeping the order its st
   ] {
     choose_rule(tab, rule)
     click_and_wait(tab, "Driver's order")
-    expect row(tab, 2)[1] == "8:08:35–8:10:10" and row(tab, 2)[5] == "+506"
-    expect bookings(tab)[1] == "from {booking}"
+    expect cells_of(tab, 2, ["Time", "Bushels"]) == ["8:08:35–8:10:10", "+506"]
+    expect cell_of(tab, 2, "Booked") == "from {booking}"
     tab.click("Close")
   }
 }
@@ -278,7 +299,8 @@ test "at 220 by the clock, the missed visit has no line, and calls take its plac
   tab = open_tab("/")
   enter(tab, "Yield", "220")
   click_and_wait(tab, "Driver's order")
-  expect rows(tab).size == 27 and bookings(tab).count(it => not it.is_empty()) == 13
+  bookings = column_of(tab, "Booked")
+  expect bookings.size == 27 and bookings.count(it => not it.is_empty()) == 13
   expect tab.is_visible("Left out, since no grain would move: 1 visit.")
 }
 
@@ -288,11 +310,12 @@ test "a short visit to a combine that's done leaves grain, and a call sends him 
   tab = open_with(Farm {}, plan)
   expect summary(tab)[0] == "9:54 am"
   click_and_wait(tab, "Driver's order")
-  expect bookings(tab)[19] == "from 9:55:20 to 9:55:50" and bookings(tab)[22] == ""
-  expect row(tab, 20)[2] == "Combine 2"
-    and row(tab, 20)[4..6] == ["It's done cutting: empty it", "+120"]
-  expect row(tab, 23)[1..3] == ["10:03:25–10:04:00", "Combine 2"]
-  expect row(tab, 23)[4..6] == ["When it calls. It's done cutting: empty it", "+123"]
+  chosen: List<Str> = ["Booked", "Go to", "What to do", "Bushels"]
+  expect cells_of(tab, 20, chosen)
+    == ["from 9:55:20 to 9:55:50", "Combine 2", "It's done cutting: empty it", "+120"]
+  expect cells_of(tab, 23, chosen)
+    == ["", "Combine 2", "When it calls. It's done cutting: empty it", "+123"]
+  expect cell_of(tab, 23, "Time") == "10:03:25–10:04:00"
 }
 
 // Either it's working, and has nothing to print, or its steps are headed by their own range.
