@@ -1,6 +1,7 @@
-import test_tabs { BrowserTab, css, open_tab }
+import test_tabs { BrowserTab, css, open_tab, wait }
 import ./pages {
-  choose_rule, click_and_wait, enter, open_with, saved_project, saved_visits, summary,
+  choose_rule, click_and_wait, enter, open_smooth_day, open_with, saved_project, saved_visits,
+  summary,
 }
 import ./plan { Plan }
 import ./planner
@@ -17,6 +18,35 @@ fn open_with_bigger_cart() -> BrowserTab {
   enter(tab, "Holds", "1100")
   expect tab.is_visible(stale_notice)
   tab
+}
+
+test "suggesting replaces the visits, and can be undone" {
+  tab = open_with(plain_farm, plan_of([(20, 25)]))
+  click_and_wait(tab, "Suggest visits")
+  expect saved_project(tab).plan == planner.suggest(plain_farm, Plan())
+  click_and_wait(tab, "Suggest visits")
+  expect tab.is_visible("These are already the suggested visits.")
+  tab.click("Undo")
+  expect saved_visits(tab) == [(0, 20, 25)]
+}
+
+test "replanning keeps the visits up to the selected one" {
+  tab = open_with(plain_farm, plan_of([(5, 15), (20, 25), (900, 910)]))
+  tab.focus("Visit 2")
+  click_and_wait(tab, "Replan after this")
+  visits = saved_visits(tab)
+  expect visits[..2] == [(0, 5, 15), (0, 20, 25)]
+    and visits.size > 3
+    and not visits.has((0, 900, 910))
+}
+
+test "a suggestion doesn't overwrite a change that was made while it was worked out" {
+  tab = open_smooth_day()
+  tab.click("Suggest visits")
+  tab.press_in("Visit 1", "left")
+  wait(1s)
+  expect saved_visits(tab)[0] == (0, 17, 29)
+  expect tab.is_visible("The plan changed meanwhile, so the suggestion was dropped.")
 }
 
 test "visits that beat the suggestion stay, and the page says why" {
