@@ -66,6 +66,10 @@ pub fn Driver.decide_by_plan(edit self, plan: Plan, harvest: Harvest) -> (Job, O
   claim decision_of(old self, self, plan, harvest, result).hauls_when_full()
 
   @close_visits(plan, harvest)
+  prove every n in old @visits_behind..@visits_behind {
+    plan.visits[n].combine < harvest.combines.size
+  }
+
   @is_hauling = (@is_hauling or harvest.cart_room() == 0) and not is_haul_over(harvest)
   if @is_hauling { return (:haul, :fill_truck) }
 
